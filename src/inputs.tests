@@ -1,0 +1,80 @@
+const header = "trade_date,account,symbol,expiry,type,strike,contracts,contract_size\n"
+const good_row = "2027-01-06,A1,XYZ,2027-01-15,call,50,2,100\n"
+
+fn assignments_problem(text: Str) -> Text {
+  _ = read_assignments(text) catch e { return "{e}" }
+  "accepted"
+}
+
+fn positions_problem(rows: Str) -> Text {
+  _ = read_positions("account,email,symbol,shares\n{rows}") catch e { return "{e}" }
+  "accepted"
+}
+
+test "assignments are gathered by account, whatever their case, spacing and order" {
+  text = header
+    + good_row
+    + "2027-01-06,B2,XYZ,2027-01-15,put,45,1,100\n"
+    + "2027-01-06, a1 ,abc,2027-02-19,put,12.5,3,150\r\n"
+  day = read_assignments(text) else panic("it has rows")
+  expect "{day.date}" == "2027-01-06"
+  expect day.by_account.keys() == ["A1", "B2"]
+  some([first, second]) = day.by_account.get("A1") else panic("A1 has two rows")
+  expiry = time.Date { year: 2027, month: 2, day: 19 }
+  expect first.series == Series { symbol: "ABC", expiry, right: :put, strike: 12.5 }
+  expect (first.contracts, first.contract_size, second.series.symbol) == (3, 150, "XYZ")
+}
+
+test "a day with no assignments still needs its header" {
+  expect read_assignments(header) is none
+  expect assignments_problem(each("", "transfer failed\n"))
+    == "line 1: there's no trade_date column"
+}
+
+test "a file can't mix trading days" {
+  expect assignments_problem(header + good_row + good_row.replace("01-06", "01-05"))
+    == "line 3: trade_date isn't 2027-01-06, as on the earlier lines"
+}
+
+test "a bad assignment refuses the file, and names its line" {
+  (good, bad) = each(
+    ("01-06", "02-30"),
+    ("A1", ""),
+    ("A1", "\"A\n1\""),
+    ("XYZ", " "),
+    ("call", "future"),
+    (",50,", ",0,"),
+    (",50,", ",50.0001,"),
+    (",2,", ",0,"),
+    (",2,", ",-2,"),
+    (",2,", ",1.5,"),
+    (",2,", ",99999999999999999999,"),
+    (",100", ","),
+    (",100", ""),
+  )
+  expect assignments_problem(header + good_row + good_row.replace(good, bad)).contains("line 3")
+}
+
+test "positions may be short, fractional or absent, and other columns are ignored" {
+  accounts = read_positions(
+    "Name,Account,Email,Symbol,Shares\nAnn,a1,a@x.test,xyz,-10.5\nAnn,A1,,ABC,7\nBo,B2,b@x.test,,\n"
+  )
+  expect accounts.get("A1") == [
+    Position { email: "a@x.test", holding: Holding { symbol: "XYZ", shares: -10.5 } },
+    Position { email: "", holding: Holding { symbol: "ABC", shares: 7 } },
+  ]
+  expect accounts.get("B2") == [Position { email: "b@x.test", holding: none }]
+}
+
+test "a blank or unreadable number of shares isn't taken for zero" {
+  expect positions_problem(each("A1,a@x.test,XYZ,", "A1,a@x.test,,5"))
+    == "line 2: give both symbol and shares, or neither"
+  expect positions_problem("A1,a@x.test,XYZ,{each("ten", "1,000", "0.0000001")}").contains("line 2")
+}
+
+test "damaged input is read or refused, and never panics" (position: u16, new_byte: u8?) {
+  var input = copy (header + good_row + good_row).bytes
+  index = Int(position) % input.size
+  if new_byte is some(byte) { input[index] = byte } else { input.truncate(index) }
+  _ = assignments_problem(input.utf8_lossy())
+}
