@@ -30,12 +30,20 @@ fn is_code(text: Str) -> Bool {
 pub fn read_code(text: Str) -> Code? { Code.of(text.trim().upper_ascii()) }
 
 // The whole shares that these assignments move in one direction.
-pub spec fn shares_under(assignments: [Assignment], right: Right) -> Int {
+spec fn shares_under(assignments: [Assignment], right: Right) -> Int {
   assignments.sum(one => if one.series.right == right {
     one.contracts * one.contract_size
   } else {
     0
   })
+}
+
+pub spec fn Movement.follows_from(self, assignments: [Assignment]) -> Bool {
+  calls = shares_under(assignments, :call) * 1_000_000
+  puts = shares_under(assignments, :put) * 1_000_000
+  @delivered.units == calls
+    and @received.units == puts
+    and @resulting.units == @prior.units - calls + puts
 }
 
 pub fn Assignment.shares(self) -> Shares {
@@ -48,13 +56,11 @@ pub fn Assignment.shares(self) -> Shares {
 
 // Adds up the assignments of one stock. A call delivers shares, and a put receives them.
 pub fn move(prior: Shares, assignments: [Assignment]) -> Movement {
-  spec calls = shares_under(assignments, :call) * 1_000_000
-  spec puts = shares_under(assignments, :put) * 1_000_000
-  claim if succeeds {
-    result.prior == prior
-      and result.delivered.units == calls
-      and result.received.units == puts
-      and result.resulting.units == prior.units - calls + puts
+  claim if succeeds { result.prior == prior and result.follows_from(assignments) }
+
+  // Nobody who holds enough shares to meet every call is told that they're short.
+  claim if succeeds and prior.units >= shares_under(assignments, :call) * 1_000_000 {
+    result.resulting >= 0
   }
 
   var delivered: Shares = 0, received: Shares = 0
