@@ -1,0 +1,43 @@
+fn entry(account: Code, event: Event) -> Entry {
+  Entry { account, event, notice_id: "id", at: Moment.from_ms(1_799_000_000_123) }
+}
+
+test "a notice is unconfirmed from its start until the relay answers" {
+  var history = History.new()
+  expect history.status("A") == :owed
+  history.apply(entry("A", :started))
+  expect history.status("A") == :unconfirmed("id")
+  history.apply(entry("A", :refused))
+  expect history.status("A") == :owed
+  history.apply(entry("A", :accepted))
+  expect history.status("A") == :sent("id")
+}
+
+test "a log reads back as it was written" (events: List<Event>) {
+  account: Code = each("A", "1 2,\"3")
+  entries = events.map(event => entry(account, event))
+  log = entries.map(one => one.line()).join("")
+  expect read_log(log) == Contents { entries, size: log.size }
+  expect read_log(log.replace("\n", "\r\n")).entries == entries
+}
+
+test "a last line that a crash cut short is left out" {
+  (first, second) = (entry("A", :started), entry("A12", :started).line())
+  torn = second.first_bytes(each(0..second.size - 1))
+  expect read_log(first.line() + torn) == Contents { entries: [first], size: first.line().size }
+}
+
+test "so is one that has zeros in it" {
+  first = entry("A", :started)
+  expect read_log(first.line() + "\u{0}\u{0}Z\n").entries == [first]
+}
+
+test "a whole last line counts without its line break" {
+  expect read_log(entry("A", :started).line().trim()).entries == [entry("A", :started)]
+}
+
+test "other damage is refused" {
+  line = entry("A", :started).line()
+  expect read_log(line + each("junk\n", "junk\n{line}", "\u{0}\n{line}"))
+    fails DamagedLine { line: 2 }
+}

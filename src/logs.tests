@@ -1,0 +1,51 @@
+import system { FakeDisk }
+
+with Fs, Disk, FileInfo, FileControl = FakeDisk.new()
+
+const date = time.Date { year: 2027, month: 1, day: 6 }
+
+fn record_in_new_run(account: Code, event: Event) {
+  io.make_folders("log")
+  with Logs = open("log", date) { expect Logs.record(account, event, "id") == :saved }
+}
+
+fn status_in_new_run(account: Code, day: time.Date = date) -> Status {
+  with Logs = open("log", day) { Logs.status(account) }
+}
+
+test "what's recorded survives a power cut, and belongs to one day" {
+  record_in_new_run("A", :started)
+  record_in_new_run("A", :accepted)
+  record_in_new_run("B", :started)
+  Disk.restart(each(0..4))
+  expect status_in_new_run("A") == :sent("id")
+  expect status_in_new_run("B") == :unconfirmed("id")
+  expect status_in_new_run("A", time.Date { ..date, day: 7 }) == :owed
+  expect io.read_text("log/2027-01-06.sent").lines().map(line => line.cut('\t').0) == ["A"]
+}
+
+test "an entry can follow an unfinished line" {
+  record_in_new_run("A", :accepted)
+  whole = io.read_text("log/2027-01-06.sent")
+  io.save("log/2027-01-06.sent", each("{whole}B\tacc", "{whole.trim()}"))
+  record_in_new_run("C", :accepted)
+  expect (status_in_new_run("A"), status_in_new_run("C")) == (:sent("id"), :sent("id"))
+  expect status_in_new_run("B") == :owed
+}
+
+test "a missing folder, a damaged log and a second run are refused" {
+  expect open("log", date) fails CannotOpen {
+    message: "log/2027-01-06.attempts: no such file or folder",
+  }
+
+  io.make_folders("log")
+  with Logs = open("log", date) {
+    expect Logs.status("A") == :owed
+    expect open("log", date) fails CannotOpen {
+      message: "another run is working on this trading day",
+    }
+  }
+
+  io.save("log/2027-01-06.sent", "junk\n")
+  expect open("log", date) fails CannotOpen { message: "log/2027-01-06.sent: line 1 is damaged" }
+}
