@@ -1,0 +1,106 @@
+// Sends one account's notice, at most once.
+import codec
+import sha256
+import smtp
+import ./history
+import ./logs { Logs }
+import ./notice { Notice }
+import ./relay { Relay }
+import ./wording
+
+pub type Outcome =
+  | sent
+  | sent_earlier
+  | changed_since_sent             // An earlier run sent it, from files that said something else.
+  | unconfirmed_earlier(id: Text)  // An earlier run may have sent it.
+  | refused(reason: Text)
+  | unconfirmed(id: Text, reason: Text)
+  | relay_unavailable(reason: Text)
+  | log_failed(reason: Text)  // It wasn't sent.
+  | sent_but_not_logged(reason: Text)
+
+// The left side of the Message-ID. It depends only on what the notice says and where it goes, so a
+// rerun can tell whether either has changed.
+pub fn notice_id(notice: Notice) -> Text {
+  digest = sha256.sha256("{notice.address.as_str()}\n{wording.body(notice)}")
+  "{notice.date}-{codec.hex(digest[..12])}"
+}
+
+fn message(notice: Notice, id: Str, sender: smtp.Address) -> Text {
+  mail = smtp.Mail {
+    sender: smtp.Mailbox { name: "", address: sender },
+    to: [smtp.Mailbox { name: "", address: notice.address }],
+    subject: wording.subject(notice),
+    text: wording.body(notice),
+    headers: [smtp.Header { name: "Auto-Submitted", value: "auto-generated" }],
+  }
+
+  var text = ""
+  mail.write(Clock.now(), id, edit text) catch _ { panic("a notice's headers are plain ASCII") }
+  text
+}
+
+// Returns why the entry wasn't saved, or none if it was.
+fn record(notice: Notice, event: history.Event, id: Str) -> Text? {
+  match Logs.record(notice.account, event, id) {
+    :saved => none
+    :failed(reason) => reason
+    :timed_out | :canceled | :malformed => "the write was interrupted"
+  }
+}
+
+pub fn deliver(notice: Notice, sender: smtp.Address) -> Outcome {
+  // A notice only goes to its own account's address.
+  claim before Relay.offer(account, to, _) { account == notice.account and to == notice.address }
+
+  // It only goes if it's owed, and only once the logs would stop a rerun from sending it again.
+  claim before Relay.commit(account) {
+    not Relay.commit called
+      and Logs.status(account) returned :owed
+      and Logs.record(account, :started) returned :saved
+  }
+
+  // The logs never say more than the relay did.
+  claim before Logs.record(account, event, _) {
+    match event {
+      :started => not Relay.commit called
+      :accepted => Relay.commit(account) returned :accepted
+      :refused => Relay.commit(account) returned :refused(_)
+    }
+  }
+
+  // An owed notice is tried, and the clerk is told that it was sent only if it's in the sent log.
+  claim not Logs.status(notice.account) returned :owed or Relay.offer called
+  claim (result is :sent) == (Logs.record(notice.account, :accepted) returned :saved)
+  claim if result is :sent_earlier { Logs.status(notice.account) returned :sent(_) }
+
+  id = notice_id(notice)
+  match Logs.status(notice.account) {
+    :owed => {}
+    :sent(earlier) => return if earlier == id { :sent_earlier } else { :changed_since_sent }
+    :unconfirmed(earlier) => return :unconfirmed_earlier(earlier)
+  }
+
+  match Relay.offer(notice.account, notice.address, message(notice, id, sender)) {
+    :ready => {}
+    :refused(reason) => return :refused(reason)
+    :unavailable(reason) => return :relay_unavailable(reason)
+    :timed_out | :canceled | :malformed => return :relay_unavailable("the call was interrupted")
+  }
+
+  if record(notice, :started, id) is some(failure) { return :log_failed(failure) }
+  match Relay.commit(notice.account) {
+    :accepted => if record(notice, :accepted, id) is some(failure) {
+      :sent_but_not_logged(failure)
+    } else {
+      :sent
+    }
+    :refused(reason) => if record(notice, :refused, id) is some(failure) {
+      :log_failed(failure)
+    } else {
+      :refused(reason)
+    }
+    :unknown(reason) => :unconfirmed(id, reason)
+    :timed_out | :canceled | :malformed => :unconfirmed(id, "the call was interrupted")
+  }
+}

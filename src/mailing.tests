@@ -1,0 +1,90 @@
+import time
+import ./history { Entry, Event, History, Status }
+import ./inputs { Position }
+import ./stock { Assignment, Code, Series }
+
+shared type FakeRelay { delivered: Size = 0 }
+
+FakeRelay is Relay {
+  fn offer(self, _account: Code, _to: smtp.Address, _message: Str) -> Relay.offer { :ready }
+
+  fn commit(edit self, _account: Code) -> Relay.commit {
+    @delivered += 1
+    :accepted
+  }
+}
+
+shared type FakeLogs { known: History }
+
+FakeLogs is Logs {
+  fn status(self, account: Code) -> Status { @known.status(account) }
+
+  fn record(edit self, account: Code, event: Event, id: Str) -> Logs.record {
+    @known.apply(Entry { account, event, notice_id: id, at: Moment.epoch() })
+    :saved
+  }
+}
+
+with Relay = FakeRelay {}, Logs = FakeLogs { known: History.new() }
+
+fn deliver_to(account: Code, contracts: stock.Count = 1) -> Outcome {
+  date = time.Date { year: 2027, month: 1, day: 6 }
+  series = Series { symbol: "XYZ", expiry: date, right: :call, strike: 50 }
+  assignments = [Assignment { series, contracts, contract_size: 100 }]
+  ready = notice.prepare(date, account, assignments, [
+    Position { email: "a@x.test", holding: none },
+  ]) catch _ {
+    panic("it's complete")
+  }
+
+  deliver(ready, smtp.Address.parse("ops@broker.test") else panic("it's valid"))
+}
+
+test "the relay's acceptance always comes before the sent log records it" {
+  Relay.commit.answer_next(each(:accepted, :refused("554"), :unknown("hung up"), :malformed))
+  for account in ["A", "B", "A"] { _ = deliver_to(account) }
+  expect Logs.record("B", :accepted) returned :saved
+  expect before Logs.record(account, event, _) {
+    event is not :accepted or Relay.commit(account) returned :accepted
+  }
+}
+
+test "a sent notice isn't sent again, even if it has changed" {
+  expect deliver_to("A") == :sent
+  expect deliver_to("A") == :sent_earlier
+  expect deliver_to("A", contracts: 2) == :changed_since_sent
+  expect Relay.offer.calls.size == 1
+}
+
+test "a refused notice is sent by the next run" {
+  if each(true, false) {
+    Relay.offer.answer_next(:refused("450"))
+  } else {
+    Relay.commit.answer_next(:refused("450"))
+  }
+
+  expect deliver_to("A") == :refused("450")
+  expect deliver_to("A") == :sent
+}
+
+test "a notice that got no answer is held" {
+  Relay.commit.answer_next(:unknown("hung up"))
+  :unconfirmed(id, _) = deliver_to("A") else panic("it got no answer")
+  expect deliver_to("A") == :unconfirmed_earlier(id)
+  expect Relay.commit.calls.size == 1
+}
+
+test "a notice doesn't go if its attempt can't be logged" {
+  Logs.record.answer_next(:failed("full"))
+  expect deliver_to("A") == :log_failed("full")
+  expect Relay.commit never called
+}
+
+test "whatever fails, each account gets one notice at most" {
+  simulate(() => for _ in 0..3 { _ = deliver_to("A") })
+  _ = deliver_to("A")
+  expect Relay.delivered <= 1
+  expect before Logs.record(account, event, _) {
+    event is not :accepted or Relay.commit(account) returned :accepted
+  }
+}
