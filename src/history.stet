@@ -23,10 +23,13 @@ pub fn History.new() -> History { History { statuses: Map() } }
 pub fn History.status(self, account: Code) -> Status { @statuses.get(account) else :owed }
 
 pub fn History.apply(edit self, entry: Entry) {
-  // Nothing makes a sent notice owed again, and only a sure "no" does that to one that may have gone.
+  // Nothing makes a sent notice owed again, and only a sure "no" does that to one that may have
+  // gone.
   claim if (old self).status(entry.account) is :sent(_) { @status(entry.account) is :sent(_) }
   claim if @status(entry.account) is :owed { entry.event is :refused }
-  claim every other: Code { other == entry.account or @status(other) == (old self).status(other) }
+  claim every other: Code {
+    other == entry.account or @status(other) == (old self).status(other)
+  }
 
   if @status(entry.account) is :sent(_) { return }
   @statuses[entry.account] = match entry.event {

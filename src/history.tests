@@ -38,6 +38,7 @@ test "a whole last line counts without its line break" {
 
 test "other damage is refused" {
   line = entry("A", :started).line()
-  expect read_log(line + each("junk\n", "junk\n{line}", "\u{0}\n{line}"))
-    fails DamagedLine { line: 2 }
+  expect read_log(line + each("junk\n", "junk\n{line}", "\u{0}\n{line}")) fails DamagedLine {
+    line: 2,
+  }
 }

@@ -6,6 +6,7 @@ import ./history
 import ./logs { Logs }
 import ./notice { Notice }
 import ./relay { Relay }
+import ./stock
 import ./wording
 
 pub type Outcome =
@@ -13,11 +14,26 @@ pub type Outcome =
   | sent_earlier
   | changed_since_sent             // An earlier run sent it, from files that said something else.
   | unconfirmed_earlier(id: Text)  // An earlier run may have sent it.
+  | unwritable(notice.Problem)
   | refused(reason: Text)
   | unconfirmed(id: Text, reason: Text)
   | relay_unavailable(reason: Text)
   | log_failed(reason: Text)  // It wasn't sent.
   | sent_but_not_logged(reason: Text)
+
+// After these, the next account would probably fare no better, and might be left unconfirmed too.
+pub fn Outcome.stops_the_run(self) -> Bool {
+  self is :unconfirmed(_, _) | :relay_unavailable(_) | :log_failed(_) | :sent_but_not_logged(_)
+}
+
+// An earlier run, with other files, may have sent the notice that can't be written now.
+pub fn explain_missing_notice(account: stock.Code, problem: notice.Problem) -> Outcome {
+  match Logs.status(account) {
+    :owed => :unwritable(problem)
+    :unconfirmed(id) => :unconfirmed_earlier(id)
+    :sent(_) => :changed_since_sent
+  }
+}
 
 // The left side of the Message-ID. It depends only on what the notice says and where it goes, so a
 // rerun can tell whether either has changed.

@@ -67,6 +67,12 @@ test "a refused notice is sent by the next run" {
   expect deliver_to("A") == :sent
 }
 
+test "so is one that couldn't reach the relay" {
+  Relay.offer.answer_next(:unavailable("down"))
+  expect deliver_to("A") == :relay_unavailable("down")
+  expect deliver_to("A") == :sent
+}
+
 test "a notice that got no answer is held" {
   Relay.commit.answer_next(:unknown("hung up"))
   :unconfirmed(id, _) = deliver_to("A") else panic("it got no answer")

@@ -1,17 +1,34 @@
 // The command line: reads the files, runs a command, and reports to the clerk.
 import cli
 import io
-import system
+import settings
+import smtp
 import ./inputs { Day, Position }
-import ./notice { Notice }
+import ./logs { Logs }
+import ./mailing
+import ./notice
+import ./relay { Relay, Route, SmtpRelay }
+import ./report { Report }
 import ./stock { Code }
 import ./wording
 
 // Emails each account one notice of the day's options assignments.
 type Command =
-  | preview(assignments: cli.File, positions: cli.File)  // print the notices, and send nothing
+  | preview(assignments: cli.File, positions: cli.File)     // print the notices, and send nothing
+  | send(assignments: cli.File, positions: cli.File, Send)  // mail the notices that are still owed
+
+data Send {
+  log: cli.File,                    // the folder of logs, which has to be the same on every run
+  relay: settings.Peer,             // the SMTP relay
+  from: Text,                       // the sender's email address
+  tls: relay.Security = :starttls,  // how the connection is secured
+}
 
 Command is cli.Cli
+
+Send is cli.Cli {
+  log as "--log FOLDER", from as "--from ADDRESS", tls as "--tls"
+}
 
 const all_done: u8 = 0
 const needs_attention: u8 = 1
@@ -20,60 +37,87 @@ const could_not_start: u8 = 2
 // The command was refused before it did anything.
 data Refused { message: Text }
 
-// An account's notice, or the reason that it can't have one.
-type Draft = ready(Notice) | held(account: Code, problem: notice.Problem)
+data Batch { day: Day, positions: Map<Code, List<Position>> }
 
 fn read_input<T: Owned, E: Shown>(file: cli.File, parse: fn(Str) -> T fails E) -> T {
   text = io.read_text(file.path()) catch e { fail Refused { message: "{e.unquoted()}" } }
   parse(text) catch e { fail Refused { message: "{file.text()}: {e}" } }
 }
 
-fn draft_notices(day: Day, positions: Map<Code, List<Position>>) -> List<Draft> {
-  day.by_account.map((account, assignments) => {
-    rows = positions.get(account) else List<Position>()
-    Draft.ready(notice.prepare(day.date, account, assignments, rows)) catch problem {
-      Draft.held(account, problem)
-    }
-  })
+// Returns none, and says so, if nobody was assigned.
+fn read_batch(assignments: cli.File, positions: cli.File) -> Batch? {
+  day = read_input(assignments, inputs.read_assignments)
+  accounts = read_input(positions, inputs.read_positions)
+  if day is none { Console.print("There are no assignments.") }
+  Batch { day: try day, positions: accounts }
 }
 
-fn warn(message: Str) { Log.line("notices: {system.unquoted_line(message)}") }
+fn Batch.notice_for(self, account: Code) -> notice.Notice {
+  assignments = @day.by_account.get(account) else panic("the account was assigned")
+  positions = @positions.get(account) else List<Position>()
+  notice.prepare(@day.date, account, assignments, positions)
+}
 
-fn preview(assignments: cli.File, positions: cli.File) -> u8 {
-  found = read_input(assignments, inputs.read_assignments)
-  accounts = read_input(positions, inputs.read_positions)
-  day = found else {
-    Console.print("There are no assignments.")
-    return all_done
-  }
-
+fn preview(batch: Batch) -> u8 {
   var exit_code = all_done
-  for draft in draft_notices(day, accounts) {
-    match draft {
-      :ready(ready) => {
-        Console.print("To: {ready.address.as_str()}\nSubject: {wording.subject(ready)}\n")
-        Console.print(wording.body(ready))
-      }
-      :held(account, problem) => {
-        warn("{account} can't be notified: {problem.message}")
-        exit_code = needs_attention
-      }
+  for account, _ in batch.day.by_account {
+    ready = batch.notice_for(account) catch problem {
+      report.warn("{account}: can't be sent: {problem.message}")
+      exit_code = needs_attention
+      continue
     }
+
+    Console.print("To: {ready.address.as_str()}\nSubject: {wording.subject(ready)}\n")
+    Console.print(wording.body(ready))
   }
 
   exit_code
 }
 
+fn send_all(batch: Batch, sender: smtp.Address) -> Report {
+  var progress = Report.new(batch.day.by_account.size)
+  for account, _ in batch.day.by_account {
+    outcome = mailing.deliver(batch.notice_for(account), sender) catch problem {
+      mailing.explain_missing_notice(account, problem)
+    }
+
+    progress.add(account, outcome)
+    if outcome.stops_the_run() { break }
+  }
+
+  progress
+}
+
+fn send(batch: Batch, log_folder: Path, route: Route) -> u8 {
+  files = logs.open(log_folder, batch.day.date) catch e { fail Refused { message: e.message } }
+  var smtp_relay = SmtpRelay.new(route)
+  progress = with Logs = take files, Relay = edit smtp_relay { send_all(batch, route.sender) }
+  smtp_relay.close()
+  Console.print("{batch.day.date}: {progress.summary()}")
+  if progress.is_complete() { all_done } else { needs_attention }
+}
+
+fn Send.route(self) -> Route {
+  sender = smtp.Address.parse(@from) else fail Refused { message: "--from isn't an email address" }
+  Route { peer: @relay, security: @tls, sender }
+}
+
 fn run(command: Command) -> u8 {
   match command {
-    :preview(assignments, positions) => preview(assignments, positions)
+    :preview(assignments, positions) =>
+      preview(read_batch(assignments, positions) else return all_done)
+    :send(assignments, positions, options) => {
+      route = options.route()
+      batch = read_batch(assignments, positions) else return all_done
+      send(batch, options.log.path(), route)
+    }
   }
 }
 
 fn main() -> u8 {
   command = cli.read<Command>("notices") catch e { return cli.report(e) }
   run(command) catch refused {
-    warn(refused.message)
+    report.warn(refused.message)
     could_not_start
   }
 }

@@ -1,5 +1,7 @@
 // These tests run the real main on a simulated machine.
-import server/scenarios { CommandResult, run_command, write_file }
+import server/scenarios {
+  CommandResult, Checkpoint, mail_relay_address, read_file, run_command, set_peer, write_file,
+}
 
 const sample_assignments: [u8] = embed "../sample/assignments.csv"
 const sample_positions: [u8] = embed "../sample/positions.csv"
@@ -39,7 +41,12 @@ const bos_body = """
   """
 
 fn with_tool(scene: fn()) {
-  files = [("assignments.csv", sample_assignments), ("positions.csv", sample_positions)]
+  files = [
+    ("assignments.csv", sample_assignments),
+    ("positions.csv", sample_positions),
+    ("log/keep", "".bytes),
+  ]
+  _ = mail_relay_address("smtp")
   scenarios.run(main, autostart: false, files: files, scene)
 }
 
@@ -52,7 +59,7 @@ test "a preview prints the notices, and names the accounts that can't have one" 
       exit_code: 1,
       stdout: "To: ann@example.com\nSubject: {anns_subject}\n\n{anns_body}\n"
         + "To: bo@example.com\nSubject: {bos_subject}\n\n{bos_body}\n",
-      stderr: "notices: C300 can't be notified: it isn't in the positions file\n",
+      stderr: "notices: C300: can't be sent: it isn't in the positions file\n",
     }
   })
 }
@@ -130,5 +137,94 @@ test "the figures and the flags match a simple model" (rows: List<Row>, held: He
       == accounts
         .flat_map(one => ["To: {one.name}@x.test"] + model_lines(one, rows, held))
         .join("\n")
+  })
+}
+
+fn send_command() -> Text {
+  "send assignments.csv positions.csv --log log --from ops@broker.test --relay {mail_relay_address("smtp")}"
+}
+
+fn run_send() -> CommandResult { run_command(send_command()) }
+
+// How many notices the relay has for A100, B200 and C300.
+fn mail_counts() -> List<Int> {
+  ["ann", "bo", "cy"].map(name => Checkpoint {}.outgoing_calls("MAIL {name}@example.com").size)
+}
+
+fn sent_log() -> List<Text> {
+  (read_file("log/2027-01-06.sent") else "").lines().map(line => copy line.cut('\t').0)
+}
+
+test "each assigned account gets its notice, and a rerun sends nothing" with scenarios {
+  with_tool(() => {
+    expect run_send() == CommandResult {
+      stdout: "A100: sent\nB200: sent\nC300: sent\n2027-01-06: 3 sent, 0 sent earlier\n",
+    }
+
+    expect run_send() == CommandResult { stdout: "2027-01-06: 0 sent, 3 sent earlier\n" }
+    expect mail_counts() == [1, 1, 1] and sent_log() == ["A100", "B200", "C300"]
+    [ann, bo, _] = Checkpoint {}.outgoing_calls("MAIL") else panic("there are three")
+    expect (ann.header("subject"), ann.body.replace("\r", "")) == (anns_subject, anns_body)
+    expect (bo.header("subject"), bo.body.replace("\r", "")) == (bos_subject, bos_body)
+  })
+}
+
+test "the next trading day gets its own notices" with scenarios {
+  with_tool(() => {
+    _ = run_send()
+    write_file("assignments.csv", sample_assignments.replace("2027-01-06", "2027-01-07"))
+    expect run_send().exit_code == 0 and mail_counts() == [2, 2, 2]
+  })
+}
+
+test "a bad address holds up only its account, until it's mended" with scenarios {
+  with_tool(() => {
+    write_file("positions.csv", sample_positions.replace("bo@", "bo "))
+    expect run_send() == CommandResult {
+      exit_code: 1,
+      stdout: "A100: sent\nC300: sent\n2027-01-06: 2 sent, 0 sent earlier, 1 to look into\n",
+      stderr: "notices: B200: can't be sent: its email address isn't valid\n",
+    }
+
+    write_file("positions.csv", sample_positions)
+    expect run_send().exit_code == 0 and mail_counts() == [1, 1, 1]
+  })
+}
+
+test "a corrected file doesn't resend, but the clerk is told" with scenarios {
+  with_tool(() => {
+    _ = run_send()
+    write_file(
+      "positions.csv",
+      sample_positions.replace("XYZ,100", each("XYZ,99", "XYZ,100\nB200,,XYZ,1")),
+    )
+    expect run_send() == CommandResult {
+      exit_code: 1,
+      stdout: "2027-01-06: 0 sent, 2 sent earlier, 1 to look into\n",
+      stderr: "notices: B200: sent earlier, from files that said something else. It won't be resent\n",
+    }
+
+    expect mail_counts() == [1, 1, 1]
+  })
+}
+
+test "a relay that's down stops the run, and the next one catches up" with scenarios {
+  with_tool(() => {
+    set_peer("smtp", :down)
+    stopped = run_send()
+    expect stopped.exit_code == 1 and sent_log().is_empty()
+    expect stopped.stdout == "2027-01-06: 0 sent, 0 sent earlier, 1 to look into, 2 not reached\n"
+    set_peer("smtp", :ok)
+    expect run_send().exit_code == 0 and mail_counts() == [1, 1, 1]
+  })
+}
+
+test "nothing is sent with a bad row, a bad sender or a mistyped log folder" with scenarios {
+  with_tool(() => {
+    write_file("bad.csv", concat([sample_assignments, "2027-01-06,C300\n"]))
+    (right, wrong) =
+      each(("assignments.csv", "bad.csv"), ("ops@", "ops"), ("--log log", "--log lgo"))
+    expect run_command(send_command().replace(right, wrong)).exit_code == 2
+    expect mail_counts() == [0, 0, 0]
   })
 }

@@ -1,0 +1,47 @@
+// Tells the clerk how each account fared, as the run goes.
+import system
+import ./mailing { Outcome }
+import ./stock { Code }
+
+pub type Report { accounts: Size, sent: Int = 0, sent_earlier: Int = 0, troubled: Int = 0 }
+
+pub fn Report.new(accounts: Size) -> Report { Report { accounts } }
+
+pub fn warn(message: Str) { Log.line("notices: {system.unquoted_line(message)}") }
+
+pub fn Report.add(edit self, account: Code, outcome: Outcome) {
+  trouble = match outcome {
+    :sent => {
+      Console.print("{account}: sent")
+      @sent += 1
+      return
+    }
+    :sent_earlier => {
+      @sent_earlier += 1
+      return
+    }
+    :changed_since_sent => "sent earlier, from files that said something else. It won't be resent"
+    :unconfirmed_earlier(id) => "may have been sent by an earlier run. {how_to_settle(id)}"
+    :unconfirmed(id, reason) => "may have been sent ({reason}). {how_to_settle(id)}"
+    :unwritable(problem) => "can't be sent: {problem.message}"
+    :refused(reason) => "not sent: {reason}"
+    :relay_unavailable(reason) => "not sent, because the relay can't be used: {reason}"
+    :log_failed(reason) => "not sent, and the log can't be written: {reason}"
+    :sent_but_not_logged(reason) => "sent, but the log can't be written: {reason}"
+  }
+
+  warn("{account}: {trouble}")
+  @troubled += 1
+}
+
+fn how_to_settle(id: Str) -> Text { "Look for message {id} at the relay" }
+
+pub fn Report.is_complete(self) -> Bool { @sent + @sent_earlier == @accounts }
+
+pub fn Report.summary(self) -> Text {
+  var text = "{@sent} sent, {@sent_earlier} sent earlier"
+  if @troubled > 0 { text.add(", {@troubled} to look into") }
+  not_reached = @accounts - @sent - @sent_earlier - @troubled
+  if not_reached > 0 { text.add(", {not_reached} not reached") }
+  text
+}
