@@ -6,6 +6,8 @@ pub type Event =
   | started   // The notice's last line is about to go to the relay.
   | accepted  // The relay took it. This is the only event in the sent log.
   | refused   // The relay said that it didn't take it.
+  | found     // The clerk found an unconfirmed notice in the relay's own records.
+  | lost      // The clerk found that the relay never took it.
 
 // The Text is the id of the notice that went, or may have.
 pub type Status = owed | unconfirmed(Text) | sent(Text)
@@ -26,7 +28,7 @@ pub fn History.apply(edit self, entry: Entry) {
   // Nothing makes a sent notice owed again, and only a sure "no" does that to one that may have
   // gone.
   claim if (old self).status(entry.account) is :sent(_) { @status(entry.account) is :sent(_) }
-  claim if @status(entry.account) is :owed { entry.event is :refused }
+  claim if @status(entry.account) is :owed { entry.event is :refused | :lost }
   claim every other: Code {
     other == entry.account or @status(other) == (old self).status(other)
   }
@@ -34,8 +36,8 @@ pub fn History.apply(edit self, entry: Entry) {
   if @status(entry.account) is :sent(_) { return }
   @statuses[entry.account] = match entry.event {
     :started => :unconfirmed(entry.notice_id)
-    :accepted => :sent(entry.notice_id)
-    :refused => :owed
+    :accepted | :found => :sent(entry.notice_id)
+    :refused | :lost => :owed
   }
 }
 

@@ -45,6 +45,7 @@ fn replay(take log: io.Appender, edit known: History) -> io.Appender {
   for entry in contents.entries { known.apply(entry) }
   log.cut_to(contents.size)
   if contents.size > 0 and bytes[contents.size - 1] != '\n' { log.add("\n") }
+  log.sync()  // A run that was killed may have left an entry that isn't on the disk yet.
   log
 }
 

@@ -57,8 +57,8 @@ fn message(notice: Notice, id: Str, sender: smtp.Address) -> Text {
 }
 
 // Returns why the entry wasn't saved, or none if it was.
-fn record(notice: Notice, event: history.Event, id: Str) -> Text? {
-  match Logs.record(notice.account, event, id) {
+fn record(account: stock.Code, event: history.Event, id: Str) -> Text? {
+  match Logs.record(account, event, id) {
     :saved => none
     :failed(reason) => reason
     :timed_out | :canceled | :malformed => "the write was interrupted"
@@ -82,6 +82,7 @@ pub fn deliver(notice: Notice, sender: smtp.Address) -> Outcome {
       :started => not Relay.commit called
       :accepted => Relay.commit(account) returned :accepted
       :refused => Relay.commit(account) returned :refused(_)
+      :found | :lost => false
     }
   }
 
@@ -104,14 +105,14 @@ pub fn deliver(notice: Notice, sender: smtp.Address) -> Outcome {
     :timed_out | :canceled | :malformed => return :relay_unavailable("the call was interrupted")
   }
 
-  if record(notice, :started, id) is some(failure) { return :log_failed(failure) }
+  if record(notice.account, :started, id) is some(failure) { return :log_failed(failure) }
   match Relay.commit(notice.account) {
-    :accepted => if record(notice, :accepted, id) is some(failure) {
+    :accepted => if record(notice.account, :accepted, id) is some(failure) {
       :sent_but_not_logged(failure)
     } else {
       :sent
     }
-    :refused(reason) => if record(notice, :refused, id) is some(failure) {
+    :refused(reason) => if record(notice.account, :refused, id) is some(failure) {
       :log_failed(failure)
     } else {
       :refused(reason)
@@ -119,4 +120,25 @@ pub fn deliver(notice: Notice, sender: smtp.Address) -> Outcome {
     :unknown(reason) => :unconfirmed(id, reason)
     :timed_out | :canceled | :malformed => :unconfirmed(id, "the call was interrupted")
   }
+}
+
+pub type Finding = found | lost
+pub type NotSettled = not_unconfirmed | log_failed(reason: Text)
+
+// Records what the clerk learned at the relay. Even a found notice stays out of the sent log, which
+// holds only what this program saw the relay accept.
+pub fn settle(account: stock.Code, finding: Finding) {
+  claim before Logs.record(settled, event, _) {
+    settled == account
+      and Logs.status(account) returned :unconfirmed(_)
+      and event == if finding is :found { history.Event.found } else { :lost }
+  }
+
+  :unconfirmed(id) = Logs.status(account) else fail NotSettled.not_unconfirmed
+  event: history.Event = match finding {
+    :found => :found
+    :lost => :lost
+  }
+
+  if record(account, event, id) is some(failure) { fail NotSettled.log_failed(failure) }
 }

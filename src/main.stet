@@ -3,6 +3,7 @@ import cli
 import io
 import settings
 import smtp
+import time
 import ./inputs { Day, Position }
 import ./logs { Logs }
 import ./mailing
@@ -14,8 +15,9 @@ import ./wording
 
 // Emails each account one notice of the day's options assignments.
 type Command =
-  | preview(assignments: cli.File, positions: cli.File)     // print the notices, and send nothing
+  | preview(assignments: cli.File, positions: cli.File)  // print the notices, and send nothing
   | send(assignments: cli.File, positions: cli.File, Send)  // mail the notices that are still owed
+  | settle(day: time.Date, account: Text, Settle)  // say what became of an unconfirmed notice
 
 data Send {
   log: cli.File,                    // the folder of logs, which has to be the same on every run
@@ -24,11 +26,18 @@ data Send {
   tls: relay.Security = :starttls,  // how the connection is secured
 }
 
+data Settle {
+  log: cli.File,             // the folder of logs
+  finding: mailing.Finding,  // found: the relay took it. lost: it didn't, so the next run sends it
+}
+
 Command is cli.Cli
 
 Send is cli.Cli {
   log as "--log FOLDER", from as "--from ADDRESS", tls as "--tls"
 }
+
+Settle is cli.Cli { log as "--log FOLDER", finding as "--as" }
 
 const all_done: u8 = 0
 const needs_attention: u8 = 1
@@ -88,13 +97,34 @@ fn send_all(batch: Batch, sender: smtp.Address) -> Report {
   progress
 }
 
+fn open_logs(folder: Path, date: time.Date) -> logs.LogFiles {
+  logs.open(folder, date) catch e { fail Refused { message: e.message } }
+}
+
 fn send(batch: Batch, log_folder: Path, route: Route) -> u8 {
-  files = logs.open(log_folder, batch.day.date) catch e { fail Refused { message: e.message } }
+  files = open_logs(log_folder, batch.day.date)
   var smtp_relay = SmtpRelay.new(route)
   progress = with Logs = take files, Relay = edit smtp_relay { send_all(batch, route.sender) }
   smtp_relay.close()
   Console.print("{batch.day.date}: {progress.summary()}")
   if progress.is_complete() { all_done } else { needs_attention }
+}
+
+fn settle(log_folder: Path, date: time.Date, name: Str, finding: mailing.Finding) -> u8 {
+  account = stock.read_code(name) else fail Refused { message: "that isn't an account" }
+  with Logs = open_logs(log_folder, date) {
+    mailing.settle(account, finding) catch failure {
+      message = match failure {
+        :not_unconfirmed => "{account} has no unconfirmed notice for {date}"
+        :log_failed(reason) => reason
+      }
+
+      fail Refused { message }
+    }
+  }
+
+  Console.print("{account}: settled as {finding.name}")
+  all_done
 }
 
 fn Send.route(self) -> Route {
@@ -111,6 +141,7 @@ fn run(command: Command) -> u8 {
       batch = read_batch(assignments, positions) else return all_done
       send(batch, options.log.path(), route)
     }
+    :settle(day, account, options) => settle(options.log.path(), day, account, options.finding)
   }
 }
 

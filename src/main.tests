@@ -1,4 +1,5 @@
 // These tests run the real main on a simulated machine.
+import tasks
 import server/scenarios {
   CommandResult, Checkpoint, mail_relay_address, read_file, run_command, set_peer, write_file,
 }
@@ -226,5 +227,84 @@ test "nothing is sent with a bad row, a bad sender or a mistyped log folder" wit
       each(("assignments.csv", "bad.csv"), ("ops@", "ops"), ("--log log", "--log lgo"))
     expect run_command(send_command().replace(right, wrong)).exit_code == 2
     expect mail_counts() == [0, 0, 0]
+  })
+}
+
+fn run_settle(account: Str, finding: Str) -> CommandResult {
+  run_command("settle 2027-01-06 {account} --as {finding} --log log")
+}
+
+test "an unconfirmed notice is held until the clerk settles it" with scenarios {
+  with_tool(() => {
+    write_file("log/2027-01-06.attempts", "B200\tstarted\tthe-id\t2027-01-07T08:00:00Z\n")
+    expect run_send() == CommandResult {
+      exit_code: 1,
+      stdout: "A100: sent\nC300: sent\n2027-01-06: 2 sent, 0 sent earlier, 1 to look into\n",
+      stderr: "notices: B200: may have been sent by an earlier run. "
+        + "Look for message the-id at the relay, then use settle\n",
+    }
+
+    (finding, copies) = each(("lost", 1), ("found", 0))
+    expect run_settle("b200", finding) == CommandResult { stdout: "B200: settled as {finding}\n" }
+    _ = run_send()
+    expect mail_counts() == [1, copies, 1]
+    expect sent_log().count(account => account == "B200") == copies
+  })
+}
+
+test "settling can't bring about a second copy of a sent notice" with scenarios {
+  with_tool(() => {
+    _ = run_send()
+    expect run_settle("A100", "lost") == CommandResult {
+      exit_code: 2,
+      stderr: "notices: A100 has no unconfirmed notice for 2027-01-06\n",
+    }
+
+    expect run_send().exit_code == 0 and mail_counts() == [1, 1, 1]
+  })
+}
+
+// Reruns the tool as a clerk would, and settles what it names by looking at the relay.
+fn catch_up() {
+  rerun = run_send()
+  for at, account in ["A100", "B200", "C300"] {
+    copies = mail_counts()[at]
+    expect copies <= 1
+    expect copies == 1 or not sent_log().has(account)
+    if rerun.stderr.contains("{account}: may have been sent") {
+      expect rerun.exit_code == 1
+      expect run_settle(account, if copies == 1 { "found" } else { "lost" }).exit_code == 0
+    } else {
+      expect sent_log().has(account)
+    }
+  }
+
+  expect run_send().exit_code == 0 and mail_counts() == [1, 1, 1]
+}
+
+test "whatever fails, each account ends up with exactly one notice" with scenarios {
+  set_time_limit(120s)
+  with_tool(() => {
+    troubled = simulate(run_send)
+    if troubled.exit_code == 0 { expect mail_counts() == [1, 1, 1] }
+    catch_up()
+  })
+}
+
+test "so it does if two clerks run the tool at once" with scenarios {
+  set_time_limit(120s)
+  with_tool(() => {
+    runs = simulate(only: [], () => tasks.map_index(2, _ => run_send()))
+    expect runs.any(one => one.exit_code == 0)
+    expect mail_counts() == [1, 1, 1] and sent_log() == ["A100", "B200", "C300"]
+  })
+}
+
+test "and if the relay loses its answers" with scenarios {
+  with_tool(() => {
+    set_peer("smtp", each(:drop, :stall, :slow(20m)))
+    for _ in 0..2 { _ = run_send() }
+    set_peer("smtp", :ok)
+    catch_up()
   })
 }

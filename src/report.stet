@@ -34,7 +34,7 @@ pub fn Report.add(edit self, account: Code, outcome: Outcome) {
   @troubled += 1
 }
 
-fn how_to_settle(id: Str) -> Text { "Look for message {id} at the relay" }
+fn how_to_settle(id: Str) -> Text { "Look for message {id} at the relay, then use settle" }
 
 pub fn Report.is_complete(self) -> Bool { @sent + @sent_earlier == @accounts }
 
