@@ -24,6 +24,7 @@ data Send {
   relay: settings.Peer,             // the SMTP relay
   from: Text,                       // the sender's email address
   tls: relay.Security = :starttls,  // how the connection is secured
+  user: Text?,                      // sign in with this name, and the password in RELAY_PASSWORD
 }
 
 data Settle {
@@ -34,7 +35,7 @@ data Settle {
 Command is cli.Cli
 
 Send is cli.Cli {
-  log as "--log FOLDER", from as "--from ADDRESS", tls as "--tls"
+  log as "--log FOLDER", from as "--from ADDRESS", tls as "--tls", user as "--user NAME"
 }
 
 Settle is cli.Cli { log as "--log FOLDER", finding as "--as" }
@@ -129,7 +130,18 @@ fn settle(log_folder: Path, date: time.Date, name: Str, finding: mailing.Finding
 
 fn Send.route(self) -> Route {
   sender = smtp.Address.parse(@from) else fail Refused { message: "--from isn't an email address" }
-  Route { peer: @relay, security: @tls, sender }
+  Route { peer: @relay, security: @tls, sender, login: @login() }
+}
+
+fn Send.login(self) -> relay.Login? {
+  user = try @user
+  if @tls is :off {
+    fail Refused { message: "--user needs TLS, to protect the password" }
+  }
+
+  password = settings.secret("RELAY_PASSWORD")
+    else fail Refused { message: "--user needs a password in RELAY_PASSWORD" }
+  relay.Login { user, password }
 }
 
 fn run(command: Command) -> u8 {

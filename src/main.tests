@@ -308,3 +308,14 @@ test "and if the relay loses its answers" with scenarios {
     catch_up()
   })
 }
+
+test "a login needs a password and TLS" with scenarios {
+  with_tool(() => {
+    (options, message) = each(
+      ("--user ops", "--user needs a password in RELAY_PASSWORD"),
+      ("--user ops --tls off", "--user needs TLS, to protect the password"),
+    )
+    expect run_command("{send_command()} {options}")
+      == CommandResult { exit_code: 2, stderr: "notices: {message}\n" }
+  })
+}

@@ -17,7 +17,14 @@ pub port Relay {
 }
 
 pub type Security = starttls | implicit | off
-pub data Route { peer: settings.Peer, security: Security, sender: smtp.Address }
+pub data Login { user: Text, password: settings.Secret }
+
+pub data Route {
+  peer: settings.Peer,
+  security: Security,
+  sender: smtp.Address,
+  login: Login? = none,
+}
 
 // One connection is used for as long as the relay keeps accepting messages.
 pub unique type SmtpRelay { route: Route, state: State }
@@ -98,6 +105,7 @@ fn connect(route: Route, to: smtp.Address) -> Session {
   options = smtp.Options {
     start_tls: if route.security is :starttls { :required } else { :never },
     implicit_tls: route.security is :implicit,
+    sign_in: if route.login is none { :never } else { :password },
     keep_open: true,
   }
 
@@ -137,9 +145,13 @@ fn Session.send_all_but_last_line(edit self, route: Route, take output: List<u8>
         secure(@connection, route)
         _ = @client.confirm_tls(edit output)
       }
+      :sign_in => {
+        login = route.login else panic("the client only signs in if there's a login")
+        _ = @client.sign_in(login.user, login.password.expose().bytes, edit output)
+      }
       :send_body => break
       :failed(failure) => fail @trouble(failure)
-      :sign_in | :sent | :partly_sent => panic("nothing asked for this step")
+      :sent | :partly_sent => panic("the message hasn't been sent yet")
     }
   }
 
@@ -182,11 +194,15 @@ fn Session.write(self, edit output: List<u8>) {
 fn Session.trouble(self, failure: smtp.Failure) -> Trouble {
   reply = "{@client.code} {@client.last_reply_text}"
   match failure {
+    // The text of this reply might repeat the password.
+    :refused if @client.stage() is :sign_in => :refused("{@client.code} to the login")
+
     // Only a 4xx or a 5xx says for sure that the relay didn't take the message.
     :refused if 400 <= @client.code <= 599 => :refused(reply)
     :refused => :no_answer("unexpected reply: {reply}")
     :malformed => :no_answer("the relay's reply isn't SMTP")
     :no_tls => :no_answer("the relay doesn't offer STARTTLS")
-    :no_auth_method | :no_eight_bit | :no_utf8 | :wrong_state => panic("nothing asked for that")
+    :no_auth_method => :no_answer("the relay doesn't take passwords")
+    :no_eight_bit | :no_utf8 | :wrong_state => panic("nothing asked for that")
   }
 }
