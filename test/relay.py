@@ -57,6 +57,9 @@ class Session(socketserver.BaseRequestHandler):
             if not line:
                 return
             message.append(line)
+        if self.server.refusals > 0:
+            self.server.refusals -= 1
+            return self.reply("451 try later")
         self.server.messages.append(b"".join(message))
         self.server.before_accepting()
         self.reply("250 accepted")
@@ -68,6 +71,7 @@ class Relay(socketserver.ThreadingTCPServer):
     def __init__(self, security):
         super().__init__(("127.0.0.1", 0), Session)
         self.security, self.messages, self.logins = security, [], []
+        self.refusals = 0
         self.before_accepting = lambda: None
         self.tls = ssl.SSLContext(ssl.PROTOCOL_TLS_SERVER)
         self.tls.load_cert_chain("cert.pem", "key.pem")
@@ -107,6 +111,13 @@ class Sending(unittest.TestCase):
         self.stdout, self.stderr = self.process.communicate(timeout=240)
         return self.process.returncode
 
+    def recipients(self):
+        return [email.message_from_bytes(message)["To"] for message in self.relay.messages]
+
+    def sent_log(self):
+        with open(f"{self.log}/2027-01-06.sent") as file:
+            return [line.split("\t")[0] for line in file]
+
     def test_signs_in_over_either_kind_of_tls(self):
         for security in ["starttls", "implicit"]:
             self.prepare(security, 2)
@@ -130,6 +141,41 @@ class Sending(unittest.TestCase):
         self.prepare("starttls", 1)
         self.assertEqual(self.send("--user", "ops", roots=None), 1)
         self.assertEqual((self.relay.logins, self.relay.messages), ([], []))
+
+    def test_a_kill_before_the_relays_answer_leads_to_no_second_copy(self):
+        def kill_at_the_second():
+            if len(self.relay.messages) == 2:
+                self.process.kill()
+                self.process.wait()
+
+        self.prepare("off", 4)
+        self.relay.before_accepting = kill_at_the_second
+        self.assertEqual(self.send(), -9)
+        self.assertEqual(self.send(), 1)
+        self.assertEqual(self.recipients(), [f"a{n}@example.com" for n in range(4)])
+        self.assertEqual(self.sent_log(), ["A0", "A2", "A3"])
+
+        # The clerk is given the id that the relay has for the notice.
+        message_id = email.message_from_bytes(self.relay.messages[1])["Message-ID"]
+        self.assertIn("A1: may have been sent", self.stderr)
+        self.assertIn(message_id.strip("<>").split("@")[0], self.stderr)
+
+    def test_a_refusal_at_the_last_line_is_retried_by_the_next_run(self):
+        self.prepare("off", 3)
+        self.relay.refusals = 1
+        self.assertEqual(self.send(), 1)
+        self.assertEqual(self.stderr, "notices: A0: not sent: 451 try later\n")
+        self.assertEqual(self.send(), 0, self.stderr)
+        self.assertEqual(self.recipients(), [f"a{n}@example.com" for n in [1, 2, 0]])
+
+    def test_a_busy_day(self):
+        accounts = int(os.environ.get("ACCOUNTS", 1000))
+        self.prepare("off", accounts)
+        with open("positions.csv", "a") as file:
+            file.writelines(f"Z{n},z{n}@example.com,XYZ,{n}\n" for n in range(200 * accounts))
+        self.assertEqual((self.send(), self.send()), (0, 0), self.stderr)
+        self.assertEqual(self.recipients(), [f"a{n}@example.com" for n in range(accounts)])
+        self.assertEqual(len(self.sent_log()), accounts)
 
 
 unittest.main()
