@@ -40,6 +40,10 @@ Send is cli.Cli {
 
 Settle is cli.Cli { log as "--log FOLDER", finding as "--as" }
 
+// Nothing is mailed or logged except by these two, so their claims hold for the whole program.
+claim never uses Relay except [mailing.deliver]
+claim never uses Logs.record except [mailing.deliver, mailing.settle]
+
 const all_done: u8 = 0
 const needs_attention: u8 = 1
 const could_not_start: u8 = 2
