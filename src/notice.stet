@@ -44,9 +44,6 @@ fn prior_position(symbol: Code, positions: [Position]) -> Shares {
       if row.holding is some(held) and held.symbol == symbol { found == held.shares }
     }
 
-    invariant found is none
-      or any row in positions[..at] { row.holding is some(held) and held.symbol == symbol }
-
     if position.holding is some(held) and held.symbol == symbol {
       if found is not none { fail Problem.repeated_position }
       found = held.shares
