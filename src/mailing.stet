@@ -28,6 +28,14 @@ pub fn Outcome.stops_the_run(self) -> Bool {
 
 // An earlier run, with other files, may have sent the notice that can't be written now.
 pub fn explain_missing_notice(account: stock.Code, problem: notice.Problem) -> Outcome {
+  // It always needs the clerk, who is told what the logs say of this account.
+  claim match result {
+    :unwritable(told) => told == problem and Logs.status(account) returned :owed
+    :unconfirmed_earlier(id) => Logs.status(account) returned :unconfirmed(id)
+    :changed_since_sent => Logs.status(account) returned :sent(_)
+    else => false
+  }
+
   match Logs.status(account) {
     :owed => :unwritable(problem)
     :unconfirmed(id) => :unconfirmed_earlier(id)
@@ -38,6 +46,10 @@ pub fn explain_missing_notice(account: stock.Code, problem: notice.Problem) -> O
 // The left side of the Message-ID. It depends only on what the notice says and where it goes, so a
 // rerun can tell whether either has changed.
 pub fn notice_id(notice: Notice) -> Text {
+  claim result.ends_with(
+    codec.hex(sha256.sha256(notice.address.as_str() + "\n" + wording.body(notice))[..12])
+  )
+
   digest = sha256.sha256("{notice.address.as_str()}\n{wording.body(notice)}")
   "{notice.date}-{codec.hex(digest[..12])}"
 }
@@ -89,7 +101,9 @@ pub fn deliver(notice: Notice, sender: smtp.Address) -> Outcome {
   // An owed notice is tried, and the clerk is told that it was sent only if it's in the sent log.
   claim not Logs.status(notice.account) returned :owed or Relay.offer called
   claim (result is :sent) == (Logs.record(notice.account, :accepted) returned :saved)
-  claim if result is :sent_earlier { Logs.status(notice.account) returned :sent(_) }
+
+  // A rerun only passes over an account in silence if this very notice went.
+  claim (result is :sent_earlier) == (Logs.status(notice.account) returned :sent(notice_id(notice)))
 
   id = notice_id(notice)
   match Logs.status(notice.account) {

@@ -195,17 +195,21 @@ test "a bad address holds up only its account, until it's mended" with scenarios
 test "a corrected file doesn't resend, but the clerk is told" with scenarios {
   with_tool(() => {
     _ = run_send()
-    write_file(
-      "positions.csv",
-      sample_positions.replace("XYZ,100", each("XYZ,99", "XYZ,100\nB200,,XYZ,1")),
+    (was, now) = each(
+      ("XYZ,100", "XYZ,99"),
+      ("XYZ,100", "XYZ,100\nB200,,XYZ,1"),
+      ("bo@", "bob@"),
+      ("47.5", "47.25"),
     )
+    write_file("assignments.csv", sample_assignments.replace(was, now))
+    write_file("positions.csv", sample_positions.replace(was, now))
     expect run_send() == CommandResult {
       exit_code: 1,
       stdout: "2027-01-06: 0 sent, 2 sent earlier, 1 to look into\n",
       stderr: "notices: B200: sent earlier, from files that said something else. It won't be resent\n",
     }
 
-    expect mail_counts() == [1, 1, 1]
+    expect mail_counts() == [1, 1, 1] and Checkpoint {}.outgoing_calls("MAIL").size == 3
   })
 }
 
@@ -249,6 +253,19 @@ test "an unconfirmed notice is held until the clerk settles it" with scenarios {
     _ = run_send()
     expect mail_counts() == [1, copies, 1]
     expect sent_log().count(account => account == "B200") == copies
+  })
+}
+
+test "it's still named if its account's rows have since gone bad" with scenarios {
+  with_tool(() => {
+    write_file("log/2027-01-06.attempts", "B200\tstarted\tthe-id\t2027-01-07T08:00:00Z\n")
+    write_file("positions.csv", sample_positions.replace("bo@", "bo "))
+    expect run_send() == CommandResult {
+      exit_code: 1,
+      stdout: "A100: sent\nC300: sent\n2027-01-06: 2 sent, 0 sent earlier, 1 to look into\n",
+      stderr: "notices: B200: may have been sent by an earlier run. "
+        + "Look for message the-id at the relay, then use settle\n",
+    }
   })
 }
 
