@@ -2,7 +2,14 @@
 import ./notice { Notice, Stock }
 import ./stock { Assignment, Shares }
 
+spec fn has_gone_short(notice: Notice) -> Bool {
+  any listed in notice.stocks {
+    listed.movement.prior.units >= 0 and listed.movement.resulting.units < 0
+  }
+}
+
 fn newly_uncovered(notice: Notice) -> List<Stock> {
+  claim result.is_empty() == not has_gone_short(notice)
   claim result == notice.stocks.filter(
     one => one.movement.prior.units >= 0 and one.movement.resulting.units < 0
   )
@@ -11,26 +18,57 @@ fn newly_uncovered(notice: Notice) -> List<Stock> {
 }
 
 pub fn subject(notice: Notice) -> Text {
+  claim result.starts_with("Uncovered short stock") == has_gone_short(notice)
+
   warning = if newly_uncovered(notice).is_empty() { "" } else { "Uncovered short stock: " }
   "{warning}Assignment notice for account {notice.account}, {notice.date}"
 }
 
 pub fn body(notice: Notice) -> Text {
+  // The flags come first, and are there exactly when a stock has gone short.
+  claim result.starts_with("NEWLY UNCOVERED SHORT STOCK\n") == has_gone_short(notice)
+  claim result.starts_with(flags(newly_uncovered(notice)))
+
+  // No stock is left out.
+  claim every listed in notice.stocks { result.contains(section(listed)) }
+
   var text = flags(newly_uncovered(notice))
   text.add("Account {notice.account} was assigned these options on trading day {notice.date}.\n")
-  for listed in notice.stocks { text.add("\n{section(listed)}") }
+  spec opening = text
+  prove opening[0] == if has_gone_short(notice) { 'N' } else { 'A' }
+  for at, listed in notice.stocks {
+    invariant text.starts_with(opening)
+    invariant every done in notice.stocks[..at] { text.contains(section(done)) }
+
+    text.add("\n{section(listed)}")
+  }
+
   text
 }
 
 fn flags(uncovered: [Stock]) -> Text {
+  claim every listed in uncovered {
+    result.contains("  {listed.symbol}: now {position(listed.movement.resulting)}\n")
+  }
+
   if uncovered.is_empty() { return "" }
   lines = uncovered.map(listed => "  {listed.symbol}: now {position(listed.movement.resulting)}\n")
   "NEWLY UNCOVERED SHORT STOCK\n{lines.join("")}\n"
 }
 
 fn section(listed: Stock) -> Text {
+  claim every one in listed.assignments { result.contains("  Assigned: {describe(one)}\n") }
+  claim result.ends_with("  Resulting position: {position(listed.movement.resulting)}\n")
+
   var text = "{listed.symbol}\n"
-  for assignment in listed.assignments { text.add("  Assigned: {describe(assignment)}\n") }
+  for at, assignment in listed.assignments {
+    invariant every one in listed.assignments[..at] {
+      text.contains("  Assigned: {describe(one)}\n")
+    }
+
+    text.add("  Assigned: {describe(assignment)}\n")
+  }
+
   movement = listed.movement
   text.add("  Prior position: {position(movement.prior)}\n")
   if movement.delivered > 0 {
@@ -53,5 +91,8 @@ fn describe(assignment: Assignment) -> Text {
 fn number(shares: Shares) -> Text { shares.text().without_trailing_zeros().with_commas() }
 
 fn position(shares: Shares) -> Text {
+  // Even a millionth of a share below zero is called short.
+  claim result == number(shares) + if shares.units < 0 { " (short)" } else { "" }
+
   if shares < 0 { "{number(shares)} (short)" } else { number(shares) }
 }
