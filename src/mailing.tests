@@ -1,31 +1,9 @@
 import time
-import ./history { Entry, Event, History, Status }
+import ./fakes { FakeLogs, FakeRelay }
 import ./inputs { Position }
 import ./stock { Assignment, Code, Series }
 
-shared type FakeRelay { delivered: Size = 0 }
-
-FakeRelay is Relay {
-  fn offer(self, _account: Code, _to: smtp.Address, _message: Str) -> Relay.offer { :ready }
-
-  fn commit(edit self, _account: Code) -> Relay.commit {
-    @delivered += 1
-    :accepted
-  }
-}
-
-shared type FakeLogs { known: History }
-
-FakeLogs is Logs {
-  fn status(self, account: Code) -> Status { @known.status(account) }
-
-  fn record(edit self, account: Code, event: Event, id: Str) -> Logs.record {
-    @known.apply(Entry { account, event, notice_id: id, at: Moment.epoch() })
-    :saved
-  }
-}
-
-with Relay = FakeRelay {}, Logs = FakeLogs { known: History.new() }
+with Relay = FakeRelay {}, Logs = FakeLogs {}
 
 fn deliver_to(account: Code, contracts: stock.Count = 1) -> Outcome {
   date = time.Date { year: 2027, month: 1, day: 6 }

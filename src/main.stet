@@ -88,7 +88,37 @@ fn preview(batch: Batch) -> u8 {
   exit_code
 }
 
+// `deliver` only answers in these two ways if the logs have the account's notice as sent.
+spec fn has_mailed_everyone(day: Day) -> Bool {
+  every account, _ in day.by_account {
+    any mailing.deliver(given, _) returned outcome {
+      given.account == account and outcome is :sent | :sent_earlier
+    }
+  }
+}
+
+spec fn has_relay_or_log_failed() -> Bool {
+  (any Relay.offer returned answer { answer is not :ready | :refused(_) })
+    or (any Relay.commit returned answer { answer is not :accepted | :refused(_) })
+    or any Logs.record returned answer { answer is not :saved }
+}
+
 fn send_all(batch: Batch, sender: smtp.Address) -> Report {
+  claim result.accounts == batch.day.by_account.size
+  claim if result.sent + result.sent_earlier == result.accounts { has_mailed_everyone(batch.day) }
+
+  // One account's trouble holds up no other: each is reported on, and is tried if it has a notice.
+  claim has_relay_or_log_failed()
+    or every account, _ in batch.day.by_account { Report.add(account: account) called }
+  claim before Report.add(_, account, outcome) {
+    (any mailing.deliver(given, _) returned fared { given.account == account and fared == outcome })
+      or (Batch.notice_for(account: account) failed _
+        and mailing.explain_missing_notice(account) returned outcome)
+  }
+
+  // The run stops at the first such failure, so it leaves at most one notice to settle.
+  claim before Relay.offer(_, _, _) { not has_relay_or_log_failed() }
+
   var progress = Report.new(batch.day.by_account.size)
   for account, _ in batch.day.by_account {
     outcome = mailing.deliver(batch.notice_for(account), sender) catch problem {
@@ -162,6 +192,17 @@ fn run(command: Command) -> u8 {
 }
 
 fn main() -> u8 {
+  // `send` only exits with 0 if every account in the assignments file has had its notice.
+  claim if result == 0 {
+    not cli.read<Command> returned :send(_, _, _) or any inputs.read_assignments returned assigned {
+      if assigned is some(day) { has_mailed_everyone(day) }
+    }
+  }
+
+  // Nothing is mailed by another command, or by a run that says that it couldn't start.
+  claim if result == 2 { mailing.deliver never called }
+  claim before mailing.deliver(_, _) { cli.read<Command> returned :send(_, _, _) }
+
   command = cli.read<Command>("notices") catch e { return cli.report(e) }
   run(command) catch refused {
     report.warn(refused.message)

@@ -3,13 +3,30 @@ import system
 import ./mailing { Outcome }
 import ./stock { Code }
 
-pub type Report { accounts: Size, sent: Int = 0, sent_earlier: Int = 0, troubled: Int = 0 }
+pub type Report {
+  pub readonly accounts: Size,
+  pub readonly sent: Int = 0,
+  pub readonly sent_earlier: Int = 0,
+  pub readonly troubled: Int = 0,
+}
 
 pub fn Report.new(accounts: Size) -> Report { Report { accounts } }
 
-pub fn warn(message: Str) { Log.line("notices: {system.unquoted_line(message)}") }
+pub fn warn(message: Str) {
+  claim Log.line called
+
+  Log.line("notices: {system.unquoted_line(message)}")
+}
 
 pub fn Report.add(edit self, account: Code, outcome: Outcome) {
+  // An account counts once, and the clerk is warned unless it has had its notice.
+  claim @accounts == old @accounts
+  claim @sent == old @sent + Int(outcome is :sent)
+  claim @sent_earlier == old @sent_earlier + Int(outcome is :sent_earlier)
+  claim @troubled == old @troubled + Int(outcome is not :sent | :sent_earlier)
+  claim (warn called) == (outcome is not :sent | :sent_earlier)
+  claim before warn(message) { message.starts_with("{account}: ") }
+
   trouble = match outcome {
     :sent => {
       Console.print("{account}: sent")
