@@ -19,7 +19,17 @@ pub table Problem   | message: Str {
   too_many_shares   | "a number of shares is too large"
 }
 
+// A row has this address, and no row has another.
+spec fn is_address(address: smtp.Address, positions: [Position]) -> Bool {
+  (any row in positions { row.email == address.as_str() }) and every row in positions {
+    row.email.is_empty() or row.email.equals_no_case_ascii(address.as_str())
+  }
+}
+
 fn address_in(positions: [Position]) -> smtp.Address {
+  claim if succeeds { is_address(result, positions) }
+  claim if fails problem { problem.is_true_of([], positions) }
+
   emails = positions.map(position => position.email).filter(email => not email.is_empty())
   first = emails.first() else fail Problem.no_email
   if not emails.all(email => email.equals_no_case_ascii(first)) { fail Problem.several_emails }
@@ -35,8 +45,13 @@ spec fn is_position(shares: Shares, symbol: Code, positions: [Position]) -> Bool
       or any row in positions { row.holding is some(held) and held.symbol == symbol })
 }
 
+spec fn rows_holding(symbol: Code, positions: [Position]) -> Int {
+  positions.count(row => row.holding is some(held) and held.symbol == symbol)
+}
+
 fn prior_position(symbol: Code, positions: [Position]) -> Shares {
   claim if succeeds { is_position(result, symbol, positions) }
+  claim fails == (rows_holding(symbol, positions) > 1)
 
   var found: Shares? = none
   for at, position in positions {
@@ -53,6 +68,53 @@ fn prior_position(symbol: Code, positions: [Position]) -> Shares {
   found else 0
 }
 
+spec fn in_stock(symbol: Code, assignments: [Assignment]) -> [Assignment] {
+  assignments.filter(one => one.series.symbol == symbol)
+}
+
+// Each assigned stock is listed once, with just its own assignments, and no other stock is.
+pub spec fn Notice.lists_exactly(self, assignments: [Assignment]) -> Bool {
+  (every one in assignments {
+    any listed in @stocks { listed.symbol == one.series.symbol }
+  })
+    and (every later in 0..@stocks.size {
+      every earlier in 0..later { @stocks[earlier].symbol != @stocks[later].symbol }
+    })
+    and every listed in @stocks {
+      listed.assignments.size > 0 and listed.assignments == in_stock(listed.symbol, assignments)
+    }
+}
+
+// The address is the one in these rows, and each stock's figures start from its position there.
+pub spec fn Notice.starts_from(self, positions: [Position]) -> Bool {
+  is_address(@address, positions) and every listed in @stocks {
+    is_position(listed.movement.prior, listed.symbol, positions)
+      and listed.movement.follows_from(listed.assignments)
+  }
+}
+
+spec fn Problem.is_true_of(self, assignments: [Assignment], positions: [Position]) -> Bool {
+  match self {
+    :no_positions => positions.size == 0
+    :no_email => every row in positions { row.email.is_empty() }
+    :several_emails => any row in positions {
+      any other in positions {
+        row.email != "" and other.email != "" and not row.email.equals_no_case_ascii(other.email)
+      }
+    }
+    :invalid_email => any row in positions {
+      row.email != "" and smtp.Address.parse(row.email) is none
+    }
+    :repeated_position => any one in assignments { rows_holding(one.series.symbol, positions) > 1 }
+    :too_many_shares => any one in assignments {
+      any prior: Shares {
+        is_position(prior, one.series.symbol, positions)
+          and stock.is_too_large(prior.units, in_stock(one.series.symbol, assignments))
+      }
+    }
+  }
+}
+
 // Takes one account's rows from each file.
 pub fn prepare(
   date: time.Date,
@@ -61,28 +123,23 @@ pub fn prepare(
   positions: [Position],
 ) -> Notice {
   claim if succeeds { result.date == date and result.account == account }
+  claim if succeeds { result.lists_exactly(assignments) }
+  claim if succeeds { result.starts_from(positions) }
 
-  // No assignment is left out.
-  claim if succeeds {
-    every one in assignments {
-      any listed in result.stocks { listed.symbol == one.series.symbol }
-    }
-  }
-
-  // Each stock lists just its own assignments, and its figures start from the account's position.
-  claim if succeeds {
-    every listed in result.stocks {
-      listed.assignments == assignments.filter(one => one.series.symbol == listed.symbol)
-        and is_position(listed.movement.prior, listed.symbol, positions)
-        and listed.movement.follows_from(listed.assignments)
-    }
-  }
+  // An account is only held for the reason that's given, so good rows always get a notice.
+  claim if fails problem { problem.is_true_of(assignments, positions) }
 
   if positions.is_empty() { fail Problem.no_positions }
   address = address_in(positions)
   var stocks = List<Stock>()
   for symbol, assigned in assignments.group_by(one => one.series.symbol) {
-    movement = stock.move(prior_position(symbol, positions), assigned) catch TooManyShares(_) {
+    prove assigned == in_stock(symbol, assignments) and assigned.size > 0
+    prove assigned[0].series.symbol == symbol and assignments.has(assigned[0])
+    prove any one in assignments { one.series.symbol == symbol }
+    prior = prior_position(symbol, positions)
+    movement = stock.move(prior, assigned) catch TooManyShares(_) {
+      prove stock.is_too_large(prior.units, in_stock(symbol, assignments))
+      prove Problem.too_many_shares.is_true_of(assignments, positions)
       fail Problem.too_many_shares
     }
 

@@ -54,9 +54,17 @@ pub fn Assignment.shares(self) -> Shares {
   Shares.units(whole.checked_mul(one_share.units) else fail TooManyShares {})
 }
 
+pub spec fn is_too_large(prior: Int, assignments: [Assignment]) -> Bool {
+  calls = shares_under(assignments, :call) * 1_000_000
+  puts = shares_under(assignments, :put) * 1_000_000
+  max(calls, puts) > Int.max_value()
+    or not Int.min_value() <= prior - calls + puts <= Int.max_value()
+}
+
 // Adds up the assignments of one stock. A call delivers shares, and a put receives them.
 pub fn move(prior: Shares, assignments: [Assignment]) -> Movement {
   claim if succeeds { result.prior == prior and result.follows_from(assignments) }
+  claim fails == is_too_large(prior.units, assignments)
 
   // Nobody who holds enough shares to meet every call is told that they're short.
   claim if succeeds and prior.units >= shares_under(assignments, :call) * 1_000_000 {
