@@ -58,12 +58,62 @@ fn listing_order(assignment: Assignment) -> (Code, time.Date, Int, Strike, Count
   (symbol, expiry, Int(right), strike, assignment.contract_size, assignment.contracts)
 }
 
+spec fn AssignmentRow.assignment(self) -> Assignment? {
+  symbol = try stock.read_code(@symbol)
+  series = Series { symbol, expiry: @expiry, right: @right, strike: @strike }
+  Assignment { series, contracts: @contracts, contract_size: @contract_size }
+}
+
+// What the rows that have been decoded so far assign to this account.
+spec fn assigned_to(account: Code) -> [Assignment] {
+  csv.Reader.decode<AssignmentRow>.calls.filter_map(
+    call => if call.result is some(row) and stock.read_code(row.account) == account {
+      row.assignment()
+    } else {
+      none
+    }
+  )
+}
+
 // Returns none if the file has a header and no rows. Each account's assignments are sorted, so that
 // its notice doesn't depend on the order of the rows.
 pub fn read_assignments(text: Str) -> Day? {
+  // No row is skipped. The two other calls of `next` find the header and the end of the file.
+  claim if succeeds {
+    last csv.Reader.next returned false
+      and csv.Reader.next.calls.size == csv.Reader.decode<AssignmentRow>.calls.size + 2
+  }
+
+  // Every row belongs to an account and to this day.
+  claim if succeeds {
+    every csv.Reader.decode<AssignmentRow> returned row {
+      stock.read_code(row.account) is not none
+        and row.assignment() is not none
+        and result?.date == row.trade_date
+    }
+  }
+
+  // An account has all of its own rows, and no others.
+  claim if succeeds and result is some(day) {
+    every account: Code {
+      is_permutation(day.by_account.get(account) else [], assigned_to(account))
+    }
+  }
+
+  claim if succeeds and result is some(day) {
+    every _, own in day.by_account { own.size > 0 }
+  }
+
   var rows = open_rows<AssignmentRow>(text)
   var date: time.Date? = none, by_account = Map<Code, List<Assignment>>()
   while rows.next() {
+    invariant every account: Code { (by_account.get(account) else []) == assigned_to(account) }
+    invariant every csv.Reader.decode<AssignmentRow> returned earlier {
+      stock.read_code(earlier.account) is not none
+        and earlier.assignment() is not none
+        and date == earlier.trade_date
+    }
+
     row = rows.decode<AssignmentRow>(trimmed)
     if date is some(first) and row.trade_date != first {
       fail BadRow { line: rows.line, problem: "trade_date isn't {first}, as on the earlier lines" }
@@ -82,10 +132,49 @@ pub fn read_assignments(text: Str) -> Day? {
   Day { date: try date, by_account }
 }
 
+spec fn PositionRow.position(self) -> Position? {
+  email = @email else ""
+  if @symbol is none and @shares is none { return Position { email, holding: none } }
+  Position {
+    email,
+    holding: Holding { symbol: try stock.read_code(try @symbol), shares: try @shares },
+  }
+}
+
+// This account's positions, in the rows that have been decoded so far.
+spec fn held_by(account: Code) -> [Position] {
+  csv.Reader.decode<PositionRow>.calls.filter_map(
+    call => if call.result is some(row) and stock.read_code(row.account) == account {
+      row.position()
+    } else {
+      none
+    }
+  )
+}
+
 // Returns each account's rows.
 pub fn read_positions(text: Str) -> Map<Code, List<Position>> {
+  // No row is skipped. The two other calls of `next` find the header and the end of the file.
+  claim if succeeds {
+    last csv.Reader.next returned false
+      and csv.Reader.next.calls.size == csv.Reader.decode<PositionRow>.calls.size + 2
+  }
+
+  // Every row belongs to an account, which has all of its own rows and no others.
+  claim if succeeds {
+    every csv.Reader.decode<PositionRow> returned row {
+      stock.read_code(row.account) is not none and row.position() is not none
+    }
+  }
+
+  claim if succeeds {
+    every account: Code { (result.get(account) else []) == held_by(account) }
+  }
+
   var rows = open_rows<PositionRow>(text), by_account = Map<Code, List<Position>>()
   while rows.next() {
+    invariant every account: Code { (by_account.get(account) else []) == held_by(account) }
+
     row = rows.decode<PositionRow>(trimmed)
     account = code_in(row.account, "account", rows.line)
     holding: Holding? = match (row.symbol, row.shares) {

@@ -25,6 +25,25 @@ test "assignments are gathered by account, whatever their case, spacing and orde
   expect (first.contracts, first.contract_size, second.series.symbol) == (3, 150, "XYZ")
 }
 
+test "two rows are listed in the same order, whichever comes first in the file" {
+  (was, now) = each(
+    ("XYZ", "ABC"),
+    ("01-15", "02-19"),
+    ("call", "put"),
+    (",50,", ",45,"),
+    (",2,", ",3,"),
+    (",100", ",150"),
+  )
+  other_row = good_row.replace(was, now)
+  expect read_assignments(header + good_row + other_row)
+    == read_assignments(header + other_row + good_row)
+}
+
+test "a row that repeats another counts twice" {
+  day = read_assignments(header + good_row + good_row) else panic("it has rows")
+  expect day.by_account.get("A1")?.size == 2
+}
+
 test "a day with no assignments still needs its header" {
   expect read_assignments(header) is none
   expect assignments_problem(each("", "transfer failed\n"))
@@ -70,6 +89,11 @@ test "a blank or unreadable number of shares isn't taken for zero" {
   expect positions_problem(each("A1,a@x.test,XYZ,", "A1,a@x.test,,5"))
     == "line 2: give both symbol and shares, or neither"
   expect positions_problem("A1,a@x.test,XYZ,{each("ten", "1,000", "0.0000001")}").contains("line 2")
+}
+
+test "nor is a row that's cut short, or that names no account" {
+  row = each("A1,a@x.test", "A1,a@x.test,XYZ", ",a@x.test,XYZ,5", "A1,a@x.test,É,5")
+  expect positions_problem(row).contains("line 2")
 }
 
 test "damaged input is read or refused, and never panics" (position: u16, new_byte: u8?) {

@@ -192,6 +192,18 @@ fn run(command: Command) -> u8 {
 }
 
 fn main() -> u8 {
+  // Each notice is made from the rows that the two files have for its own account.
+  claim before mailing.deliver(given, _) {
+    (any inputs.read_assignments returned some(day) {
+      given.date == day.date
+        and day.by_account.get(given.account) is some(own)
+        and given.lists_exactly(own)
+    })
+      and any inputs.read_positions returned accounts {
+        accounts.get(given.account) is some(own) and given.starts_from(own)
+      }
+  }
+
   // `send` only exits with 0 if every account in the assignments file has had its notice.
   claim if result == 0 {
     not cli.read<Command> returned :send(_, _, _) or any inputs.read_assignments returned assigned {

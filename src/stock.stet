@@ -27,7 +27,12 @@ fn is_code(text: Str) -> Bool {
   not text.is_empty() and text.bytes.all(byte => byte is ' '..='~' and byte is not 'a'..='z')
 }
 
-pub fn read_code(text: Str) -> Code? { Code.of(text.trim().upper_ascii()) }
+pub fn read_code(text: Str) -> Code? {
+  // Two accounts are only taken for one if they differ in nothing but case and outer spaces.
+  claim if result is some(code) { code.equals_no_case_ascii(text.trim()) }
+
+  Code.of(text.trim().upper_ascii())
+}
 
 // The whole shares that these assignments move in one direction.
 spec fn shares_under(assignments: [Assignment], right: Right) -> Int {
