@@ -55,6 +55,19 @@ pub fn notice_id(notice: Notice) -> Text {
 }
 
 fn message(notice: Notice, id: Str, sender: smtp.Address) -> Text {
+  // The message is one mail, with this notice's words, for its address and no other.
+  claim smtp.Mail.write.calls.size == 1
+  claim any smtp.Mail.write(mail, now, _, _) returned _ {
+    result == mail.full_text(now, id)
+      and mail.to.map(one => one.address) == [notice.address]
+      and mail.cc == []
+      and mail.bcc == []
+      and mail.attachments == []
+      and mail.html is none
+      and mail.subject == wording.subject(notice)
+      and mail.text == wording.body(notice)
+  }
+
   mail = smtp.Mail {
     sender: smtp.Mailbox { name: "", address: sender },
     to: [smtp.Mailbox { name: "", address: notice.address }],
@@ -81,9 +94,17 @@ pub fn deliver(notice: Notice, sender: smtp.Address) -> Outcome {
   // A notice only goes to its own account's address.
   claim before Relay.offer(account, to, _) { account == notice.account and to == notice.address }
 
+  // What goes is this notice, under the id that the logs get.
+  claim before Relay.offer(_, _, text) {
+    last message(notice, notice_id(notice), sender) returned text
+  }
+
+  claim before Logs.record(account, _, id) { account == notice.account and id == notice_id(notice) }
+
   // It only goes if it's owed, and only once the logs would stop a rerun from sending it again.
   claim before Relay.commit(account) {
     not Relay.commit called
+      and last Relay.offer(account) returned :ready
       and Logs.status(account) returned :owed
       and Logs.record(account, :started) returned :saved
   }

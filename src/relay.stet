@@ -43,6 +43,14 @@ pub fn SmtpRelay.new(route: Route) -> SmtpRelay { SmtpRelay { route, state: :dis
 
 pub SmtpRelay is Relay {
   fn offer(edit self, account: Code, to: smtp.Address, message: Str) -> Relay.offer {
+    // This message is written, for this address alone, and isn't completed.
+    claim before smtp.Client.write_data(client, written, _) {
+      written == message and client.envelope_to() == [to]
+    }
+
+    claim if result is :ready { last smtp.Client.write_data returned true }
+    claim smtp.Client.end_data never called
+
     // Relays limit how many messages a connection may carry, so a failure here gets a new one.
     if replace(edit @state, :disconnected) is :idle(idle) {
       var reused = take idle
@@ -64,6 +72,11 @@ pub SmtpRelay is Relay {
 
   fn commit(edit self, account: Code) -> Relay.commit {
     claim if result is :accepted { last smtp.Client.read returned :sent }
+
+    // A refusal lets the next run send it again, so it takes a 4xx or a 5xx from the relay.
+    claim if result is :refused(_) {
+      any smtp.Client.read(client, _, _) returned :failed(:refused) { 400 <= client.code <= 599 }
+    }
 
     :offered(offered, waiting) =
       replace(edit @state, :disconnected) else panic("a message is offered before it's committed")
@@ -195,7 +208,7 @@ fn Session.trouble(self, failure: smtp.Failure) -> Trouble {
   reply = "{@client.code} {@client.last_reply_text}"
   match failure {
     // The text of this reply might repeat the password.
-    :refused if @client.stage() is :sign_in => :refused("{@client.code} to the login")
+    :refused if @client.stage() is :sign_in => :no_answer("{@client.code} to the login")
 
     // Only a 4xx or a 5xx says for sure that the relay didn't take the message.
     :refused if 400 <= @client.code <= 599 => :refused(reply)
