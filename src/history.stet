@@ -24,7 +24,25 @@ pub fn History.new() -> History { History { statuses: Map() } }
 
 pub fn History.status(self, account: Code) -> Status { @statuses.get(account) else :owed }
 
+pub spec fn Status.after(self, event: Event, notice_id: Text) -> Status {
+  if self is :sent(_) { return self }
+  match event {
+    :started => :unconfirmed(notice_id)
+    :accepted | :found => :sent(notice_id)
+    :refused | :lost => :owed
+  }
+}
+
+pub spec fn Status.after_all(self, account: Code, entries: [Entry]) -> Status {
+  entry = entries.last() else return self
+  earlier = @after_all(account, entries[..entries.size - 1])
+  if entry.account == account { earlier.after(entry.event, entry.notice_id) } else { earlier }
+}
+
 pub fn History.apply(edit self, entry: Entry) {
+  claim @status(entry.account)
+    == (old self).status(entry.account).after(entry.event, entry.notice_id)
+
   // Nothing makes a sent notice owed again, and only a sure "no" does that to one that may have
   // gone.
   claim if (old self).status(entry.account) is :sent(_) { @status(entry.account) is :sent(_) }

@@ -18,11 +18,30 @@ pub data CannotOpen { message: Text }
 // It holds both files' locks, so only one run at a time works on a day.
 pub unique type LogFiles { attempts: io.Appender, sent: io.Appender, history: History }
 
+fn attempts_path(folder: Path, date: time.Date) -> Path { "{folder}/{date}.attempts" }
+fn sent_path(folder: Path, date: time.Date) -> Path { "{folder}/{date}.sent" }
+
 // The folder is never created, since a mistyped name would then send every notice again.
 pub fn open(folder: Path, date: time.Date) -> LogFiles {
+  claim if succeeds {
+    result.attempts.file.name == attempts_path(folder, date).display()
+      and result.sent.file.name == sent_path(folder, date).display()
+  }
+
+  // A run starts from every entry that's read from the two logs.
+  claim if succeeds {
+    history.read_log.calls.size == 2
+      and history.read_log.calls[0].result is some(first)
+      and history.read_log.calls[1].result is some(second)
+      and every account: Code {
+        result.history.status(account)
+          == Status.owed.after_all(account, first.entries).after_all(account, second.entries)
+      }
+  }
+
   var known = History.new()
-  attempts = open_log("{folder}/{date}.attempts", edit known)
-  sent = open_log("{folder}/{date}.sent", edit known)
+  attempts = open_log(attempts_path(folder, date), edit known)
+  sent = open_log(sent_path(folder, date), edit known)
   LogFiles { attempts, sent, history: known }
 }
 
@@ -40,19 +59,80 @@ fn open_log(path: Path, edit known: History) -> io.Appender {
 
 // Applies a log's entries, and leaves it ready for the next one.
 fn replay(take log: io.Appender, edit known: History) -> io.Appender {
+  claim if succeeds {
+    any history.read_log(bytes) returned contents {
+      io.File.read_all returned bytes and every account: Code {
+        known.status(account) == (old known).status(account).after_all(account, contents.entries)
+      }
+    }
+  }
+
+  claim if succeeds { result.synced_size == result.size }
+
   bytes = log.file.read_all()
   contents = history.read_log(bytes)
-  for entry in contents.entries { known.apply(entry) }
+  for at, entry in contents.entries {
+    invariant every account: Code {
+      known.status(account)
+        == (old known).status(account).after_all(account, contents.entries[..at])
+    }
+
+    known.apply(entry)
+  }
+
   log.cut_to(contents.size)
   if contents.size > 0 and bytes[contents.size - 1] != '\n' { log.add("\n") }
   log.sync()  // A run that was killed may have left an entry that isn't on the disk yet.
   log
 }
 
+spec fn has_saved(log: io.Appender, added: [u8]) -> Bool {
+  log.added == added and log.synced_size == log.size
+}
+
 pub LogFiles is Logs {
-  fn status(self, account: Code) -> Status { @history.status(account) }
+  fn status(self, account: Code) -> Status {
+    claim result == @history.status(account)
+
+    @history.status(account)
+  }
 
   fn record(edit self, account: Code, event: Event, notice_id: Str) -> Logs.record {
+    // Once it's saved, `status` answers accordingly. No other answer changes.
+    claim every asked: Code {
+      was = (old @history).status(asked)
+      @history.status(asked)
+        == if asked == account and result is :saved { was.after(event, notice_id) } else { was }
+    }
+
+    // A notice that went, or may have, isn't owed.
+    claim if result is :saved and event is :started | :accepted | :found {
+      @history.status(account) is not :owed
+    }
+
+    // The sent log gets an acceptance, and nothing else.
+    claim before io.Appender.add(log, _) {
+      log.file.name
+        == if event is :accepted { old @sent.file.name } else { old @attempts.file.name }
+    }
+
+    claim if event is :accepted {
+      @attempts.added == old @attempts.added
+    } else {
+      @sent.added == old @sent.added
+    }
+
+    claim if result is :saved {
+      any history.Entry.line(entry) returned line {
+        (entry.account, entry.event, entry.notice_id) == (account, event, notice_id)
+          and if event is :accepted {
+            has_saved(@sent, old @sent.added + line)
+          } else {
+            has_saved(@attempts, old @attempts.added + line)
+          }
+      }
+    }
+
     claim if result is :saved { last io.Appender.sync returned _ }
 
     entry = history.Entry { account, event, notice_id, at: Clock.now() }

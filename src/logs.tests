@@ -24,6 +24,44 @@ test "what's recorded survives a power cut, and belongs to one day" {
   expect io.read_text("log/2027-01-06.sent").lines().map(line => line.cut('\t').0) == ["A"]
 }
 
+fn events_in(path: Path) -> List<Text> {
+  io.read_text(path).lines().map(line => copy line.split('\t').get(1) else "")
+}
+
+test "an entry counts at once, and only an acceptance goes in the sent log" {
+  (event, status): (Event, Status) = each(
+    (:started, :unconfirmed("second")),
+    (:accepted, :sent("second")),
+    (:found, :sent("second")),
+    (:refused, :owed),
+    (:lost, :owed),
+  )
+  record_in_new_run("A", :started)
+  with Logs = open("log", date) {
+    expect Logs.record("A", event, "second") == :saved
+    expect (Logs.status("A"), Logs.status("B")) == (status, :owed)
+  }
+
+  expect status_in_new_run("A") == status
+  (sent, attempts) = (events_in("log/2027-01-06.sent"), events_in("log/2027-01-06.attempts"))
+  if event is :accepted {
+    expect sent == ["accepted"] and attempts == ["started"]
+  } else {
+    expect sent.is_empty() and attempts == ["started", event.name]
+  }
+}
+
+test "an entry that the disk refuses doesn't count" {
+  record_in_new_run("A", :started)
+  with Logs = open("log", date) {
+    Fs.failing_changes = [each(0, 1)]
+    expect Logs.record("A", :lost, "id") is :failed(_)
+    expect Logs.status("A") == :unconfirmed("id")
+  }
+
+  expect status_in_new_run("A") == :unconfirmed("id")
+}
+
 test "an entry can follow an unfinished line" {
   record_in_new_run("A", :accepted)
   whole = io.read_text("log/2027-01-06.sent")

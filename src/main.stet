@@ -43,6 +43,7 @@ Settle is cli.Cli { log as "--log FOLDER", finding as "--as" }
 // Nothing is mailed or logged except by these two, so their claims hold for the whole program.
 claim never uses Relay except [mailing.deliver]
 claim never uses Logs.record except [mailing.deliver, mailing.settle]
+claim never uses files except [files.read, logs.open, Logs.record]
 
 const all_done: u8 = 0
 const needs_attention: u8 = 1
@@ -88,15 +89,6 @@ fn preview(batch: Batch) -> u8 {
   exit_code
 }
 
-// `deliver` only answers in these two ways if the logs have the account's notice as sent.
-spec fn has_mailed_everyone(day: Day) -> Bool {
-  every account, _ in day.by_account {
-    any mailing.deliver(given, _) returned outcome {
-      given.account == account and outcome is :sent | :sent_earlier
-    }
-  }
-}
-
 spec fn has_relay_or_log_failed() -> Bool {
   (any Relay.offer returned answer { answer is not :ready | :refused(_) })
     or (any Relay.commit returned answer { answer is not :accepted | :refused(_) })
@@ -104,8 +96,15 @@ spec fn has_relay_or_log_failed() -> Bool {
 }
 
 fn send_all(batch: Batch, sender: smtp.Address) -> Report {
+  // The report only counts everyone if the logs have each account's notice as sent.
   claim result.accounts == batch.day.by_account.size
-  claim if result.sent + result.sent_earlier == result.accounts { has_mailed_everyone(batch.day) }
+  claim if result.sent + result.sent_earlier == result.accounts {
+    every account, _ in batch.day.by_account {
+      any mailing.deliver(given, _) returned outcome {
+        given.account == account and outcome is :sent | :sent_earlier
+      }
+    }
+  }
 
   // One account's trouble holds up no other: each is reported on, and is tried if it has a notice.
   claim has_relay_or_log_failed()
@@ -136,7 +135,20 @@ fn open_logs(folder: Path, date: time.Date) -> logs.LogFiles {
   logs.open(folder, date) catch e { fail Refused { message: e.message } }
 }
 
+// `send_all`'s claims say what this means for each account.
+spec fn has_mailed_everyone(day: Day) -> Bool {
+  any send_all(batch, _) returned progress {
+    identical(batch.day, day) and progress.sent + progress.sent_earlier == progress.accounts
+  }
+}
+
 fn send(batch: Batch, log_folder: Path, route: Route) -> u8 {
+  claim before logs.open(folder, date) { folder == log_folder and date == batch.day.date }
+  claim if fails { mailing.deliver never called }
+  claim if succeeds {
+    result == 1 or (result == 0 and has_mailed_everyone(batch.day))
+  }
+
   files = open_logs(log_folder, batch.day.date)
   var smtp_relay = SmtpRelay.new(route)
   progress = with Logs = take files, Relay = edit smtp_relay { send_all(batch, route.sender) }
@@ -146,6 +158,8 @@ fn send(batch: Batch, log_folder: Path, route: Route) -> u8 {
 }
 
 fn settle(log_folder: Path, date: time.Date, name: Str, finding: mailing.Finding) -> u8 {
+  claim if succeeds { result == 0 and mailing.settle returned _ }
+
   account = stock.read_code(name) else fail Refused { message: "that isn't an account" }
   with Logs = open_logs(log_folder, date) {
     mailing.settle(account, finding) catch failure {
