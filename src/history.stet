@@ -75,11 +75,82 @@ fn read_entry(line: [u8]) -> Entry? {
   }
 }
 
+// What `Entry.line` writes is one line, and the next run reads the same event from it.
+pub proof fn an_entry_reads_back(entry: Entry) {
+  require not entry.notice_id.has('\t') and not entry.notice_id.has('\n')
+  require 0 <= entry.at.ms() <= 253_402_300_799_999  // That's up to the end of the year 9999.
+  require entry.line() returns _
+
+  claim entry.line().parts('\n') is [line, rest]
+    and rest.size == 0
+    and read_entry(line) is some(found)
+    and (found.account, found.event, found.notice_id)
+      == (entry.account, entry.event, entry.notice_id)
+
+  (account, event, id, at) = (
+    entry.account.bytes,
+    entry.event.name.bytes,
+    entry.notice_id.bytes,
+    time.format(entry.at).bytes,
+  )
+  text = account + ['\t'] + event + ['\t'] + id + ['\t'] + at
+  prove entry.line() == text + ['\n'] + []
+  prove not account.has('\t') and not account.has('\n')
+  prove not event.has('\t') and not event.has('\n')
+  prove not at.has('\t') and not at.has('\n')
+  prove not text.has('\n')
+  prove entry.line().parts('\n') == [text, []] by { parts_join(text, '\n', []) }
+  prove text.parts('\t') == [account, event, id, at] by {
+    parts_join(account, '\t', event)
+    parts_join(account + ['\t'] + event, '\t', id)
+    parts_join(account + ['\t'] + event + ['\t'] + id, '\t', at)
+  }
+
+  prove text[0] == account[0] and text[text.size - 1] == at[at.size - 1]
+  prove text.trim() == text
+  prove is_utf8(text)
+  prove account.trim() == account
+  prove entry.account.upper_ascii() == entry.account
+  prove stock.read_code(entry.account) == entry.account
+  prove Event.from_name(entry.event.name) == entry.event
+  prove time.parse(at) is not none
+}
+
 // A crash can leave the last line cut short, or with zeros in it. Nothing was done on the strength
 // of that line, so it's left out. Any other damage could hide a notice that went, so it fails.
 pub fn read_log(log: [u8]) -> Contents {
+  spec lines = log.parts('\n')
+
+  // Each line gives its entry, in order.
+  claim if succeeds {
+    result.entries.size <= lines.size
+      and every at, entry in result.entries { read_entry(lines[at]) == entry }
+  }
+
+  // Only an unreadable last line is left out, and only if it has no line break or has a zero.
+  claim if succeeds {
+    match lines[result.entries.size..] {
+      [] => result.size == log.size
+      [torn] => read_entry(torn) is none and result.size == log.size - torn.size
+      [torn, empty] => read_entry(torn) is none
+        and torn.has(0)
+        and empty.size == 0
+        and result.size == log.size - torn.size - 1
+      else => false
+    }
+  }
+
   var entries = List<Entry>(), rest = log
   while not rest.is_empty() {
+    invariant entries.size <= lines.size
+    invariant if entries.size == lines.size {
+      rest.size == 0
+    } else {
+      rest.parts('\n') == lines[entries.size..]
+    }
+
+    invariant every at, entry in entries { read_entry(lines[at]) == entry }
+
     (line, after) = rest.cut('\n')
     entry = read_entry(line) else {
       is_torn = if after is some(more) { more.is_empty() and line.has(0) } else { true }

@@ -50,6 +50,9 @@ pub fn notice_id(notice: Notice) -> Text {
     codec.hex(sha256.sha256(notice.address.as_str() + "\n" + wording.body(notice))[..12])
   )
 
+  // It can be a field of a log's line.
+  claim not result.has('\t') and not result.has('\n')
+
   digest = sha256.sha256("{notice.address.as_str()}\n{wording.body(notice)}")
   "{notice.date}-{codec.hex(digest[..12])}"
 }

@@ -1,7 +1,8 @@
 // What a day's assignments do to an account's position in one stock.
 import time
 
-// An account's number or a stock's symbol. It's in capitals, so that it has only one spelling.
+// An account's number or a stock's symbol. It's in capitals, with no spaces around it, so that it
+// has only one spelling.
 pub type Code = Text where is_code(it)
 
 // An account may hold a fraction of a share. A short position is below zero.
@@ -24,7 +25,10 @@ pub data Movement { prior: Shares, delivered: Shares, received: Shares, resultin
 const one_share: Shares = 1
 
 fn is_code(text: Str) -> Bool {
-  not text.is_empty() and text.bytes.all(byte => byte is ' '..='~' and byte is not 'a'..='z')
+  not text.is_empty()
+    and text[0] != ' '
+    and text[text.size - 1] != ' '
+    and text.bytes.all(byte => byte is ' '..='~' and byte is not 'a'..='z')
 }
 
 pub fn read_code(text: Str) -> Code? {
