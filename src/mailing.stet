@@ -126,6 +126,20 @@ pub fn deliver(notice: Notice, sender: smtp.Address) -> Outcome {
   claim not Logs.status(notice.account) returned :owed or Relay.offer called
   claim (result is :sent) == (Logs.record(notice.account, :accepted) returned :saved)
 
+  // It goes on to the end unless something fails, and the logs are told the relay's answer.
+  claim after Relay.offer returned :ready { Logs.record(event: :started) called }
+  claim after Logs.record(_, event, _) returned :saved {
+    event is not :started or Relay.commit called
+  }
+
+  claim after Relay.commit returned :accepted { Logs.record(event: :accepted) called }
+  claim after Relay.commit returned :refused(_) { Logs.record(event: :refused) called }
+
+  // The clerk is never told "not sent" of a notice that went, or may have.
+  claim (result is :sent | :sent_but_not_logged(_)) == (Relay.commit returned :accepted)
+  claim (result is :unconfirmed(_, _))
+    == any Relay.commit returned answer { answer is not :accepted | :refused(_) }
+
   // A rerun only passes over an account in silence if this very notice went.
   claim (result is :sent_earlier) == (Logs.status(notice.account) returned :sent(notice_id(notice)))
 
@@ -166,9 +180,10 @@ pub type NotSettled = not_unconfirmed | log_failed(reason: Text)
 // Records what the clerk learned at the relay. Even a found notice stays out of the sent log, which
 // holds only what this program saw the relay accept.
 pub fn settle(account: stock.Code, finding: Finding) {
-  claim before Logs.record(settled, event, _) {
+  claim succeeds == (Logs.record returned :saved)
+  claim before Logs.record(settled, event, settled_id) {
     settled == account
-      and Logs.status(account) returned :unconfirmed(_)
+      and Logs.status(account) returned :unconfirmed(settled_id)
       and event == if finding is :found { history.Event.found } else { :lost }
   }
 

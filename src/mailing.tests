@@ -52,7 +52,7 @@ test "so is one that couldn't reach the relay" {
 }
 
 test "a notice that got no answer is held" {
-  Relay.commit.answer_next(:unknown("hung up"))
+  Relay.commit.answer_next(each(:unknown("hung up"), :timed_out, :canceled, :malformed))
   :unconfirmed(id, _) = deliver_to("A") else panic("it got no answer")
   expect deliver_to("A") == :unconfirmed_earlier(id)
   expect Relay.commit.calls.size == 1

@@ -271,6 +271,20 @@ test "it's still named if its account's rows have since gone bad" with scenarios
   })
 }
 
+test "a finding that can't be saved isn't reported as settled" with scenarios {
+  with_tool(() => {
+    write_file("log/2027-01-06.attempts", "B200\tstarted\tthe-id\t2027-01-07T08:00:00Z\n")
+    scenarios.set_disk_fault(:full)
+    expect run_settle("B200", "lost") == CommandResult {
+      exit_code: 2,
+      stderr: "notices: log/2027-01-06.attempts: the disk is full\n",
+    }
+
+    scenarios.set_disk_fault(:ok)
+    expect run_send().exit_code == 1 and mail_counts() == [1, 0, 1]
+  })
+}
+
 test "settling can't bring about a second copy of a sent notice" with scenarios {
   with_tool(() => {
     _ = run_send()

@@ -71,7 +71,7 @@ pub SmtpRelay is Relay {
   }
 
   fn commit(edit self, account: Code) -> Relay.commit {
-    claim if result is :accepted { last smtp.Client.read returned :sent }
+    claim (result is :accepted) == (last smtp.Client.read returned :sent)
 
     // A refusal lets the next run send it again, so it takes a 4xx or a 5xx from the relay.
     claim if result is :refused(_) {
