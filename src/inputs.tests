@@ -51,7 +51,7 @@ test "a day with no assignments still needs its header" {
 }
 
 test "a file can't mix trading days" {
-  expect assignments_problem(header + good_row + good_row.replace("01-06", "01-05"))
+  expect assignments_problem(header + good_row + good_row.replace("01-06", each("01-05", "01-07")))
     == "line 3: trade_date isn't 2027-01-06, as on the earlier lines"
 }
 
@@ -83,6 +83,14 @@ test "positions may be short, fractional or absent, and other columns are ignore
     Position { email: "", holding: Holding { symbol: "ABC", shares: 7 } },
   ]
   expect accounts.get("B2") == [Position { email: "b@x.test", holding: none }]
+}
+
+test "spaces around a column's name or a cell don't matter" {
+  accounts =
+    read_positions("account , email , symbol , shares\nA1 , a@x.test , XYZ , 5\nB2, , , \n")
+  expect accounts.get("A1")
+    == [Position { email: "a@x.test", holding: Holding { symbol: "XYZ", shares: 5 } }]
+  expect accounts.get("B2") == [Position { email: "", holding: none }]
 }
 
 test "a blank or unreadable number of shares isn't taken for zero" {

@@ -79,9 +79,12 @@ test "a missing folder, a damaged log and a second run are refused" {
   io.make_folders("log")
   with Logs = open("log", date) {
     expect Logs.status("A") == :owed
+    asked_at = Clock.monotonic()
     expect open("log", date) fails CannotOpen {
       message: "another run is working on this trading day",
     }
+
+    expect Clock.monotonic() - asked_at < 1s
   }
 
   io.save("log/2027-01-06.sent", "junk\n")

@@ -58,6 +58,12 @@ test "a notice that got no answer is held" {
   expect Relay.commit.calls.size == 1
 }
 
+// The logs keep these ids. If they changed, a rerun after an upgrade would report every notice.
+test "a notice's id is its day and a hash of its address and its text" {
+  expect deliver_to("A") == :sent
+  expect Logs.status("A") == :sent("2027-01-06-8af208b34eb80cecc55c270d")
+}
+
 test "a notice doesn't go if its attempt can't be logged" {
   Logs.record.answer_next(:failed("full"))
   expect deliver_to("A") == :log_failed("full")

@@ -67,10 +67,21 @@ test "a preview prints the notices, and names the accounts that can't have one" 
   })
 }
 
+test "it goes on past such an account" with scenarios {
+  with_tool(() => {
+    write_file("positions.csv", sample_positions.replace("A100", "A101"))
+    printed = run_preview()
+    expect printed.exit_code == 1
+    expect printed.stdout.lines().filter(line => line.starts_with("To:"))
+      == ["To: bo@example.com", "To: cy@example.com"]
+  })
+}
+
 test "a day may have no assignments" with scenarios {
   with_tool(() => {
     write_file("assignments.csv", assignments_header)
     expect run_preview() == CommandResult { stdout: "There are no assignments.\n" }
+    expect run_send() == CommandResult { stdout: "There are no assignments.\n" }
   })
 }
 
@@ -169,6 +180,8 @@ test "each assigned account gets its notice, and a rerun sends nothing" with sce
     [ann, bo, _] = Checkpoint {}.outgoing_calls("MAIL") else panic("there are three")
     expect (ann.header("subject"), ann.body.replace("\r", "")) == (anns_subject, anns_body)
     expect (bo.header("subject"), bo.body.replace("\r", "")) == (bos_subject, bos_body)
+    expect (bo.header("from"), bo.header("to")) == ("ops@broker.test", "bo@example.com")
+    expect bo.header("auto-submitted") == "auto-generated"
   })
 }
 
@@ -339,6 +352,42 @@ test "and if the relay loses its answers" with scenarios {
     for _ in 0..2 { _ = run_send() }
     set_peer("smtp", :ok)
     catch_up()
+  })
+}
+
+test "a notice that's on its way can't be settled" with scenarios {
+  with_tool(() => {
+    set_peer("smtp", :slow(2s))
+    (sending, settling) = tasks.all(run_send, () => {
+      expect scenarios.becomes_true(1m, () => (read_file("log/2027-01-06.attempts") else "") != "")
+      expect sent_log().is_empty()
+      run_settle("A100", "lost")
+    })
+
+    expect settling == CommandResult {
+      exit_code: 2,
+      stderr: "notices: another run is working on this trading day\n",
+    }
+
+    expect sending.exit_code == 0 and mail_counts() == [1, 1, 1]
+  })
+}
+
+test "whatever fails while a notice is settled, it isn't sent twice" with scenarios {
+  set_time_limit(120s)
+  with_tool(() => {
+    _ = run_send()
+
+    // This is what a crash leaves, just after the relay has taken the last notice.
+    lines = (read_file("log/2027-01-06.sent") else "").lines().map(line => "{line}\n")
+    write_file("log/2027-01-06.sent", lines[..2].join(""))
+    settled = simulate(() => run_settle("C300", "found"))
+    rerun = run_send()
+    expect mail_counts() == [1, 1, 1] and sent_log() == ["A100", "B200"]
+    if settled.exit_code == 0 { expect rerun.exit_code == 0 }
+    if rerun.exit_code != 0 {
+      expect rerun.stderr.starts_with("notices: C300: may have been sent")
+    }
   })
 }
 

@@ -10,6 +10,8 @@ test position {
   1000      => "1,000"
 }
 
+expect position(Shares.units(Int.min_value())) == "-9,223,372,036,854.775808 (short)"
+
 const date = time.Date { year: 2027, month: 1, day: 6 }
 
 // Each right stands for one contract of one share.
