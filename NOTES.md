@@ -32,7 +32,8 @@
 - The flag looks at the whole day, so a put can cover a call. A short position that grows isn't
   flagged. A flagged notice's subject begins "Uncovered short stock".
 - If a rerun's files would change a sent notice or its address, the clerk is told, with exit code 1,
-  and no correction is mailed.
+  and no correction is mailed. So it is if an account whose notice went, or may have, is no longer in
+  the assignments file. A file with no rows names no day, so it's compared with nothing.
 - A notice that the relay refuses, even with a 5xx, is tried again by the next run.
 - The run stops if the relay can't be used, leaves a notice unconfirmed, or a log can't be written.
 - A notice that the clerk settles as found counts as sent, but isn't added to the sent log.

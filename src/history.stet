@@ -24,6 +24,12 @@ pub fn History.new() -> History { History { statuses: Map() } }
 
 pub fn History.status(self, account: Code) -> Status { @statuses.get(account) else :owed }
 
+pub fn History.accounts(self) -> List<Code> {
+  claim every account: Code { @status(account) is :owed or result.has(account) }
+
+  @statuses.keys()
+}
+
 pub spec fn Status.after(self, event: Event, notice_id: Text) -> Status {
   if self is :sent(_) { return self }
   match event {

@@ -9,6 +9,9 @@ import ./stock { Code }
 pub port Logs {
   status(account: Code) readonly -> Status
 
+  // The accounts that have any entry.
+  accounts() readonly -> List<Code>
+
   // `:saved` means that the entry will survive a power cut.
   record(account: Code, event: Event, notice_id: Str) keeps within forever -> saved | failed(Text)
 }
@@ -96,6 +99,8 @@ pub LogFiles is Logs {
 
     @history.status(account)
   }
+
+  fn accounts(self) -> List<Code> { @history.accounts() }
 
   fn record(edit self, account: Code, event: Event, notice_id: Str) -> Logs.record {
     // Once it's saved, `status` answers accordingly. No other answer changes.

@@ -98,6 +98,7 @@ spec fn has_relay_or_log_failed() -> Bool {
 fn send_all(batch: Batch, sender: smtp.Address) -> Report {
   // The report only counts everyone if the logs have each account's notice as sent.
   claim result.accounts == batch.day.by_account.size
+  claim result.sent + result.sent_earlier <= result.accounts
   claim if result.sent + result.sent_earlier == result.accounts {
     every account, _ in batch.day.by_account {
       any mailing.deliver(given, _) returned outcome {
@@ -131,6 +132,16 @@ fn send_all(batch: Batch, sender: smtp.Address) -> Report {
   progress
 }
 
+// A corrected file may leave out an account that an earlier run mailed, or may have.
+fn report_unassigned(day: Day, edit progress: Report) {
+  claim progress.sent == old progress.sent and progress.sent_earlier == old progress.sent_earlier
+  claim progress.accounts >= old progress.accounts
+
+  for account in Logs.accounts() {
+    if not day.by_account.has(account) { progress.add_unassigned(account, Logs.status(account)) }
+  }
+}
+
 fn open_logs(folder: Path, date: time.Date) -> logs.LogFiles {
   logs.open(folder, date) catch e { fail Refused { message: e.message } }
 }
@@ -151,7 +162,12 @@ fn send(batch: Batch, log_folder: Path, route: Route) -> u8 {
 
   files = open_logs(log_folder, batch.day.date)
   var smtp_relay = SmtpRelay.new(route)
-  progress = with Logs = take files, Relay = edit smtp_relay { send_all(batch, route.sender) }
+  progress = with Logs = take files, Relay = edit smtp_relay {
+    var so_far = send_all(batch, route.sender)
+    report_unassigned(batch.day, edit so_far)
+    so_far
+  }
+
   smtp_relay.close()
   Console.print("{batch.day.date}: {progress.summary()}")
   if progress.is_complete() { all_done } else { needs_attention }

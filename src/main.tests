@@ -298,6 +298,40 @@ test "a finding that can't be saved isn't reported as settled" with scenarios {
   })
 }
 
+test "a notice that went, or may have, is named if its account has left the file" with scenarios {
+  with_tool(() => {
+    how_to_settle = "Look for message the-id at the relay, then use settle"
+    (event, warning): (Text, Text) = each(
+      ("found", "sent earlier, from files that said something else. It won't be resent"),
+      ("started", "may have been sent by an earlier run. {how_to_settle}"),
+    )
+    write_file(
+      "log/2027-01-06.attempts",
+      "D400\t{event}\tthe-id\t2027-01-07T08:00:00Z\nE500\trefused\tid\t2027-01-07T08:00:01Z\n",
+    )
+    expect run_send() == CommandResult {
+      exit_code: 1,
+      stdout: "A100: sent\nB200: sent\nC300: sent\n"
+        + "2027-01-06: 3 sent, 0 sent earlier, 1 to look into\n",
+      stderr: "notices: D400: {warning}\n",
+    }
+  })
+}
+
+test "so the clerk hears of an assignment that has moved to another account" with scenarios {
+  with_tool(() => {
+    _ = run_send()
+    write_file("assignments.csv", sample_assignments.replace("B200", "D400"))
+    expect run_send() == CommandResult {
+      exit_code: 1,
+      stdout: "D400: sent\n2027-01-06: 1 sent, 2 sent earlier, 1 to look into\n",
+      stderr: "notices: B200: sent earlier, from files that said something else. It won't be resent\n",
+    }
+
+    expect mail_counts() == [1, 1, 1]
+  })
+}
+
 test "settling can't bring about a second copy of a sent notice" with scenarios {
   with_tool(() => {
     _ = run_send()

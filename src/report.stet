@@ -1,5 +1,6 @@
 // Tells the clerk how each account fared, as the run goes.
 import system
+import ./history { Status }
 import ./mailing { Outcome }
 import ./stock { Code }
 
@@ -49,6 +50,22 @@ pub fn Report.add(edit self, account: Code, outcome: Outcome) {
 
   warn("{account}: {trouble}")
   @troubled += 1
+}
+
+// Adds an account that's in the logs, but isn't one of those that were assigned.
+pub fn Report.add_unassigned(edit self, account: Code, status: Status) {
+  claim @sent == old @sent and @sent_earlier == old @sent_earlier
+  claim @accounts == old @accounts + Int(status is not :owed)
+  claim (warn called) == (status is not :owed)
+
+  outcome: Outcome = match status {
+    :owed => return
+    :unconfirmed(id) => :unconfirmed_earlier(id)
+    :sent(_) => :changed_since_sent
+  }
+
+  @accounts += 1
+  @add(account, outcome)
 }
 
 fn how_to_settle(id: Str) -> Text { "Look for message {id} at the relay, then use settle" }
