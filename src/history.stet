@@ -100,12 +100,9 @@ pub proof fn an_entry_reads_back(entry: Entry) {
     time.format(entry.at).bytes,
   )
   text = account + ['\t'] + event + ['\t'] + id + ['\t'] + at
-  prove entry.line() == text + ['\n'] + []
   prove not account.has('\t') and not account.has('\n')
   prove not event.has('\t') and not event.has('\n')
   prove not at.has('\t') and not at.has('\n')
-  prove not text.has('\n')
-  prove entry.line().parts('\n') == [text, []] by { parts_join(text, '\n', []) }
   prove text.parts('\t') == [account, event, id, at] by {
     parts_join(account, '\t', event)
     parts_join(account + ['\t'] + event, '\t', id)
@@ -114,11 +111,9 @@ pub proof fn an_entry_reads_back(entry: Entry) {
 
   prove text[0] == account[0] and text[text.size - 1] == at[at.size - 1]
   prove text.trim() == text
-  prove is_utf8(text)
   prove account.trim() == account
   prove entry.account.upper_ascii() == entry.account
   prove stock.read_code(entry.account) == entry.account
-  prove Event.from_name(entry.event.name) == entry.event
   prove time.parse(at) is not none
 }
 

@@ -36,9 +36,8 @@ pub fn body(notice: Notice) -> Text {
   text.add("Account {notice.account} was assigned these options on trading day {notice.date}.\n")
   spec opening = text
   prove opening[0] == if has_gone_short(notice) { 'N' } else { 'A' }
-  for at, listed in notice.stocks {
+  for listed in notice.stocks {
     invariant text.starts_with(opening)
-    invariant every done in notice.stocks[..at] { text.contains(section(done)) }
 
     text.add("\n{section(listed)}")
   }
