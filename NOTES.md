@@ -23,8 +23,8 @@
 - The trading day is the file's `trade_date`, and never the clock's. A file with two dates is refused.
 - One unreadable row in either file stops the run before anything is sent.
 - An account is held, and the others are mailed, if it isn't in the positions file, hasn't exactly
-  one valid ASCII email address, has two rows for an assigned stock, or has a share count beyond
-  about nine trillion.
+  one valid ASCII email address, has two rows for an assigned stock, or has assignments that take a
+  share count beyond about nine trillion. A position that's already beyond that is an unreadable row.
 - A stock that has no row in an account's positions starts from zero. Shares may have six decimal
   places, and strikes three.
 - Accounts and symbols are printable ASCII. Their case and the spaces around them don't matter.
@@ -32,8 +32,8 @@
 - The flag looks at the whole day, so a put can cover a call. A short position that grows isn't
   flagged. A flagged notice's subject begins "Uncovered short stock".
 - If a rerun's files would change a sent notice or its address, the clerk is told, with exit code 1,
-  and no correction is mailed. So it is if an account whose notice went, or may have, is no longer in
-  the assignments file. A file with no rows names no day, so it's compared with nothing.
+  and no correction is mailed. The same goes for an account whose notice went, or may have, and that's
+  no longer in the assignments file. A file with no rows names no day, so it's compared with nothing.
 - A notice that the relay refuses, even with a 5xx, is tried again by the next run.
 - The run stops if the relay can't be used, leaves a notice unconfirmed, or a log can't be written.
 - A notice that the clerk settles as found counts as sent, but isn't added to the sent log.

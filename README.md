@@ -43,20 +43,48 @@ In the log folder, `DATE.sent` has a line for each notice that the relay accepte
 each notice that was about to go, the relay's late refusals, and what the clerk settled.
 
 ## What's proved, and what's tested
-Proved:
-- A notice that's put together from an account's rows has all of those assignments, each under its
-  own stock. The shares delivered and received and the resulting position are exactly right. Nobody
-  who holds enough shares for every call ends up short.
-- The stocks that are picked to be flagged are exactly those that went from zero or more to below zero.
-- A notice is only completed at the relay if the logs say that it's owed, and only after they've
-  saved the attempt. Nothing that's added to the logs makes a sent notice owed again.
-- An acceptance is only logged after the relay has accepted that account's notice.
+**At most one notice, and a true sent log**
+- Proved: a notice is only completed at the relay if the logs say that it's owed, and only after
+  they've saved the attempt. Once it has gone, or may have, only the relay's 4xx or 5xx or the clerk's
+  `lost` makes it owed again. Nothing makes a sent notice owed again.
+- Proved: an acceptance is only logged after the relay has accepted that account's notice.
+  Acceptances, and no other entries, are added to the sent log. A saved entry has been synced, and
+  counts at once.
+- Proved: an entry's line reads back as the same account, event and id. A run starts from every line
+  of both logs, except for a torn last one.
+- Only tested: the logs' file names and locks, repairing a torn end, and that the files still hold
+  what was synced. So "at most once" from one run to the next is tested, and not proved as a whole.
+  It's simulated with kills, power cuts, failing disks, lost replies and two runs at once.
+- Checked on every call: the message that's completed is for the account whose message was offered.
 
-Only tested:
-- Reading the CSV files, finding each account's rows and address, and that good rows get a notice.
-- The wording, including the flag's place at the top, and the messages and exit codes.
-- Writing the logs' files and reading them back, and so "at most once" from one run to the next.
-  That's simulated with kills, power cuts, failing disks, lost replies and two runs at once.
-- SMTP, TLS and signing in, against a real server in test/relay.py, which needs Python and OpenSSL.
+**Every account hears, or the clerk does**
+- Proved: `send` only exits with 0 if the logs have every assigned account's notice as sent, with the
+  id that today's files give it. That includes a notice that the clerk settled as `found`. A run that
+  exits with 2 has mailed nothing.
+- Proved: unless the relay or a log fails, every account is reported on, and each notice that's owed
+  and can be written is tried. The first such failure stops the mailing. Each account that's reached
+  and hasn't had its notice gets a warning with its name.
+- Proved: an account is only held for a fault that its rows really have. A notice that went, or may
+  have, isn't classed as unsent by the run that tried it.
+- Only tested: the words of the warnings and the summary, that a good run does exit with 0, and
+  naming an account that has left the assignments file.
+
+**What a notice says, and who gets it**
+- Proved: a notice that's mailed has all the rows of the assignments file that name its account, and
+  no others. Each stock is listed once. Its address and prior positions come from that account's rows
+  in the positions file. The message that's handed to the SMTP client is that notice, for that
+  address alone.
+- Proved: the shares delivered and received and the resulting position are exactly right. Nobody who
+  holds enough shares for every call ends up short.
+- Proved: the subject and the top of the text carry the warning exactly when a stock went from zero or
+  more to below zero, and each such stock is named there. The text has a line for each assignment and
+  each resulting position, and any position below zero is called short.
+- Only tested: opening the two files, splitting them into rows and cells, and reading their dates and
+  numbers. So are the rest of the wording, how a series or a number is spelled, that the text has
+  nothing extra, and `preview`.
+
+SMTP, TLS and signing in are tested against a real server in test/relay.py, which needs Python and
+OpenSSL. The proofs rely on the claims of Stet's own libraries, and take the relay and the clerk at
+their word.
 
 A day of 10,000 notices with 2,000,000 positions took about 10 seconds and 500 MB, with a local relay.
