@@ -139,6 +139,7 @@ pub LogFiles is Logs {
     }
 
     claim if result is :saved { last io.Appender.sync returned _ }
+    claim result is :saved or io.Appender.add failed _ or io.Appender.sync failed _
 
     entry = history.Entry { account, event, notice_id, at: Clock.now() }
     edit log = if event is :accepted { @sent } else { @attempts }

@@ -123,6 +123,7 @@ pub fn deliver(notice: Notice, sender: smtp.Address) -> Outcome {
   }
 
   // An owed notice is tried, and the clerk is told that it was sent only if it's in the sent log.
+  claim Logs.status(notice.account) called
   claim not Logs.status(notice.account) returned :owed or Relay.offer called
   claim (result is :sent) == (Logs.record(notice.account, :accepted) returned :saved)
 
@@ -181,6 +182,7 @@ pub type NotSettled = not_unconfirmed | log_failed(reason: Text)
 // holds only what this program saw the relay accept.
 pub fn settle(account: stock.Code, finding: Finding) {
   claim succeeds == (Logs.record returned :saved)
+  claim Logs.status(account) returned :owed | :sent(_) or Logs.record called
   claim before Logs.record(settled, event, settled_id) {
     settled == account
       and Logs.status(account) returned :unconfirmed(settled_id)

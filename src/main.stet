@@ -155,7 +155,7 @@ spec fn has_mailed_everyone(day: Day) -> Bool {
 
 fn send(batch: Batch, log_folder: Path, route: Route) -> u8 {
   claim before logs.open(folder, date) { folder == log_folder and date == batch.day.date }
-  claim if fails { mailing.deliver never called }
+  claim if fails { mailing.deliver never called } else { send_all called }
   claim if succeeds {
     result == 1 or (result == 0 and has_mailed_everyone(batch.day))
   }
@@ -235,6 +235,7 @@ fn main() -> u8 {
   }
 
   // `send` only exits with 0 if every account in the assignments file has had its notice.
+  claim cli.read<Command> called
   claim if result == 0 {
     not cli.read<Command> returned :send(_, _, _) or any inputs.read_assignments returned assigned {
       if assigned is some(day) { has_mailed_everyone(day) }

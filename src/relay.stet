@@ -71,6 +71,7 @@ pub SmtpRelay is Relay {
   }
 
   fn commit(edit self, account: Code) -> Relay.commit {
+    claim smtp.Client.end_data called
     claim (result is :accepted) == (last smtp.Client.read returned :sent)
 
     // A refusal lets the next run send it again, so it takes a 4xx or a 5xx from the relay.
