@@ -344,6 +344,48 @@ test "settling can't bring about a second copy of a sent notice" with scenarios 
   })
 }
 
+test "logs that have lost their line breaks aren't taken for empty ones" with scenarios {
+  with_tool(() => {
+    _ = run_send()
+    is_zeroed = each(true, false)
+    for name in ["attempts", "sent"] {
+      log = read_file("log/2027-01-06.{name}") else panic("the run wrote it")
+      damaged = if is_zeroed { "\u{0}".repeat(log.size) } else { log.replace("\n", "\r") }
+      write_file("log/2027-01-06.{name}", damaged)
+    }
+
+    rerun = run_send()
+    expect mail_counts() == [1, 1, 1]
+    expect rerun == CommandResult {
+      exit_code: 2,
+      stderr: "notices: log/2027-01-06.attempts: line 1 is damaged\n",
+    }
+  })
+}
+
+test "zeros that run from one id to another don't hide the lines between" with scenarios {
+  with_tool(() => {
+    _ = run_send()
+
+    // The relay's answer about B200 was lost, so only its attempt stands in the way of a resend.
+    sent = read_file("log/2027-01-06.sent") else panic("the run wrote it")
+    others = sent.lines().filter(line => not line.starts_with("B200")).map(line => "{line}\n")
+    write_file("log/2027-01-06.sent", others.join(""))
+    attempts = read_file("log/2027-01-06.attempts") else panic("the run wrote it")
+    zeros = "\u{0}".repeat(attempts.size - 70)
+    write_file(
+      "log/2027-01-06.attempts",
+      attempts.first_bytes(30) + zeros + attempts.last_bytes(40),
+    )
+    rerun = run_send()
+    expect mail_counts() == [1, 1, 1]
+    expect rerun == CommandResult {
+      exit_code: 2,
+      stderr: "notices: log/2027-01-06.attempts: line 1 is damaged\n",
+    }
+  })
+}
+
 // Reruns the tool as a clerk would, and settles what it names by looking at the relay.
 fn catch_up() {
   rerun = run_send()
