@@ -18,6 +18,9 @@ pub data Entry { account: Code, event: Event, notice_id: Text, at: Moment }
 pub data Contents { entries: List<Entry>, size: Size }
 pub data DamagedLine { line: Int }
 
+// No line that this program writes is shorter: its id takes 35 bytes, and its time at least 24.
+const shortest_line = 68
+
 pub type History { statuses: Map<Code, Status> }
 
 pub fn History.new() -> History { History { statuses: Map() } }
@@ -139,6 +142,12 @@ pub fn read_log(log: [u8]) -> Contents {
         and result.size == log.size - torn.size - 1
       else => false
     }
+  }
+
+  // Neither what's left out nor an entry's id is long enough to hide another line.
+  claim if succeeds { log.size - result.size < 2 * shortest_line }
+  claim if succeeds {
+    every entry in result.entries { entry.notice_id.size < shortest_line }
   }
 
   var entries = List<Entry>(), rest = log

@@ -42,3 +42,40 @@ test "other damage is refused" {
     line: 2,
   }
 }
+
+// Its lines are as short as the program's can be, which makes them the easiest to lose.
+fn short_entries(events: [Event]) -> List<Entry> {
+  notice_id = "2027-01-06-8af208b34eb80cecc55c270d"
+  events.map(event => Entry { account: "A", event, notice_id, at: Moment.epoch() })
+}
+
+expect short_entries([:lost])[0].line().size == shortest_line
+
+// Damage to the last line alone looks just like a crash.
+fn expect_only_the_last_lost(events: [Event], damaged: [u8]) {
+  contents = read_log(damaged) catch _ { return }
+  found = contents.entries.map(one => one.event)
+  expect found == events or found == events[..events.size - 1]
+}
+
+test "a log with any stretch wiped is refused, or loses at most its last entry" (
+  events: [Event; 4],
+  from: u8,
+) {
+  log = short_entries(events).map(one => one.line()).join("")
+  filler: u8 = each(0, 0x1a, 0xff)
+  var damaged = copy log.bytes
+  for at in Int(from)..log.size {
+    damaged[at] = filler
+    expect_only_the_last_lost(events, damaged)
+  }
+}
+
+test "so is one whose line breaks have changed" (events: [Event; 4], kept: u8, line_break: u8) {
+  var damaged = copy short_entries(events).map(one => one.line()).join("").bytes
+  for edit byte in damaged[Int(kept)..] {
+    if byte == '\n' { byte = line_break }
+  }
+
+  expect_only_the_last_lost(events, damaged)
+}
