@@ -37,4 +37,6 @@
 - A notice that the relay refuses, even with a 5xx, is tried again by the next run.
 - The run stops if the relay can't be used, leaves a notice unconfirmed, or a log can't be written.
 - A notice that the clerk settles as found counts as sent, but isn't added to the sent log.
-- A half-written last line of a log is dropped. Any other damage stops that day's runs until it's mended.
+- A half-written last line of a log is dropped, unless it's long enough to be two lines (136 bytes,
+  which one line only reaches with an account of over 60 characters). That, or any other unreadable
+  line, stops that day's runs until it's mended.

@@ -19,7 +19,7 @@ pub data Contents { entries: List<Entry>, size: Size }
 pub data DamagedLine { line: Int }
 
 // No line that this program writes is shorter: its id takes 35 bytes, and its time at least 24.
-const shortest_line = 68
+pub const shortest_line = 68
 
 pub type History { statuses: Map<Code, Status> }
 
@@ -76,6 +76,9 @@ pub fn Entry.line(self) -> Text {
 fn read_entry(line: [u8]) -> Entry? {
   text = try line.utf8()
   [account, event, notice_id, at] = text.trim().split('\t').list() else return none
+
+  // Damage that runs from one line's id to a later one's leaves four fields too.
+  if notice_id.size >= shortest_line { return none }
   Entry {
     account: try stock.read_code(account),
     event: try Event.from_name(event),
@@ -87,6 +90,7 @@ fn read_entry(line: [u8]) -> Entry? {
 // What `Entry.line` writes is one line, and the next run reads the same event from it.
 pub proof fn an_entry_reads_back(entry: Entry) {
   require not entry.notice_id.has('\t') and not entry.notice_id.has('\n')
+  require entry.notice_id.size < shortest_line
   require 0 <= entry.at.ms() <= 253_402_300_799_999  // That's up to the end of the year 9999.
   require entry.line() returns _
 
@@ -163,8 +167,8 @@ pub fn read_log(log: [u8]) -> Contents {
 
     (line, after) = rest.cut('\n')
     entry = read_entry(line) else {
-      is_torn = if after is some(more) { more.is_empty() and line.has(0) } else { true }
-      if is_torn { break }
+      looks_torn = if after is some(more) { more.is_empty() and line.has(0) } else { true }
+      if looks_torn and rest.size < 2 * shortest_line { break }
       fail DamagedLine { line: entries.size + 1 }
     }
 

@@ -51,7 +51,7 @@ pub fn notice_id(notice: Notice) -> Text {
   )
 
   // It can be a field of a log's line.
-  claim not result.has('\t') and not result.has('\n')
+  claim not result.has('\t') and not result.has('\n') and result.size < history.shortest_line
 
   digest = sha256.sha256("{notice.address.as_str()}\n{wording.body(notice)}")
   "{notice.date}-{codec.hex(digest[..12])}"
