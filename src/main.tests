@@ -386,6 +386,22 @@ test "zeros that run from one id to another don't hide the lines between" with s
   })
 }
 
+test "a sent log without its attempts isn't taken for the whole story" with scenarios {
+  with_tool(() => {
+    write_file("log/2027-01-06.attempts", "B200\tstarted\tthe-id\t2027-01-07T08:00:00Z\n")
+    expect run_settle("B200", "found").exit_code == 0
+    _ = run_send()
+
+    write_file("moved/2027-01-06.sent", read_file("log/2027-01-06.sent") else "")
+    rerun = run_command(send_command().replace("--log log", "--log moved"))
+    expect mail_counts() == [1, 0, 1]
+    expect rerun == CommandResult {
+      exit_code: 2,
+      stderr: "notices: moved/2027-01-06.attempts: entries are missing, such as A100's\n",
+    }
+  })
+}
+
 // Reruns the tool as a clerk would, and settles what it names by looking at the relay.
 fn catch_up() {
   rerun = run_send()
