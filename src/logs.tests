@@ -90,3 +90,19 @@ test "a missing folder, a damaged log and a second run are refused" {
   io.save("log/2027-01-06.sent", "junk\n")
   expect open("log", date) fails CannotOpen { message: "log/2027-01-06.sent: line 1 is damaged" }
 }
+
+test "whatever end of either log is lost, no notice before the last logged one is owed again" (
+  answers: [Bool; 4],
+) {
+  accounts: List<Code> = ["A", "B", "C", "D", "E"]
+  for at, account in accounts {
+    record_in_new_run(account, :started)
+    if answers.get(at) else true { record_in_new_run(account, :accepted) }
+  }
+
+  path = if each(true, false) { attempts_path("log", date) } else { sent_path("log", date) }
+  lines = io.read_text(path).lines().map(line => "{line}\n")
+  io.save(path, lines.first_items(each(0..5)).join(""))
+  files = open("log", date) catch _ { return }
+  expect accounts.all(account => files.history.status(account) is not :owed)
+}
