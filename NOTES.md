@@ -40,3 +40,4 @@
 - A half-written last line of a log is dropped, unless it's long enough to be two lines (136 bytes,
   which one line only reaches with an account of over 60 characters). That, or any other unreadable
   line, stops that day's runs until it's mended.
+- A day's runs also stop if its sent log has an account that its log of attempts doesn't.

@@ -63,6 +63,7 @@ test "an entry that the disk refuses doesn't count" {
 }
 
 test "an entry can follow an unfinished line" {
+  for account in ["A", "C"] { record_in_new_run(account, :started) }
   record_in_new_run("A", :accepted)
   whole = io.read_text("log/2027-01-06.sent")
   io.save("log/2027-01-06.sent", each("{whole}B\tacc", "{whole.trim()}"))
