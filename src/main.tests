@@ -239,6 +239,21 @@ test "a relay that's down stops the run, and the next one catches up" with scena
   })
 }
 
+test "a run that stops still tells the clerk what earlier runs did" with scenarios {
+  with_tool(() => {
+    write_file("log/2027-01-06.attempts", "B200\tstarted\tthe-id\t2027-01-07T08:00:00Z\n")
+    write_file("positions.csv", sample_positions.replace("ann@", "ann "))
+    _ = run_send()
+
+    write_file("positions.csv", sample_positions)
+    set_peer("smtp", :down)
+    stopped = run_send()
+    expect stopped.exit_code == 1 and mail_counts() == [0, 0, 1]
+    expect stopped.stdout == "2027-01-06: 0 sent, 1 sent earlier, 2 to look into\n"
+    expect stopped.stderr.contains("B200: may have been sent by an earlier run")
+  })
+}
+
 test "nothing is sent with a bad row, a bad sender or a mistyped log folder" with scenarios {
   with_tool(() => {
     write_file("bad.csv", concat([sample_assignments, "2027-01-06,C300\n"]))
