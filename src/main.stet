@@ -107,9 +107,8 @@ fn send_all(batch: Batch, sender: smtp.Address) -> Report {
     }
   }
 
-  // One account's trouble holds up no other: each is reported on, and is tried if it has a notice.
-  claim has_relay_or_log_failed()
-    or every account, _ in batch.day.by_account { Report.add(account: account) called }
+  // Whatever fails, each account is reported on, from its own notice and what the logs say of it.
+  claim every account, _ in batch.day.by_account { Report.add(account: account) called }
   claim before Report.add(_, account, outcome) {
     (any mailing.deliver(given, _) returned fared { given.account == account and fared == outcome })
       or (Batch.notice_for(account: account) failed _
