@@ -35,7 +35,8 @@
   and no correction is mailed. The same goes for an account whose notice went, or may have, and that's
   no longer in the assignments file. A file with no rows names no day, so it's compared with nothing.
 - A notice that the relay refuses, even with a 5xx, is tried again by the next run.
-- The run stops if the relay can't be used, leaves a notice unconfirmed, or a log can't be written.
+- The mailing stops if the relay can't be used, leaves a notice unconfirmed, or a log can't be written.
+  The later accounts are still reported on. Those whose notices are owed are counted as "not reached".
 - A notice that the clerk settles as found counts as sent, but isn't added to the sent log.
 - A half-written last line of a log is dropped, unless it's long enough to be two lines (136 bytes,
   which one line only reaches with an account of over 60 characters). That, or any other unreadable

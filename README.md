@@ -63,8 +63,8 @@ each notice that was about to go, the relay's late refusals, and what the clerk 
   exits with 2 has mailed nothing.
 - Proved: once the files and the logs have been read, every account is reported on, and each notice
   that's owed and can be written is offered to the relay, unless the relay or a log fails. The first
-  such failure stops the mailing. Each account that's reached and hasn't had its notice gets a
-  warning with its name.
+  such failure stops the mailing, but not the report. Each account that hasn't had its notice gets a
+  warning with its name, unless it was only waiting its turn when the mailing stopped.
 - Proved: an account is only held for a fault that its rows really have. A notice that went, or may
   have, isn't classed as unsent by the run that tried it.
 - Only tested: the words of the warnings and the summary, that a good run does exit with 0, and

@@ -15,6 +15,7 @@ pub type Outcome =
   | changed_since_sent             // An earlier run sent it, from files that said something else.
   | unconfirmed_earlier(id: Text)  // An earlier run may have sent it.
   | unwritable(notice.Problem)
+  | not_reached  // It's owed, but the mailing had stopped.
   | refused(reason: Text)
   | unconfirmed(id: Text, reason: Text)
   | relay_unavailable(reason: Text)
@@ -22,7 +23,7 @@ pub type Outcome =
   | sent_but_not_logged(reason: Text)
 
 // After these, the next account would probably fare no better, and might be left unconfirmed too.
-pub fn Outcome.stops_the_run(self) -> Bool {
+pub fn Outcome.stops_the_mailing(self) -> Bool {
   self is :unconfirmed(_, _) | :relay_unavailable(_) | :log_failed(_) | :sent_but_not_logged(_)
 }
 
@@ -93,7 +94,8 @@ fn record(account: stock.Code, event: history.Event, id: Str) -> Text? {
   }
 }
 
-pub fn deliver(notice: Notice, sender: smtp.Address) -> Outcome {
+// If the mailing has stopped, this only says what became of the notice in earlier runs.
+pub fn deliver(notice: Notice, sender: smtp.Address, has_stopped: Bool) -> Outcome {
   // A notice only goes to its own account's address.
   claim before Relay.offer(account, to, _) { account == notice.account and to == notice.address }
 
@@ -124,7 +126,8 @@ pub fn deliver(notice: Notice, sender: smtp.Address) -> Outcome {
 
   // An owed notice is tried, and the clerk is told that it was sent only if it's in the sent log.
   claim Logs.status(notice.account) called
-  claim not Logs.status(notice.account) returned :owed or Relay.offer called
+  claim (Relay.offer called) == (not has_stopped and Logs.status(notice.account) returned :owed)
+  claim (result is :not_reached) == (has_stopped and Logs.status(notice.account) returned :owed)
   claim (result is :sent) == (Logs.record(notice.account, :accepted) returned :saved)
 
   // It goes on to the end unless something fails, and the logs are told the relay's answer.
@@ -144,9 +147,14 @@ pub fn deliver(notice: Notice, sender: smtp.Address) -> Outcome {
   // A rerun only passes over an account in silence if this very notice went.
   claim (result is :sent_earlier) == (Logs.status(notice.account) returned :sent(notice_id(notice)))
 
+  // A notice that an earlier run left unconfirmed is always brought up again.
+  claim every Logs.status returned status {
+    if status is :unconfirmed(earlier) { result == :unconfirmed_earlier(earlier) }
+  }
+
   id = notice_id(notice)
   match Logs.status(notice.account) {
-    :owed => {}
+    :owed => if has_stopped { return :not_reached }
     :sent(earlier) => return if earlier == id { :sent_earlier } else { :changed_since_sent }
     :unconfirmed(earlier) => return :unconfirmed_earlier(earlier)
   }

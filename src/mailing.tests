@@ -15,7 +15,7 @@ fn deliver_to(account: Code, contracts: stock.Count = 1) -> Outcome {
     panic("it's complete")
   }
 
-  deliver(ready, smtp.Address.parse("ops@broker.test") else panic("it's valid"))
+  deliver(ready, smtp.Address.parse("ops@broker.test") else panic("it's valid"), has_stopped: false)
 }
 
 test "the relay's acceptance always comes before the sent log records it" {

@@ -101,7 +101,7 @@ fn send_all(batch: Batch, sender: smtp.Address) -> Report {
   claim result.sent + result.sent_earlier <= result.accounts
   claim if result.sent + result.sent_earlier == result.accounts {
     every account, _ in batch.day.by_account {
-      any mailing.deliver(given, _) returned outcome {
+      any mailing.deliver(given, _, _) returned outcome {
         given.account == account and outcome is :sent | :sent_earlier
       }
     }
@@ -110,22 +110,28 @@ fn send_all(batch: Batch, sender: smtp.Address) -> Report {
   // Whatever fails, each account is reported on, from its own notice and what the logs say of it.
   claim every account, _ in batch.day.by_account { Report.add(account: account) called }
   claim before Report.add(_, account, outcome) {
-    (any mailing.deliver(given, _) returned fared { given.account == account and fared == outcome })
+    (any mailing.deliver(given, _, _) returned fared {
+      given.account == account and fared == outcome
+    })
       or (Batch.notice_for(account: account) failed _
         and mailing.explain_missing_notice(account) returned outcome)
   }
 
-  // The run stops at the first such failure, so it leaves at most one notice to settle.
+  // The mailing stops when the relay or a log fails, so it leaves at most one notice to settle. No
+  // other trouble holds up the next account.
   claim before Relay.offer(_, _, _) { not has_relay_or_log_failed() }
+  claim before mailing.deliver(_, _, stopped) { stopped == has_relay_or_log_failed() }
 
-  var progress = Report.new(batch.day.by_account.size)
+  var progress = Report.new(batch.day.by_account.size), has_stopped = false
   for account, _ in batch.day.by_account {
-    outcome = mailing.deliver(batch.notice_for(account), sender) catch problem {
+    invariant has_stopped == has_relay_or_log_failed()
+
+    outcome = mailing.deliver(batch.notice_for(account), sender, has_stopped) catch problem {
       mailing.explain_missing_notice(account, problem)
     }
 
     progress.add(account, outcome)
-    if outcome.stops_the_run() { break }
+    if outcome.stops_the_mailing() { has_stopped = true }
   }
 
   progress
@@ -222,7 +228,7 @@ fn run(command: Command) -> u8 {
 
 fn main() -> u8 {
   // Each notice is made from the rows that the two files have for its own account.
-  claim before mailing.deliver(given, _) {
+  claim before mailing.deliver(given, _, _) {
     (any inputs.read_assignments returned some(day) {
       given.date == day.date
         and day.by_account.get(given.account) is some(own)
@@ -243,7 +249,7 @@ fn main() -> u8 {
 
   // Nothing is mailed by another command, or by a run that says that it couldn't start.
   claim if result == 2 { mailing.deliver never called }
-  claim before mailing.deliver(_, _) { cli.read<Command> returned :send(_, _, _) }
+  claim before mailing.deliver(_, _, _) { cli.read<Command> returned :send(_, _, _) }
 
   command = cli.read<Command>("notices") catch e { return cli.report(e) }
   run(command) catch refused {

@@ -20,12 +20,12 @@ pub fn warn(message: Str) {
 }
 
 pub fn Report.add(edit self, account: Code, outcome: Outcome) {
-  // An account counts once, and the clerk is warned unless it has had its notice.
+  // An account counts once, and the clerk is warned unless it has had its notice or wasn't reached.
   claim @accounts == old @accounts
   claim @sent == old @sent + Int(outcome is :sent)
   claim @sent_earlier == old @sent_earlier + Int(outcome is :sent_earlier)
-  claim @troubled == old @troubled + Int(outcome is not :sent | :sent_earlier)
-  claim (warn called) == (outcome is not :sent | :sent_earlier)
+  claim @troubled == old @troubled + Int(outcome is not :sent | :sent_earlier | :not_reached)
+  claim (warn called) == (outcome is not :sent | :sent_earlier | :not_reached)
   claim before warn(message) { message.starts_with("{account}: ") }
 
   trouble = match outcome {
@@ -38,6 +38,7 @@ pub fn Report.add(edit self, account: Code, outcome: Outcome) {
       @sent_earlier += 1
       return
     }
+    :not_reached => return  // The summary counts these, which would bury the reason if listed.
     :changed_since_sent => "sent earlier, from files that said something else. It won't be resent"
     :unconfirmed_earlier(id) => "may have been sent by an earlier run. {how_to_settle(id)}"
     :unconfirmed(id, reason) => "may have been sent ({reason}). {how_to_settle(id)}"
