@@ -96,6 +96,8 @@ test "each failure says whether the message may have gone, and the next one stil
   (at, reply, expected) = each(
     ("greeting", "554 go away", `offer unavailable("554 go away")`),
     ("greeting", "silence", `offer unavailable("no reply in 300s")`),
+    ("MAIL", "530 sign in first", `offer unavailable("530 sign in first")`),
+    ("MAIL", "silence", `offer unavailable("no reply in 300s")`),
     ("RCPT", "550 no such user", `offer refused("550 no such user")`),
     ("RCPT", "hang up", `offer refused("the relay hung up")`),
     (".", "451 try later", `refused("451 try later")`),
