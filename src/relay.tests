@@ -5,7 +5,8 @@ with fake_net
 
 // The relay gives `reply` to the `nth` line that starts with `at`, and otherwise accepts
 // everything. A reply of "hang up" or "silence" does that instead.
-data Quirk { at: Text = "none", nth: Int = 1, reply: Text = "" }
+// One that pipelines holds its replies until it has dealt with all the lines that came together.
+data Quirk { at: Text = "none", nth: Int = 1, reply: Text = "", pipelines: Bool = false }
 
 type Server {
   quirk: Quirk,
@@ -27,9 +28,12 @@ fn Server.hear(edit self, event: PeerEvent, edit received: List<u8>) -> List<Ste
     if @in_body and line != "." { continue }
     @in_body = line == "DATA"
     if line == "." { @taken += 1 }
-    if line != "QUIT" {
-      steps.extend(@answer(line, if @in_body { "354 go on" } else { "250 ok" }))
-    }
+    if line == "QUIT" { continue }
+    offers_pipelining = @quirk.pipelines and line.starts_with("EHLO")
+    ok = if offers_pipelining { "250-ok\r\n250 PIPELINING" } else { "250 ok" }
+    answer = @answer(line, if @in_body { "354 go on" } else { ok })
+    if @quirk.pipelines and answer is [] | [Step { action: :close, .. }] { return answer }
+    steps.extend(answer)
   }
 
   steps
@@ -108,6 +112,22 @@ test "each failure says whether the message may have gone, and the next one stil
     (".", "silence", `unknown("no reply in 600s")`),
   )
   expect send_two(Quirk { at, reply }).0 == [expected, "accepted"]
+}
+
+// Stopping for one account's trouble would keep all the later ones from ever being mailed.
+test "trouble stops the mailing exactly when it comes before the relay hears of the account" {
+  at = each("greeting", "EHLO", "MAIL", "RCPT", "DATA")
+  reply = each("421 closing", "451 try later", "530 sign in", "550 no", "?", "hang up", "silence")
+  quirk = Quirk { at, reply, pipelines: each(false, true) }
+  expected = if at == "EHLO" and reply.starts_with("5") {
+    "accepted"  // The client tries HELO instead.
+  } else if at is "RCPT" | "DATA" {
+    "offer refused"
+  } else {
+    "offer unavailable"
+  }
+
+  expect send_two(quirk).0.map(outcome => copy outcome.cut('(').0) == [expected, "accepted"]
 }
 
 test "nothing is sent in the clear when TLS was asked for" {
