@@ -37,6 +37,8 @@
 - A notice that the relay refuses, even with a 5xx, is tried again by the next run.
 - The mailing stops if the relay can't be used, leaves a notice unconfirmed, or a log can't be written.
   The later accounts are still reported on. Those whose notices are owed are counted as "not reached".
+- The relay "can't be used" if a new connection fails before it has accepted the sender. A refusal,
+  hang-up or silence after that, and before the notice's last line, holds up only that account.
 - A notice that the clerk settles as found counts as sent, but isn't added to the sent log.
 - A half-written last line of a log is dropped, unless it's long enough to be two lines (136 bytes,
   which one line only reaches with an account of over 60 characters). That, or any other unreadable

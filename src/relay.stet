@@ -62,7 +62,8 @@ pub SmtpRelay is Relay {
 
     var session = connect(@route, to) catch e { return :unavailable(e.reason()) }
     session.send_all_but_last_line(@route, [], message) catch e {
-      is_about_message = session.client.has_sent_mail_command
+      // Up to the sender, every message starts the same way, so the next would fare no better.
+      is_about_message = session.client.is_sender_accepted()
       return if is_about_message { :refused(e.reason()) } else { :unavailable(e.reason()) }
     }
 
@@ -121,6 +122,7 @@ fn connect(route: Route, to: smtp.Address) -> Session {
     implicit_tls: route.security is :implicit,
     sign_in: if route.login is none { :never } else { :password },
     keep_open: true,
+    disable_pipelining: true,  // Otherwise a hang-up could be about the sender or the recipient.
   }
 
   domain = route.sender.as_str().cut_last('@').1 else panic("an address has a domain")

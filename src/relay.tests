@@ -32,7 +32,11 @@ fn Server.hear(edit self, event: PeerEvent, edit received: List<u8>) -> List<Ste
     offers_pipelining = @quirk.pipelines and line.starts_with("EHLO")
     ok = if offers_pipelining { "250-ok\r\n250 PIPELINING" } else { "250 ok" }
     answer = @answer(line, if @in_body { "354 go on" } else { ok })
-    if @quirk.pipelines and answer is [] | [Step { action: :close, .. }] { return answer }
+    if @quirk.pipelines and answer is [] | [Step { action: :close, .. }] {
+      received.clear()
+      return answer
+    }
+
     steps.extend(answer)
   }
 
