@@ -498,6 +498,13 @@ test "whatever fails while a notice is settled, it isn't sent twice" with scenar
   })
 }
 
+test "a sender that the relay can't be greeted with is a bad option" with scenarios {
+  with_tool(() => {
+    expect run_command(send_command().replace("broker.test", "back_office.test"))
+      == CommandResult { exit_code: 2, stderr: "notices: --from's domain isn't a host name\n" }
+  })
+}
+
 test "a login needs a password and TLS" with scenarios {
   with_tool(() => {
     (options, message) = each(
