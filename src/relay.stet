@@ -19,12 +19,13 @@ pub port Relay {
 pub type Security = starttls | implicit | off
 pub data Login { user: Text, password: settings.Secret }
 
-pub data Route {
-  peer: settings.Peer,
-  security: Security,
-  sender: smtp.Address,
-  login: Login? = none,
-}
+// The relay is greeted with the sender's domain, so that has to be a host name.
+pub type Sender = smtp.Address
+  where smtp.Client.new(domain(it), it, [it], smtp.Options {}) is not none
+
+fn domain(address: smtp.Address) -> Str { address.as_str().cut_last('@').1 else "" }
+
+pub data Route { peer: settings.Peer, security: Security, sender: Sender, login: Login? = none }
 
 // One connection is used for as long as the relay keeps accepting messages.
 pub unique type SmtpRelay { route: Route, state: State }
