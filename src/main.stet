@@ -198,7 +198,8 @@ fn settle(log_folder: Path, date: time.Date, name: Str, finding: mailing.Finding
 }
 
 fn Send.route(self) -> Route {
-  sender = smtp.Address.parse(@from) else fail Refused { message: "--from isn't an email address" }
+  from = smtp.Address.parse(@from) else fail Refused { message: "--from isn't an email address" }
+  sender = relay.Sender.of(from) else fail Refused { message: "--from's domain isn't a host name" }
   Route { peer: @relay, security: @tls, sender, login: @login() }
 }
 

@@ -126,9 +126,8 @@ fn connect(route: Route, to: smtp.Address) -> Session {
     disable_pipelining: true,  // Otherwise a hang-up could be about the sender or the recipient.
   }
 
-  domain = route.sender.as_str().cut_last('@').1 else panic("an address has a domain")
-  client = smtp.Client.new(domain, route.sender, [to], options)
-    else fail Trouble.no_answer("the sender's domain isn't a host name")
+  client = smtp.Client.new(domain(route.sender), route.sender, [to], options)
+    else panic("a Sender's domain is a host name")
   connection = net.connect(route.peer.host, route.peer.port) catch e {
     fail Trouble.no_answer("{e}")
   }
