@@ -46,7 +46,8 @@ each notice that was about to go, the relay's late refusals, and what the clerk 
 **At most one notice, and a true sent log**
 - Proved: a notice is only completed at the relay if the logs say that it's owed, and only after
   they've saved the attempt. Once it has gone, or may have, only the relay's 4xx or 5xx or the clerk's
-  `lost` makes it owed again. Nothing makes a sent notice owed again.
+  `lost` makes it owed again. Nothing makes a sent notice owed again. Only the `settle` command
+  settles a notice, for the account and with the finding that the clerk gave.
 - Proved: an acceptance is only logged after the relay has accepted that account's notice.
   Acceptances, and no other entries, are added to the sent log. A saved entry has been synced, and
   counts at once.
@@ -78,8 +79,9 @@ each notice that was about to go, the relay's late refusals, and what the clerk 
 - Proved: the shares delivered and received and the resulting position are exactly right. Nobody who
   holds enough shares for every call ends up short.
 - Proved: the subject and the top of the text carry the warning exactly when a stock went from zero or
-  more to below zero, and each such stock is named there. The text has a line for each assignment and
-  each resulting position, and any position below zero is called short.
+  more to below zero, and each such stock is named there. The text has a line for each assignment, and
+  gives each stock's prior position, shares delivered or received, and resulting position. Any position
+  below zero is called short.
 - Only tested: opening the two files, splitting them into rows and cells, and reading their dates and
   numbers. So are the rest of the wording, how a series or a number is spelled, that the text has
   nothing extra, and `preview`.

@@ -252,6 +252,23 @@ fn main() -> u8 {
   claim if result == 2 { mailing.deliver never called }
   claim before mailing.deliver(_, _, _) { cli.read<Command> returned :send(_, _, _) }
 
+  // Only the clerk settles a notice, and the logs are those in the folder that the clerk named.
+  claim before mailing.settle(account, finding) {
+    any cli.read<Command> returned :settle(_, name, options) {
+      stock.read_code(name) == account and finding == options.finding
+    }
+  }
+
+  claim before logs.open(folder, date) {
+    any cli.read<Command> returned asked {
+      match asked {
+        :preview(_, _) => false
+        :send(_, _, options) => folder == options.log.path()
+        :settle(day, _, options) => folder == options.log.path() and date == day
+      }
+    }
+  }
+
   command = cli.read<Command>("notices") catch e { return cli.report(e) }
   run(command) catch refused {
     report.warn(refused.message)

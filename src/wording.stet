@@ -57,6 +57,15 @@ fn flags(uncovered: [Stock]) -> Text {
 
 fn section(listed: Stock) -> Text {
   claim every one in listed.assignments { result.contains("  Assigned: {describe(one)}\n") }
+  claim result.contains("  Prior position: {position(listed.movement.prior)}\n")
+  claim if listed.movement.delivered.units > 0 {
+    result.contains("  Shares delivered: {number(listed.movement.delivered)}\n")
+  }
+
+  claim if listed.movement.received.units > 0 {
+    result.contains("  Shares received: {number(listed.movement.received)}\n")
+  }
+
   claim result.ends_with("  Resulting position: {position(listed.movement.resulting)}\n")
 
   var text = "{listed.symbol}\n"
