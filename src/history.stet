@@ -110,6 +110,8 @@ pub proof fn an_entry_reads_back(entry: Entry) {
   prove not account.has('\t') and not account.has('\n')
   prove not event.has('\t') and not event.has('\n')
   prove not at.has('\t') and not at.has('\n')
+
+  // No field has a tab, so splitting the line gives the same four back.
   prove text.parts('\t') == [account, event, id, at] by {
     parts_join(account, '\t', event)
     parts_join(account + ['\t'] + event, '\t', id)
