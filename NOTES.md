@@ -6,8 +6,22 @@
   notice" can't both be kept then. The program keeps "at most one": it holds the notice, and names
   it on every run until the clerk has looked it up at the relay and settled it.
 - **What do the files look like?** SPEC.md gives no layout, so both are CSV, with the columns in
-  README.md. The email addresses are in the positions file. Nothing in either file shows that it's
-  complete, or that the positions are from before the assignments, so the clerk has to see to that.
+  README.md. The email addresses are in the positions file. Nothing in either file shows that the
+  positions are from before the assignments, so the clerk has to see to that.
+- **Can the files show that they're whole?** One that's cut short is read as it stands, with exit
+  code 0. If a last row's 150 shares are cut to 15, a covered account is told that it's short. If
+  only the header is left, nobody is mailed. Requiring a final line break would catch the first, but
+  would refuse some valid CSV. A row count or a trailer would catch both.
+- **Do both files spell a stock the same way, and can a row really repeat?** If one has BRK.B and the
+  other BRK B, the position starts from zero, and a covered call is flagged. A row that was copied by
+  mistake doubles its shares. Neither gets a warning. Holding such accounts for the clerk would also
+  hold those whose rows are right.
+- **Should a relay that stalls on every recipient stop the mailing?** Each account is tried, for five
+  minutes, since stopping at one bad address would block the later accounts on every run. The
+  alternative is to stop after several in a row.
+- **Is the log folder kept safe?** An empty folder looks like a day's first run, so everyone is mailed
+  again. And if the last lines of the log of attempts are lost, with none of their accounts in the
+  sent log, those notices are owed again. Noticing either would take a second record, kept elsewhere.
 
 ## Rules that must always hold
 1. No account gets two notices for one trading day, however often the tool is rerun.
@@ -34,6 +48,7 @@
 - If a rerun's files would change a sent notice or its address, the clerk is told, with exit code 1,
   and no correction is mailed. The same goes for an account whose notice went, or may have, and that's
   no longer in the assignments file. A file with no rows names no day, so it's compared with nothing.
+- An address is used as the account's first row spells it, and a change of case counts as a change.
 - A notice that the relay refuses, even with a 5xx, is tried again by the next run.
 - The mailing stops if the relay can't be used, leaves a notice unconfirmed, or a log can't be written.
   The later accounts are still reported on. Those whose notices are owed are counted as "not reached".

@@ -24,6 +24,8 @@ Without `--tls`, the relay has to offer STARTTLS. Use `--tls implicit` for port 
 | 1 | Some accounts need attention, and standard error says why. Mend that, and run it again. |
 | 2 | Nothing was done, because of a bad option, file or log, or another run on the same day. |
 
+Any other code means that the run was cut short or its output was lost. It's safe to run it again.
+
 ### If a notice "may have been sent"
 After a crash, Ctrl-C or a broken connection at the very end of a notice, only the relay knows whether
 it went. The tool holds that notice and prints the start of its Message-ID. Look that up in the
@@ -31,8 +33,16 @@ relay's records, and settle it as `found`, or as `lost` to have the next `send` 
 
     out/notices settle 2027-01-06 B200 --as lost --log sent-log
 
+### If a log is damaged, or its entries are missing
+Nothing is sent for that day until it's mended. **Don't delete the logs, or everyone is mailed again.**
+Put the lines back from the relay's records: each has an account, an event, the start of the
+Message-ID and a time, with tabs between them. A notice that went needs `started` in `DATE.attempts`
+and `accepted` in `DATE.sent`.
+
 ## The files
-Both are UTF-8 CSV with a header, as in sample/. Columns may be in any order, and others are ignored.
+Both are UTF-8 CSV with a header, as in sample/. Columns may be in any order, and others are ignored,
+but no two may have the same name. **Check that both files are whole before you send,** since one that
+was cut short can still be read, and a wrong notice can't be sent again.
 
 - **Assignments:** `trade_date`, `account`, `symbol` (the stock), `expiry`, `type` (`call` or `put`),
   `strike`, `contracts` and `contract_size` (shares per contract). Dates are written as 2027-01-06.
@@ -52,10 +62,11 @@ each notice that was about to go, the relay's late refusals, and what the clerk 
   Acceptances, and no other entries, are added to the sent log. A saved entry has been synced, and
   counts at once.
 - Proved: an entry's line reads back as the same account, event and id. A run starts from every line
-  of both logs, except for a torn last one.
-- Only tested: the logs' file names and locks, repairing a torn end, and that the files still hold
-  what was synced. So "at most once" from one run to the next is tested, and not proved as a whole.
-  It's simulated with kills, power cuts, failing disks, lost replies and two runs at once.
+  of both logs, except for a torn end that's too short to be two lines.
+- Only tested: the logs' file names and locks, repairing a torn end, noticing lost entries, and that
+  the files still hold what was synced. So "at most once" from one run to the next is tested, and not
+  proved as a whole. It's simulated with kills, power cuts, failing disks, lost replies and two runs
+  at once.
 - Checked on every call: the message that's completed is for the account whose message was offered.
 
 **Every account hears, or the clerk does**
@@ -68,8 +79,9 @@ each notice that was about to go, the relay's late refusals, and what the clerk 
   warning with its name, unless it was only waiting its turn when the mailing stopped.
 - Proved: an account is only held for a fault that its rows really have. A notice that went, or may
   have, isn't classed as unsent by the run that tried it.
-- Only tested: the words of the warnings and the summary, that a good run does exit with 0, and
-  naming an account that has left the assignments file.
+- Only tested: the words of the warnings and the summary, that a good run does exit with 0, telling a
+  relay that can't be used from one that refuses an account, and naming an account that has left the
+  assignments file.
 
 **What a notice says, and who gets it**
 - Proved: a notice that's mailed has all the rows of the assignments file that name its account, and
