@@ -444,6 +444,16 @@ test "whatever fails, each account ends up with exactly one notice" with scenari
   })
 }
 
+test "so it does if a sync fails, its entry can't be taken back, and later the power fails"
+    with scenarios {
+  with_tool(() => {
+    faults = "error(Disk.sync_yielding, 10, failed(other)), "
+      + "error(Disk.truncate_and_reopen, 1, failed(other)), late_power_loss(after_failed_sync, 1)"
+    expect simulate(replay: faults, run_send).stderr.contains("C300: sent, but the log")
+    catch_up()
+  })
+}
+
 test "so it does if two clerks run the tool at once" with scenarios {
   set_time_limit(120s)
   with_tool(() => {
