@@ -62,6 +62,21 @@ test "an entry that the disk refuses doesn't count" {
   expect status_in_new_run("A") == :unconfirmed("id")
 }
 
+test "whatever failed in an earlier run, what a later one reads or saves survives a power cut" {
+  record_in_new_run("A", :started)
+  with Logs = open("log", date) {
+    Fs.failing_changes = [each(0..4), each(0..4)]
+    _ = Logs.record("A", each(Event.all), "id")
+    Fs.failing_changes = []
+  }
+
+  Fs.lose_added_bytes()
+  seen = status_in_new_run("A")
+  record_in_new_run("B", :started)
+  Disk.restart(each(0..4))
+  expect (status_in_new_run("A"), status_in_new_run("B")) == (seen, :unconfirmed("id"))
+}
+
 test "an entry can follow an unfinished line" {
   for account in ["A", "C"] { record_in_new_run(account, :started) }
   record_in_new_run("A", :accepted)
