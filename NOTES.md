@@ -59,3 +59,5 @@
   which one line only reaches with an account of over 60 characters). That, or any other unreadable
   line, stops that day's runs until it's mended.
 - A day's runs also stop if its sent log has an account that its log of attempts doesn't.
+- Each run replaces a day's logs with fresh copies before it adds to them, so it has to be able to
+  write in the log folder, even to settle a notice.

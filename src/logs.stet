@@ -57,7 +57,7 @@ pub fn open(folder: Path, date: time.Date) -> LogFiles {
 }
 
 fn open_log(path: Path, edit known: History) -> io.Appender {
-  replay(io.open_appender(path, wait: 0s), edit known) catch failure {
+  replay(open_fresh_copy(path), edit known) catch failure {
     message = match failure {
       io.Error(e) if e.reason is :busy => "another run is working on this trading day"
       io.Error(e) => "{e.unquoted()}"
@@ -66,6 +66,15 @@ fn open_log(path: Path, edit known: History) -> io.Appender {
 
     fail CannotOpen { message }
   }
+}
+
+// After an earlier run's sync has failed, a file can have bytes that read back, but that no later
+// sync will put on the disk. Only a copy makes them safe. It's made under the old file's lock.
+fn open_fresh_copy(path: Path) -> io.Appender {
+  found = io.open_appender(path, wait: 0s)
+  if found.size == 0 { return found }
+  io.save(path, found.file.read_all())
+  io.open_appender(path, wait: 0s)
 }
 
 // Applies a log's entries, and leaves it ready for the next one.
@@ -93,7 +102,7 @@ fn replay(take log: io.Appender, edit known: History) -> io.Appender {
 
   log.cut_to(contents.size)
   if contents.size > 0 and bytes[contents.size - 1] != '\n' { log.add("\n") }
-  log.sync()  // A run that was killed may have left an entry that isn't on the disk yet.
+  log.sync()
   log
 }
 
