@@ -264,6 +264,33 @@ test "nothing is sent with a bad row, a bad sender or a mistyped log folder" wit
   })
 }
 
+const positions_header = "account,email,symbol,shares\n"
+const one_call = "2027-01-06,A1,XYZ,2027-01-15,call,50,1,100\n"
+const no_line_break = "the last line has no line break, so the file may be cut short"
+
+fn write_inputs(assignment_rows: Str, position_rows: Str) {
+  write_file("assignments.csv", assignments_header + assignment_rows)
+  write_file("positions.csv", positions_header + position_rows)
+}
+
+fn files_on_disk() -> Map<Text, List<u8>> { scenarios.main_host().edit_disk(disk => disk.files) }
+
+// Both commands give this reason, and neither prints, mails or saves anything.
+fn expect_refusal(reason: Str) {
+  refusal = CommandResult { exit_code: 2, stderr: "notices: {reason}\n" }
+  files = files_on_disk()
+  expect run_preview() == refusal
+  expect run_send() == refusal
+  expect Checkpoint {}.outgoing_calls("MAIL").is_empty() and files_on_disk() == files
+}
+
+test "150 shares that are cut to 15 don't make a covered account short" with scenarios {
+  with_tool(() => {
+    write_inputs(one_call, "A1,ann@example.com,XYZ,15")
+    expect_refusal("positions.csv: {no_line_break}")
+  })
+}
+
 fn run_settle(account: Str, finding: Str) -> CommandResult {
   run_command("settle 2027-01-06 {account} --as {finding} --log log")
 }
