@@ -1,5 +1,6 @@
 // The command line: reads the files, runs a command, and reports to the clerk.
 import cli
+import csv
 import io
 import settings
 import smtp
@@ -44,6 +45,9 @@ Settle is cli.Cli { log as "--log FOLDER", finding as "--as" }
 claim never uses Relay except [mailing.deliver]
 claim never uses Logs.record except [mailing.deliver, mailing.settle]
 claim never uses files except [files.read, logs.open, Logs.record]
+
+// No row is ever read from a file that stops in the middle of a line.
+claim before csv.named_reader(text, _, _) { text.size == 0 or text[text.size - 1] == '\n' }
 
 const all_done: u8 = 0
 const needs_attention: u8 = 1

@@ -1,7 +1,8 @@
 // These tests run the real main on a simulated machine.
 import tasks
 import server/scenarios {
-  CommandResult, Checkpoint, mail_relay_address, read_file, run_command, set_peer, write_file,
+  CommandResult, Checkpoint, mail_relay_address, read_file, read_file_bytes, run_command, set_peer,
+  write_file,
 }
 import system { FakeLog }
 import ./fakes { FakeLogs, FakeRelay }
@@ -288,6 +289,36 @@ test "150 shares that are cut to 15 don't make a covered account short" with sce
   with_tool(() => {
     write_inputs(one_call, "A1,ann@example.com,XYZ,15")
     expect_refusal("positions.csv: {no_line_break}")
+  })
+}
+
+// Each row matters to a notice, and ends in a number that still reads if it's cut. There's also a
+// byte-order mark, both kinds of line break, empty lines, a quoted line break and a long character.
+const awkward_assignments = assignments_header
+  + "2027-01-06,A1,XYZ,2027-01-15,call,50,2,100\n\n"
+  + "2027-01-06,A1,ABC,2027-01-15,put,45,1,100\n"
+
+const awkward_positions = "\u{feff}account,email,note,symbol,shares\r\n"
+  + "A1,ann@example.com,Zoë,ABC,20\r\n\r\n"
+  + "A1,,\"two\r\nlines\",XYZ,150\r\n\r\n"
+
+// Writes both files whole, and returns the name and the bytes of each in turn.
+fn each_awkward_file() -> (Text, List<u8>) {
+  write_file("assignments.csv", awkward_assignments)
+  write_file("positions.csv", awkward_positions)
+  name: Text = each("assignments.csv", "positions.csv")
+  (name, read_file_bytes(name) else panic("it was just written"))
+}
+
+test "a file that's cut at any byte inside a line is refused for that" with scenarios {
+  with_tool(() => {
+    (name, whole) = each_awkward_file()
+    expect run_preview().exit_code == 0
+    for size in 1..whole.size {
+      if whole[size - 1] == '\n' { continue }
+      write_file(name, whole[..size])
+      expect_refusal("{name}: {no_line_break}")
+    }
   })
 }
 
