@@ -9,9 +9,8 @@
   README.md. The email addresses are in the positions file. Nothing in either file shows that the
   positions are from before the assignments, so the clerk has to see to that.
 - **Can the files show that they're whole?** One that's cut short is read as it stands, with exit
-  code 0. If a last row's 150 shares are cut to 15, a covered account is told that it's short. If
-  only the header is left, nobody is mailed. Requiring a final line break would catch the first, but
-  would refuse some valid CSV. A row count or a trailer would catch both.
+  code 0, if the cut falls between rows. If only the header is left, nobody is mailed. A row count
+  or a trailer would catch that.
 - **Do both files spell a stock the same way, and can a row really repeat?** If one has BRK.B and the
   other BRK B, the position starts from zero, and a covered call is flagged. A row that was copied by
   mistake doubles its shares. Neither gets a warning. Holding such accounts for the clerk would also
@@ -36,6 +35,8 @@
 ## Other rules
 - The trading day is the file's `trade_date`, and never the clock's. A file with two dates is refused.
 - One unreadable row in either file stops the run before anything is sent.
+- A file that doesn't end in LF or CRLF is refused for that, before its encoding or its rows are
+  looked at. A file of no bytes is refused for its missing header.
 - An account is held, and the others are mailed, if it isn't in the positions file, hasn't exactly
   one valid ASCII email address, has two rows for an assigned stock, or has assignments that take a
   share count beyond about nine trillion. A position that's already beyond that is an unreadable row.

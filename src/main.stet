@@ -59,7 +59,17 @@ data Refused { message: Text }
 data Batch { day: Day, positions: Map<Code, List<Position>> }
 
 fn read_input<T: Owned, E: Shown>(file: cli.File, parse: fn(Str) -> T fails E) -> T {
-  text = io.read_text(file.path()) catch e { fail Refused { message: "{e.unquoted()}" } }
+  bytes = io.read(file.path()) catch e { fail Refused { message: "{e.unquoted()}" } }
+
+  // This comes before decoding, since a cut may fall inside a character.
+  if bytes.last() is some(byte) and byte != '\n' {
+    fail Refused {
+      message: "{file.text()}: the last line has no line break, so the file may be cut short",
+    }
+  }
+
+  text = bytes.into_text()
+    else fail Refused { message: "{io.error(file.path(), :not_utf8).unquoted()}" }
   parse(text) catch e { fail Refused { message: "{file.text()}: {e}" } }
 }
 

@@ -322,6 +322,15 @@ test "a file that's cut at any byte inside a line is refused for that" with scen
   })
 }
 
+test "a file that's empty, or whole but not UTF-8, keeps its own reason" with scenarios {
+  with_tool(() => {
+    write_file("positions.csv", "")
+    expect_refusal("positions.csv: line 1: there's no account column")
+    write_file("positions.csv", concat([positions_header, [0xeb, '\n']]))
+    expect_refusal("positions.csv: it isn't UTF-8 text")
+  })
+}
+
 fn run_settle(account: Str, finding: Str) -> CommandResult {
   run_command("settle 2027-01-06 {account} --as {finding} --log log")
 }
