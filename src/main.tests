@@ -274,14 +274,20 @@ fn write_inputs(assignment_rows: Str, position_rows: Str) {
   write_file("positions.csv", positions_header + position_rows)
 }
 
+fn run_preview_with(options: Str) -> CommandResult {
+  run_command("preview assignments.csv positions.csv {options}")
+}
+
+fn run_send_with(options: Str) -> CommandResult { run_command("{send_command()} {options}") }
+
 fn files_on_disk() -> Map<Text, List<u8>> { scenarios.main_host().edit_disk(disk => disk.files) }
 
 // Both commands give this reason, and neither prints, mails or saves anything.
-fn expect_refusal(reason: Str) {
+fn expect_refusal(reason: Str, options: Str = "") {
   refusal = CommandResult { exit_code: 2, stderr: "notices: {reason}\n" }
   files = files_on_disk()
-  expect run_preview() == refusal
-  expect run_send() == refusal
+  expect run_preview_with(options) == refusal
+  expect run_send_with(options) == refusal
   expect Checkpoint {}.outgoing_calls("MAIL").is_empty() and files_on_disk() == files
 }
 
@@ -328,6 +334,20 @@ test "a file that's empty, or whole but not UTF-8, keeps its own reason" with sc
     expect_refusal("positions.csv: line 1: there's no account column")
     write_file("positions.csv", concat([positions_header, [0xeb, '\n']]))
     expect_refusal("positions.csv: it isn't UTF-8 text")
+  })
+}
+
+test "a position whose whole row is lost isn't taken for zero" with scenarios {
+  with_tool(() => {
+    write_inputs(one_call, "A1,ann@example.com,ABC,20\n")
+    expect_refusal("positions.csv: row count is 1, not 2", "--assignment-rows 1 --position-rows 2")
+  })
+}
+
+test "a file that's cut down to its header isn't a day with no assignments" with scenarios {
+  with_tool(() => {
+    write_inputs("", "A1,ann@example.com,XYZ,150\n")
+    expect_refusal("assignments.csv: row count is 0, not 3", "--assignment-rows 3")
   })
 }
 
