@@ -351,6 +351,29 @@ test "a file that's cut down to its header isn't a day with no assignments" with
   })
 }
 
+test "given the true counts, no cut at any byte gets a wrong notice printed or mailed"
+    with scenarios {
+  with_tool(() => {
+    (name, whole) = each_awkward_file()
+    counts = "--assignment-rows 2 --position-rows 2"
+    right = run_preview()
+    for size in 0..=whole.size {
+      write_file(name, whole[..size])
+      printed = run_preview_with(counts)
+
+      // Only empty lines may be lost.
+      if whole[..size].ends_with("\n") and whole[size..].trim().is_empty() {
+        expect printed == right
+      } else {
+        expect printed.exit_code == 2 and printed.stderr.starts_with("notices: {name}: ")
+        expect_refusal(printed.stderr.trim_prefix("notices: ").trim(), counts)
+      }
+    }
+
+    expect run_send_with(counts).exit_code == 0 and mail_counts() == [1, 0, 0]
+  })
+}
+
 fn run_settle(account: Str, finding: Str) -> CommandResult {
   run_command("settle 2027-01-06 {account} --as {finding} --log log")
 }
