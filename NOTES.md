@@ -8,9 +8,6 @@
 - **What do the files look like?** SPEC.md gives no layout, so both are CSV, with the columns in
   README.md. The email addresses are in the positions file. Nothing in either file shows that the
   positions are from before the assignments, so the clerk has to see to that.
-- **Can the files show that they're whole?** One that's cut short is read as it stands, with exit
-  code 0, if the cut falls between rows. If only the header is left, nobody is mailed. A row count
-  or a trailer would catch that.
 - **Do both files spell a stock the same way, and can a row really repeat?** If one has BRK.B and the
   other BRK B, the position starts from zero, and a covered call is flagged. A row that was copied by
   mistake doubles its shares. Neither gets a warning. Holding such accounts for the clerk would also
@@ -31,12 +28,16 @@
 5. The resulting position is the prior one, less the contract size for each assigned call, plus the
    contract size for each assigned put.
 6. A stock is flagged, at the top, exactly when its position went from zero or more to below zero.
+7. Given a file's true row count, no cut of it, at any byte, gets a wrong notice printed or mailed.
 
 ## Other rules
 - The trading day is the file's `trade_date`, and never the clock's. A file with two dates is refused.
 - One unreadable row in either file stops the run before anything is sent.
 - A file that doesn't end in LF or CRLF is refused for that, before its encoding or its rows are
   looked at. A file of no bytes is refused for its missing header.
+- An unreadable row is reported ahead of its file's count, and any fault of the assignments file
+  ahead of the positions file's. Both files are checked even if there are no assignments.
+- Repeated rows, and rows with no stock, count toward a file's row count.
 - An account is held, and the others are mailed, if it isn't in the positions file, hasn't exactly
   one valid ASCII email address, has two rows for an assigned stock, or has assignments that take a
   share count beyond about nine trillion. A position that's already beyond that is an unreadable row.

@@ -7,13 +7,20 @@ top. It's safe to rerun: it mails only the accounts that were missed.
 ## Running it
 
     stet release -o out/notices
-    out/notices preview sample/assignments.csv sample/positions.csv
+    out/notices preview sample/assignments.csv sample/positions.csv \
+      --assignment-rows 4 --position-rows 5
     mkdir sent-log
-    out/notices send sample/assignments.csv sample/positions.csv --log sent-log \
+    out/notices send sample/assignments.csv sample/positions.csv \
+      --assignment-rows 4 --position-rows 5 --log sent-log \
       --from ops@example.com --relay 127.0.0.1:2525 --tls off
 
 `preview` prints the notices and sends nothing. **Give `send` the same `--log` folder every time,**
 since that's its only memory of who has been mailed. It never creates the folder.
+
+`--assignment-rows` and `--position-rows` take the row counts that come with the files, and a file
+with more or fewer rows is refused. They're optional, but **without them, a file that's cut exactly
+between rows isn't noticed,** and a wrong notice can't be sent again. Don't count the rows yourself,
+since a cut file would match.
 
 Without `--tls`, the relay has to offer STARTTLS. Use `--tls implicit` for port 465. To sign in, add
 `--user NAME` and set `RELAY_PASSWORD`. To trust an in-house certificate, set `SSL_CERT_FILE`.
@@ -41,8 +48,9 @@ and `accepted` in `DATE.sent`.
 
 ## The files
 Both are UTF-8 CSV with a header, as in sample/. Columns may be in any order, and others are ignored,
-but no two may have the same name. **Check that both files are whole before you send,** since one that
-was cut short can still be read, and a wrong notice can't be sent again.
+but no two may have the same name. Each file has to end with a line break, LF or CRLF, or it's refused
+as possibly cut short. The header and empty lines don't count as rows, and a row with a line break
+inside quotes is one row.
 
 - **Assignments:** `trade_date`, `account`, `symbol` (the stock), `expiry`, `type` (`call` or `put`),
   `strike`, `contracts` and `contract_size` (shares per contract). Dates are written as 2027-01-06.
@@ -82,6 +90,14 @@ each notice that was about to go, the relay's late refusals, and what the clerk 
 - Only tested: the words of the warnings and the summary, that a good run does exit with 0, telling a
   relay that can't be used from one that refuses an account, and naming an account that has left the
   assignments file.
+
+**A file that's cut short**
+- Proved: no row is read from a file whose last line has no line break. No notice is printed or mailed
+  unless as many rows were read from each file as its option says, if that was given. A file is only
+  refused for its count if all of its rows were read, and their number differs.
+- Only tested: what the CSV reader takes for a row, and so that no cut gets past both checks. That's
+  tried at every byte of two awkward files. The refusals' words, and that they leave the log folder
+  alone, are only tested too.
 
 **What a notice says, and who gets it**
 - Proved: a notice that's mailed has all the rows of the assignments file that name its account, and

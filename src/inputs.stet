@@ -17,6 +17,15 @@ BadRow is Shown {
   fn text(self) -> Text { "line {@line}: {@problem}" }
 }
 
+// How many rows a file has, leaving out its header and any empty lines.
+pub type RowCount = Int where it >= 0, "can't be below zero"
+
+pub data WrongCount { found: Int, expected: RowCount }
+
+WrongCount is Shown {
+  fn text(self) -> Text { "row count is {@found}, not {@expected}" }
+}
+
 data AssignmentRow {
   trade_date: time.Date,
   account: Text,
@@ -53,6 +62,10 @@ fn code_in(cell: Str, column: Str, line: Int) -> Code {
     else fail BadRow { line, problem: "{column} must be printable ASCII, and not blank" }
 }
 
+fn check_count(found: Int, expected_rows: RowCount?) {
+  if expected_rows is some(expected) and found != expected { fail WrongCount { found, expected } }
+}
+
 fn listing_order(assignment: Assignment) -> (Code, time.Date, Int, Strike, Count, Count) {
   Series { symbol, expiry, right, strike } = assignment.series
   (symbol, expiry, Int(right), strike, assignment.contract_size, assignment.contracts)
@@ -77,11 +90,23 @@ spec fn assigned_to(account: Code) -> [Assignment] {
 
 // Returns none if the file has a header and no rows. Each account's assignments are sorted, so that
 // its notice doesn't depend on the order of the rows.
-pub fn read_assignments(text: Str) -> Day? {
+pub fn read_assignments(text: Str, expected_rows: RowCount? = none) -> Day? {
   // No row is skipped. The two other calls of `next` find the header and the end of the file.
   claim if succeeds {
     last csv.Reader.next returned false
       and csv.Reader.next.calls.size == csv.Reader.decode<AssignmentRow>.calls.size + 2
+  }
+
+  // The file has as many rows as it should, and is only refused for its count if it hasn't.
+  claim if succeeds and expected_rows is some(expected) {
+    csv.Reader.decode<AssignmentRow>.calls.size == expected
+  }
+
+  claim if fails WrongCount(wrong) {
+    last csv.Reader.next returned false
+      and wrong.found == csv.Reader.decode<AssignmentRow>.calls.size
+      and wrong.expected == expected_rows
+      and wrong.found != wrong.expected
   }
 
   // Every row belongs to an account and to this day.
@@ -104,7 +129,7 @@ pub fn read_assignments(text: Str) -> Day? {
     every _, own in day.by_account { own.size > 0 }
   }
 
-  var rows = open_rows<AssignmentRow>(text)
+  var rows = open_rows<AssignmentRow>(text), count = 0
   var date: time.Date? = none, by_account = Map<Code, List<Assignment>>()
   while rows.next() {
     invariant every account: Code { (by_account.get(account) else []) == assigned_to(account) }
@@ -115,6 +140,7 @@ pub fn read_assignments(text: Str) -> Day? {
     }
 
     row = rows.decode<AssignmentRow>(trimmed)
+    count += 1
     if date is some(first) and row.trade_date != first {
       fail BadRow { line: rows.line, problem: "trade_date isn't {first}, as on the earlier lines" }
     }
@@ -127,6 +153,7 @@ pub fn read_assignments(text: Str) -> Day? {
     by_account.get_or_insert(account, []).push(assignment)
   }
 
+  check_count(count, expected_rows)
   for _, edit assignments in by_account { assignments.sort_by(listing_order) }
 
   Day { date: try date, by_account }
@@ -153,11 +180,23 @@ spec fn held_by(account: Code) -> [Position] {
 }
 
 // Returns each account's rows.
-pub fn read_positions(text: Str) -> Map<Code, List<Position>> {
+pub fn read_positions(text: Str, expected_rows: RowCount? = none) -> Map<Code, List<Position>> {
   // No row is skipped. The two other calls of `next` find the header and the end of the file.
   claim if succeeds {
     last csv.Reader.next returned false
       and csv.Reader.next.calls.size == csv.Reader.decode<PositionRow>.calls.size + 2
+  }
+
+  // The file has as many rows as it should, and is only refused for its count if it hasn't.
+  claim if succeeds and expected_rows is some(expected) {
+    csv.Reader.decode<PositionRow>.calls.size == expected
+  }
+
+  claim if fails WrongCount(wrong) {
+    last csv.Reader.next returned false
+      and wrong.found == csv.Reader.decode<PositionRow>.calls.size
+      and wrong.expected == expected_rows
+      and wrong.found != wrong.expected
   }
 
   // Every row belongs to an account, which has all of its own rows and no others.
@@ -171,11 +210,13 @@ pub fn read_positions(text: Str) -> Map<Code, List<Position>> {
     every account: Code { (result.get(account) else []) == held_by(account) }
   }
 
-  var rows = open_rows<PositionRow>(text), by_account = Map<Code, List<Position>>()
+  var rows = open_rows<PositionRow>(text), count = 0
+  var by_account = Map<Code, List<Position>>()
   while rows.next() {
     invariant every account: Code { (by_account.get(account) else []) == held_by(account) }
 
     row = rows.decode<PositionRow>(trimmed)
+    count += 1
     account = code_in(row.account, "account", rows.line)
     holding: Holding? = match (row.symbol, row.shares) {
       (some(symbol), some(shares)) => Holding {
@@ -189,5 +230,6 @@ pub fn read_positions(text: Str) -> Map<Code, List<Position>> {
     by_account.get_or_insert(account, []).push(Position { email: row.email else "", holding })
   }
 
+  check_count(count, expected_rows)
   by_account
 }

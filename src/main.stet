@@ -5,7 +5,7 @@ import io
 import settings
 import smtp
 import time
-import ./inputs { Day, Position }
+import ./inputs { Day, Position, RowCount }
 import ./logs { Logs }
 import ./mailing
 import ./notice
@@ -16,9 +16,17 @@ import ./wording
 
 // Emails each account one notice of the day's options assignments.
 type Command =
-  | preview(assignments: cli.File, positions: cli.File)  // print the notices, and send nothing
-  | send(assignments: cli.File, positions: cli.File, Send)  // mail the notices that are still owed
-  | settle(day: time.Date, account: Text, Settle)  // say what became of an unconfirmed notice
+  // print the notices, and send nothing
+  | preview(assignments: cli.File, positions: cli.File, Counts)
+  // mail the notices that are still owed
+  | send(assignments: cli.File, positions: cli.File, Counts, Send)
+  // say what became of an unconfirmed notice
+  | settle(day: time.Date, account: Text, Settle)
+
+data Counts {
+  assignment_rows: RowCount?,  // the row count that came with the assignments file
+  position_rows: RowCount?,    // the row count that came with the positions file
+}
 
 data Send {
   log: cli.File,                    // the folder of logs, which has to be the same on every run
@@ -34,6 +42,10 @@ data Settle {
 }
 
 Command is cli.Cli
+
+Counts is cli.Cli {
+  assignment_rows as "--assignment-rows N", position_rows as "--position-rows N"
+}
 
 Send is cli.Cli {
   log as "--log FOLDER", from as "--from ADDRESS", tls as "--tls", user as "--user NAME"
@@ -74,9 +86,9 @@ fn read_input<T: Owned, E: Shown>(file: cli.File, parse: fn(Str) -> T fails E) -
 }
 
 // Returns none, and says so, if nobody was assigned.
-fn read_batch(assignments: cli.File, positions: cli.File) -> Batch? {
-  day = read_input(assignments, inputs.read_assignments)
-  accounts = read_input(positions, inputs.read_positions)
+fn read_batch(assignments: cli.File, positions: cli.File, counts: Counts) -> Batch? {
+  day = read_input(assignments, text => inputs.read_assignments(text, counts.assignment_rows))
+  accounts = read_input(positions, text => inputs.read_positions(text, counts.position_rows))
   if day is none { Console.print("There are no assignments.") }
   Batch { day: try day, positions: accounts }
 }
@@ -230,14 +242,22 @@ fn Send.login(self) -> relay.Login? {
 
 fn run(command: Command) -> u8 {
   match command {
-    :preview(assignments, positions) =>
-      preview(read_batch(assignments, positions) else return all_done)
-    :send(assignments, positions, options) => {
+    :preview(assignments, positions, counts) =>
+      preview(read_batch(assignments, positions, counts) else return all_done)
+    :send(assignments, positions, counts, options) => {
       route = options.route()
-      batch = read_batch(assignments, positions) else return all_done
+      batch = read_batch(assignments, positions, counts) else return all_done
       send(batch, options.log.path(), route)
     }
     :settle(day, account, options) => settle(options.log.path(), day, account, options.finding)
+  }
+}
+
+spec fn has_passed_counts() -> Bool {
+  any cli.read<Command> returned asked {
+    asked is :preview(_, _, counts) | :send(_, _, counts, _)
+      and inputs.read_assignments(_, counts.assignment_rows) returned _
+      and inputs.read_positions(_, counts.position_rows) returned _
   }
 }
 
@@ -254,17 +274,22 @@ fn main() -> u8 {
       }
   }
 
+  // No notice is printed or mailed until both files have passed the counts that the clerk gave.
+  claim before preview(_) { has_passed_counts() }
+  claim before mailing.deliver(_, _, _) { has_passed_counts() }
+
   // `send` only exits with 0 if every account in the assignments file has had its notice.
   claim cli.read<Command> called
   claim if result == 0 {
-    not cli.read<Command> returned :send(_, _, _) or any inputs.read_assignments returned assigned {
-      if assigned is some(day) { has_mailed_everyone(day) }
-    }
+    not cli.read<Command> returned :send(_, _, _, _)
+      or any inputs.read_assignments returned assigned {
+        if assigned is some(day) { has_mailed_everyone(day) }
+      }
   }
 
   // Nothing is mailed by another command, or by a run that says that it couldn't start.
   claim if result == 2 { mailing.deliver never called }
-  claim before mailing.deliver(_, _, _) { cli.read<Command> returned :send(_, _, _) }
+  claim before mailing.deliver(_, _, _) { cli.read<Command> returned :send(_, _, _, _) }
 
   // Only the clerk settles a notice, and the logs are those in the folder that the clerk named.
   claim before mailing.settle(account, finding) {
@@ -276,8 +301,8 @@ fn main() -> u8 {
   claim before logs.open(folder, date) {
     any cli.read<Command> returned asked {
       match asked {
-        :preview(_, _) => false
-        :send(_, _, options) => folder == options.log.path()
+        :preview(_, _, _) => false
+        :send(_, _, _, options) => folder == options.log.path()
         :settle(day, _, options) => folder == options.log.path() and date == day
       }
     }

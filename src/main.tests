@@ -374,6 +374,75 @@ test "given the true counts, no cut at any byte gets a wrong notice printed or m
   })
 }
 
+test "a file with too many rows is refused too, and a repeated row counts" with scenarios {
+  with_tool(() => {
+    write_inputs(one_call + one_call, "A1,ann@example.com,XYZ,150\n")
+    expect_refusal("assignments.csv: row count is 2, not 1", "--assignment-rows 1")
+    expect_refusal("positions.csv: row count is 1, not 0", "--position-rows 0")
+  })
+}
+
+test "a row with no stock or a quoted line break is one row, and an empty line is none"
+    with scenarios {
+  with_tool(() => {
+    assignments = "{assignments_header}{one_call}\n{one_call}\n"
+    write_file("assignments.csv", assignments.replace("\n", "\r\n"))
+    write_file(
+      "positions.csv",
+      "account,email,symbol,shares,note\n"
+        + "A1,ann@example.com,XYZ,250,\"two\nlines\"\n\nB2,bo@example.com,,,\n",
+    )
+    expect run_preview_with("--assignment-rows 2 --position-rows 2") == CommandResult {
+      stdout: """
+        To: ann@example.com
+        Subject: Assignment notice for account A1, 2027-01-06
+
+        Account A1 was assigned these options on trading day 2027-01-06.
+
+        XYZ
+          Assigned: XYZ 2027-01-15 50 call, 1 contract of 100 shares
+          Assigned: XYZ 2027-01-15 50 call, 1 contract of 100 shares
+          Prior position: 250
+          Shares delivered: 200
+          Resulting position: 50
+
+
+        """,
+    }
+  })
+}
+
+test "both files are checked on a day with no assignments" with scenarios {
+  with_tool(() => {
+    write_inputs("", "A1,ann@example.com,XYZ,150\n")
+    expect run_preview_with("--assignment-rows 0 --position-rows 1")
+      == CommandResult { stdout: "There are no assignments.\n" }
+    expect_refusal("positions.csv: row count is 1, not 2", "--position-rows 2")
+    write_inputs("", "A1,ann@example.com,XYZ,15")
+    expect_refusal("positions.csv: {no_line_break}")
+  })
+}
+
+test "an unreadable row is reported ahead of its file's count" with scenarios {
+  with_tool(() => {
+    write_inputs(one_call, "A1,ann@example.com,ABC,20\nA1,ann@example.com,XYZ,\n")
+    expect_refusal(
+      "positions.csv: line 3: give both symbol and shares, or neither",
+      "--position-rows {each(0, 3)}",
+    )
+  })
+}
+
+test "a count has to be a whole number, zero or more" with scenarios {
+  with_tool(() => {
+    option = each("--assignment-rows", "--position-rows")
+    expect_refusal("{option}: can't be below zero (see --help)", "{option} -1")
+    for count in ["four", "4.0", "4e0", "0x4", "1,000", ""] {
+      expect_refusal("{option} has to be an integer (see --help)", "{option}={count}")
+    }
+  })
+}
+
 fn run_settle(account: Str, finding: Str) -> CommandResult {
   run_command("settle 2027-01-06 {account} --as {finding} --log log")
 }

@@ -19,7 +19,8 @@ expect_text() {
 }
 
 sample=$(dirname "$0")/../sample
-expect_exit 0 "$PROGRAM" preview "$sample/assignments.csv" "$sample/positions.csv"
+expect_exit 0 "$PROGRAM" preview "$sample/assignments.csv" "$sample/positions.csv" \
+  --assignment-rows 4 --position-rows 5
 expect_text out 'XYZ: now -50 (short)'
 
 expect_exit 2 "$PROGRAM" preview missing "$sample/positions.csv"
