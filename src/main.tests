@@ -443,6 +443,44 @@ test "a count has to be a whole number, zero or more" with scenarios {
   })
 }
 
+const brkb_calls = "2027-01-06,A1,BRKB,2027-01-15,call,450,1,100\n"
+  + "2027-01-06,B2,BRKB,2027-01-15,call,450,1,100\n"
+
+const respelled_positions = "A1,ann@example.com,brk.b,100\nB2,bo@example.com,BRK.A,1\n"
+const respelled_warning = "notices: A1: can't be sent: it was assigned BRKB, but holds BRK.B\n"
+
+// The preview of one of `brkb_calls`, for an account that starts from zero.
+fn uncovered_brkb(account: Str, address: Str) -> Text {
+  """
+    To: {address}
+    Subject: Uncovered short stock: Assignment notice for account {account}, 2027-01-06
+
+    NEWLY UNCOVERED SHORT STOCK
+      BRKB: now -100 (short)
+
+    Account {account} was assigned these options on trading day 2027-01-06.
+
+    BRKB
+      Assigned: BRKB 2027-01-15 450 call, 1 contract of 100 shares
+      Prior position: 0
+      Shares delivered: 100
+      Resulting position: -100 (short)
+
+
+    """
+}
+
+test "an account that holds BRK.B isn't told that it's short of BRKB" with scenarios {
+  with_tool(() => {
+    write_inputs(brkb_calls, respelled_positions)
+    expect run_preview() == CommandResult {
+      exit_code: 1,
+      stdout: uncovered_brkb("B2", "bo@example.com"),
+      stderr: respelled_warning,
+    }
+  })
+}
+
 fn run_settle(account: Str, finding: Str) -> CommandResult {
   run_command("settle 2027-01-06 {account} --as {finding} --log log")
 }
