@@ -49,6 +49,14 @@ spec fn rows_holding(symbol: Code, positions: [Position]) -> Int {
   positions.count(row => row.holding is some(held) and held.symbol == symbol)
 }
 
+// No row has this stock, but one may have it under another spelling.
+spec fn is_in_doubt(symbol: Code, positions: [Position]) -> Bool {
+  (not any row in positions { row.holding is some(held) and held.symbol == symbol })
+    and any row in positions {
+      row.holding is some(held) and stock.looks_alike(held.symbol, symbol)
+    }
+}
+
 fn prior_position(symbol: Code, positions: [Position]) -> Shares {
   claim if succeeds { is_position(result, symbol, positions) }
   claim fails == (rows_holding(symbol, positions) > 1)
@@ -85,10 +93,12 @@ pub spec fn Notice.lists_exactly(self, assignments: [Assignment]) -> Bool {
     }
 }
 
-// The address is the one in these rows, and each stock's figures start from its position there.
+// The address is the one in these rows, and each stock's figures start from its position there,
+// which is never a zero that was assumed in spite of a look-alike row.
 pub spec fn Notice.starts_from(self, positions: [Position]) -> Bool {
   is_address(@address, positions) and every listed in @stocks {
     is_position(listed.movement.prior, listed.symbol, positions)
+      and not is_in_doubt(listed.symbol, positions)
       and listed.movement.follows_from(listed.assignments)
   }
 }

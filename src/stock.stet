@@ -38,6 +38,12 @@ pub fn read_code(text: Str) -> Code? {
   Code.of(text.trim().upper_ascii())
 }
 
+// They differ in nothing but what isn't a letter or a digit. A Code has no small letters.
+pub spec fn looks_alike(one: Code, other: Code) -> Bool {
+  one.bytes.filter(byte => byte is 'A'..='Z' | '0'..='9')
+    == other.bytes.filter(byte => byte is 'A'..='Z' | '0'..='9')
+}
+
 // The whole shares that these assignments move in one direction.
 spec fn shares_under(assignments: [Assignment], right: Right) -> Int {
   assignments.sum(one => if one.series.right == right {
