@@ -8,10 +8,7 @@
 - **What do the files look like?** SPEC.md gives no layout, so both are CSV, with the columns in
   README.md. The email addresses are in the positions file. Nothing in either file shows that the
   positions are from before the assignments, so the clerk has to see to that.
-- **Do both files spell a stock the same way, and can a row really repeat?** If one has BRK.B and the
-  other BRK B, the position starts from zero, and a covered call is flagged. A row that was copied by
-  mistake doubles its shares. Neither gets a warning. Holding such accounts for the clerk would also
-  hold those whose rows are right.
+- **Can a row really repeat?** A row that was copied by mistake doubles its shares, with no warning.
 - **Should a relay that stalls on every recipient stop the mailing?** Each account is tried, for five
   minutes, since stopping at one bad address would block the later accounts on every run. The
   alternative is to stop after several in a row.
@@ -29,6 +26,7 @@
    contract size for each assigned put.
 6. A stock is flagged, at the top, exactly when its position went from zero or more to below zero.
 7. Given a file's true row count, no cut of it, at any byte, gets a wrong notice printed or mailed.
+8. A notice never assumes zero shares for want of a row when its account has a look-alike row.
 
 ## Other rules
 - The trading day is the file's `trade_date`, and never the clock's. A file with two dates is refused.
@@ -41,8 +39,12 @@
 - An account is held, and the others are mailed, if it isn't in the positions file, hasn't exactly
   one valid ASCII email address, has two rows for an assigned stock, or has assignments that take a
   share count beyond about nine trillion. A position that's already beyond that is an unreadable row.
-- A stock that has no row in an account's positions starts from zero. Shares may have six decimal
-  places, and strikes three.
+- A stock that has no row in an account's positions starts from zero, unless a look-alike row holds
+  the account. Shares may have six decimal places, and strikes three.
+- The warning of a look-alike names the first such assigned symbol in the notice's order, and its
+  first such row, in capitals. It comes after a problem with the email address, and before a repeated
+  position or a count that's too large. If the account's notice went earlier, or may have, the clerk
+  is told that instead, as for any held account.
 - Accounts and symbols are printable ASCII. Their case and the spaces around them don't matter.
 - Every assignment row counts and is listed, even one that repeats another.
 - The flag looks at the whole day, so a put can cover a call. A short position that grows isn't

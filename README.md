@@ -40,6 +40,16 @@ relay's records, and settle it as `found`, or as `lost` to have the next `send` 
 
     out/notices settle 2027-01-06 B200 --as lost --log sent-log
 
+### If an account "was assigned BRKB, but holds BRK.B"
+Two symbols look alike if they're equal once case, and everything but letters and digits, is ignored.
+An account that has no row for an assigned symbol, but has one for a look-alike, is held, and the
+others are mailed. A row for the assigned symbol itself always decides, even with 0 shares, and other
+accounts' rows don't matter. So if they're one stock, mend the row. If they aren't, add a row for the
+assigned symbol, and add one to `--position-rows`. Then run `send` again.
+
+**Other differences in spelling aren't noticed:** an account that holds `BRK.B` and is assigned `BRKPB`
+starts from zero.
+
 ### If a log is damaged, or its entries are missing
 Nothing is sent for that day until it's mended. **Don't delete the logs, or everyone is mailed again.**
 Put the lines back from the relay's records: each has an account, an event, the start of the
@@ -104,6 +114,9 @@ each notice that was about to go, the relay's late refusals, and what the clerk 
   no others. Each stock is listed once. Its address and prior positions come from that account's rows
   in the positions file. The message that's handed to the SMTP client is that notice, for that
   address alone.
+- Proved: a notice never starts a stock from zero for want of a row if its account has a look-alike
+  row. Which pair the warning names, if there are several, and which of an account's faults comes
+  first, are only tested.
 - Proved: the shares delivered and received and the resulting position are exactly right. Nobody who
   holds enough shares for every call ends up short.
 - Proved: the subject and the top of the text carry the warning exactly when a stock went from zero or

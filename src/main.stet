@@ -103,7 +103,7 @@ fn preview(batch: Batch) -> u8 {
   var exit_code = all_done
   for account, _ in batch.day.by_account {
     ready = batch.notice_for(account) catch problem {
-      report.warn("{account}: can't be sent: {problem.message}")
+      report.warn("{account}: can't be sent: {problem.message()}")
       exit_code = needs_attention
       continue
     }

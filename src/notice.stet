@@ -10,13 +10,25 @@ pub data Notice { date: time.Date, account: Code, address: smtp.Address, stocks:
 pub data Stock { symbol: Code, assignments: List<Assignment>, movement: Movement }
 
 // Why an account's notice can't be written. It doesn't hold up any other account.
-pub table Problem   | message: Str {
-  no_positions      | "it isn't in the positions file"
-  no_email          | "it has no email address"
-  several_emails    | "it has more than one email address"
-  invalid_email     | "its email address isn't valid"
-  repeated_position | "it has more than one position in an assigned stock"
-  too_many_shares   | "a number of shares is too large"
+pub type Problem =
+  | no_positions
+  | no_email
+  | several_emails
+  | invalid_email
+  | look_alike(assigned: Code, held: Code)
+  | repeated_position
+  | too_many_shares
+
+pub fn Problem.message(self) -> Text {
+  match self {
+    :no_positions => "it isn't in the positions file"
+    :no_email => "it has no email address"
+    :several_emails => "it has more than one email address"
+    :invalid_email => "its email address isn't valid"
+    :look_alike(assigned, held) => "it was assigned {assigned}, but holds {held}"
+    :repeated_position => "it has more than one position in an assigned stock"
+    :too_many_shares => "a number of shares is too large"
+  }
 }
 
 // A row has this address, and no row has another.
@@ -55,6 +67,44 @@ spec fn is_in_doubt(symbol: Code, positions: [Position]) -> Bool {
     and any row in positions {
       row.holding is some(held) and stock.looks_alike(held.symbol, symbol)
     }
+}
+
+// A look-alike may be the assigned stock or another one, and only the clerk can tell which.
+fn check_spellings(assignments: [Assignment], positions: [Position]) {
+  claim fails == any one in assignments { is_in_doubt(one.series.symbol, positions) }
+  claim if fails problem { problem.is_true_of(assignments, positions) }
+
+  symbols = positions.filter_map(row => row.holding?.symbol)
+  prove every row in positions {
+    if row.holding is some(held) { symbols.has(held.symbol) }
+  }
+
+  prove every symbol in symbols {
+    any row in positions { row.holding?.symbol == symbol }
+  }
+
+  spellings = symbols.group_by(stock.letters_and_digits)
+  for one in assignments {
+    symbol = one.series.symbol
+    key = stock.letters_and_digits(symbol)
+    prove every other in symbols {
+      stock.looks_alike(other, symbol) == (stock.letters_and_digits(other) == key)
+    }
+
+    if spellings.get(key) is some(alike) {
+      prove every other in alike { symbols.has(other) and stock.looks_alike(other, symbol) }
+      prove alike.has(symbol) == symbols.has(symbol)
+      if not alike.has(symbol) {
+        prove symbols.has(alike[0]) and stock.looks_alike(alike[0], symbol)
+        prove is_in_doubt(symbol, positions)
+        fail Problem.look_alike(symbol, alike[0])
+      }
+    } else {
+      prove every other in symbols { not stock.looks_alike(other, symbol) }
+    }
+
+    prove not is_in_doubt(symbol, positions)
+  }
 }
 
 fn prior_position(symbol: Code, positions: [Position]) -> Shares {
@@ -115,6 +165,10 @@ spec fn Problem.is_true_of(self, assignments: [Assignment], positions: [Position
     :invalid_email => any row in positions {
       row.email != "" and smtp.Address.parse(row.email) is none
     }
+    :look_alike(assigned, held) => is_in_doubt(assigned, positions)
+      and stock.looks_alike(held, assigned)
+      and (any one in assignments { one.series.symbol == assigned })
+      and any row in positions { row.holding?.symbol == held }
     :repeated_position => any one in assignments { rows_holding(one.series.symbol, positions) > 1 }
     :too_many_shares => any one in assignments {
       any prior: Shares {
@@ -141,6 +195,7 @@ pub fn prepare(
 
   if positions.is_empty() { fail Problem.no_positions }
   address = address_in(positions)
+  check_spellings(assignments, positions)
   var stocks = List<Stock>()
   for symbol, assigned in assignments.group_by(one => one.series.symbol) {
     prove assigned == in_stock(symbol, assignments) and assigned.size > 0

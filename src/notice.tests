@@ -43,4 +43,24 @@ test "a repeated position only matters in an assigned stock" {
   expect notice_of([call_on("B")], positions).stocks.size == 1
 }
 
+test "only what isn't a letter or a digit is ignored in telling that symbols look alike" {
+  alike: Code = each("BRK.B", "BRK B", "BRK/B", "B-R_K..B", "$BRKB*")
+  expect notice_of([call_on("BRKB")], [holds(alike, 0)]) fails :look_alike("BRKB", alike)
+  expect notice_of([call_on(alike)], [holds("BRKB", 1)]) fails :look_alike(alike, "BRKB")
+
+  unlike: Code = each("BRK.A", "BRK", "BRKB1", "BRKBB", "BRB.K")
+  expect notice_of([call_on("BRKB")], [holds(unlike, 100)]).stocks[0].movement.prior == 0
+}
+
+test "a look-alike is reported after the address, and before any other problem" {
+  calls = [call_on("A", each(1, Int.max_value())), call_on("BC")]
+  expect notice_of(calls, [holds("B.C", 1, "")]) fails :no_email
+  expect notice_of(calls, [holds("B.C", 1, "ann")]) fails :invalid_email
+  expect notice_of(calls, [holds("B.C", 1), holds("A", 1, "bo@x.test")]) fails :several_emails
+  expect notice_of(calls, [holds("A", 1), holds("A", 1), holds("B.C", 1)]) fails :look_alike(
+    "BC",
+    "B.C",
+  )
+}
+
 expect notice_of([call_on("A", Int.max_value())], [holds("A", 1)]) fails :too_many_shares

@@ -42,7 +42,7 @@ pub fn Report.add(edit self, account: Code, outcome: Outcome) {
     :changed_since_sent => "sent earlier, from files that said something else. It won't be resent"
     :unconfirmed_earlier(id) => "may have been sent by an earlier run. {how_to_settle(id)}"
     :unconfirmed(id, reason) => "may have been sent ({reason}). {how_to_settle(id)}"
-    :unwritable(problem) => "can't be sent: {problem.message}"
+    :unwritable(problem) => "can't be sent: {problem.message()}"
     :refused(reason) => "not sent: {reason}"
     :relay_unavailable(reason) => "not sent, because the relay can't be used: {reason}"
     :log_failed(reason) => "not sent, and the log can't be written: {reason}"

@@ -44,6 +44,12 @@ pub spec fn looks_alike(one: Code, other: Code) -> Bool {
     == other.bytes.filter(byte => byte is 'A'..='Z' | '0'..='9')
 }
 
+pub fn letters_and_digits(symbol: Code) -> List<u8> {
+  claim result == symbol.bytes.filter(byte => byte is 'A'..='Z' | '0'..='9')
+
+  symbol.bytes.filter(byte => byte.is_letter() or byte.is_digit())
+}
+
 // The whole shares that these assignments move in one direction.
 spec fn shares_under(assignments: [Assignment], right: Right) -> Int {
   assignments.sum(one => if one.series.right == right {
