@@ -41,6 +41,7 @@ spec fn is_address(address: smtp.Address, positions: [Position]) -> Bool {
 fn address_in(positions: [Position]) -> smtp.Address {
   claim if succeeds { is_address(result, positions) }
   claim if fails problem { problem.is_true_of([], positions) }
+  claim if fails problem { problem is :no_email | :several_emails | :invalid_email }
 
   emails = positions.map(position => position.email).filter(email => not email.is_empty())
   first = emails.first() else fail Problem.no_email
@@ -75,10 +76,6 @@ fn check_spellings(assignments: [Assignment], positions: [Position]) {
   claim if fails problem { problem.is_true_of(assignments, positions) }
 
   symbols = positions.filter_map(row => row.holding?.symbol)
-  prove every row in positions {
-    if row.holding is some(held) { symbols.has(held.symbol) }
-  }
-
   prove every symbol in symbols {
     any row in positions { row.holding?.symbol == symbol }
   }
@@ -86,30 +83,18 @@ fn check_spellings(assignments: [Assignment], positions: [Position]) {
   spellings = symbols.group_by(stock.letters_and_digits)
   for one in assignments {
     symbol = one.series.symbol
-    key = stock.letters_and_digits(symbol)
-    prove every other in symbols {
-      stock.looks_alike(other, symbol) == (stock.letters_and_digits(other) == key)
-    }
-
-    if spellings.get(key) is some(alike) {
+    if spellings.get(stock.letters_and_digits(symbol)) is some(alike) {
       prove every other in alike { symbols.has(other) and stock.looks_alike(other, symbol) }
       prove alike.has(symbol) == symbols.has(symbol)
-      if not alike.has(symbol) {
-        prove symbols.has(alike[0]) and stock.looks_alike(alike[0], symbol)
-        prove is_in_doubt(symbol, positions)
-        fail Problem.look_alike(symbol, alike[0])
-      }
-    } else {
-      prove every other in symbols { not stock.looks_alike(other, symbol) }
+      if not alike.has(symbol) { fail Problem.look_alike(symbol, alike[0]) }
     }
-
-    prove not is_in_doubt(symbol, positions)
   }
 }
 
 fn prior_position(symbol: Code, positions: [Position]) -> Shares {
   claim if succeeds { is_position(result, symbol, positions) }
   claim fails == (rows_holding(symbol, positions) > 1)
+  claim if fails problem { problem is :repeated_position }
 
   var found: Shares? = none
   for at, position in positions {
@@ -197,7 +182,8 @@ pub fn prepare(
   address = address_in(positions)
   check_spellings(assignments, positions)
   var stocks = List<Stock>()
-  for symbol, assigned in assignments.group_by(one => one.series.symbol) {
+  by_symbol = assignments.group_by(one => one.series.symbol)
+  for symbol, assigned in by_symbol {
     prove assigned == in_stock(symbol, assignments) and assigned.size > 0
     prove assigned[0].series.symbol == symbol and assignments.has(assigned[0])
     prove any one in assignments { one.series.symbol == symbol }
@@ -211,5 +197,7 @@ pub fn prepare(
     stocks.push(Stock { symbol, assignments: assigned, movement })
   }
 
+  // There's one stock for each group, so none is left out or listed twice.
+  prove stocks.map(listed => listed.symbol) == by_symbol.keys()
   Notice { date, account, address, stocks }
 }
