@@ -1,20 +1,7 @@
 # Notes
 
 ## Open questions
-- **What if the relay's answer is lost?** After a crash or a broken connection at the very end of a
-  notice, nobody here can tell whether the relay took it. "Every account hears" and "at most one
-  notice" can't both be kept then. The program keeps "at most one": it holds the notice, and names
-  it on every run until the clerk has looked it up at the relay and settled it.
-- **What do the files look like?** SPEC.md gives no layout, so both are CSV, with the columns in
-  README.md. The email addresses are in the positions file. Nothing in either file shows that the
-  positions are from before the assignments, so the clerk has to see to that.
-- **Can a row really repeat?** A row that was copied by mistake doubles its shares, with no warning.
-- **Should a relay that stalls on every recipient stop the mailing?** Each account is tried, for five
-  minutes, since stopping at one bad address would block the later accounts on every run. The
-  alternative is to stop after several in a row.
-- **Is the log folder kept safe?** An empty folder looks like a day's first run, so everyone is mailed
-  again. And if the last lines of the log of attempts are lost, with none of their accounts in the
-  sent log, those notices are owed again. Noticing either would take a second record, kept elsewhere.
+None.
 
 ## Rules that must always hold
 1. No account gets two notices for one trading day, however often the tool is rerun.
@@ -27,8 +14,22 @@
 6. A stock is flagged, at the top, exactly when its position went from zero or more to below zero.
 7. Given a file's true row count, no cut of it, at any byte, gets a wrong notice printed or mailed.
 8. A notice never assumes zero shares for want of a row when its account has a look-alike row.
+9. The same rows give a notice the same words and id in every version, since the logs keep the ids.
 
 ## Other rules
+The owner has decided these:
+- When the relay's answer is lost, "at most one" wins. The notice is held, and named on every run,
+  until the clerk has looked it up at the relay and settled it.
+- The files are CSV, with the columns in README.md. Nothing in them shows that the positions are from
+  before the assignments, so the clerk has to see to that.
+- Every assignment row counts and is listed, even one that repeats another.
+- A position beyond about nine trillion shares is an unreadable row.
+- A relay that stalls on recipients is tried for every account, for five minutes each.
+- Keeping the log folder safe is the clerk's job. An empty one looks like a day's first run, so
+  everyone is mailed again. If the last lines of the log of attempts are lost, with none of their
+  accounts in the sent log, those notices are owed again.
+
+The rest:
 - The trading day is the file's `trade_date`, and never the clock's. A file with two dates is refused.
 - One unreadable row in either file stops the run before anything is sent.
 - A file that doesn't end in LF or CRLF is refused for that, before its encoding or its rows are
@@ -38,7 +39,7 @@
 - Repeated rows, and rows with no stock, count toward a file's row count.
 - An account is held, and the others are mailed, if it isn't in the positions file, hasn't exactly
   one valid ASCII email address, has two rows for an assigned stock, or has assignments that take a
-  share count beyond about nine trillion. A position that's already beyond that is an unreadable row.
+  share count beyond about nine trillion.
 - A stock that has no row in an account's positions starts from zero, unless a look-alike row holds
   the account. Shares may have six decimal places, and strikes three.
 - The warning of a look-alike names the first such assigned symbol in the notice's order, and its
@@ -46,7 +47,6 @@
   position or a count that's too large. If the account's notice went earlier, or may have, the clerk
   is told that instead, as for any held account.
 - Accounts and symbols are printable ASCII. Their case and the spaces around them don't matter.
-- Every assignment row counts and is listed, even one that repeats another.
 - The flag looks at the whole day, so a put can cover a call. A short position that grows isn't
   flagged. A flagged notice's subject begins "Uncovered short stock".
 - If a rerun's files would change a sent notice or its address, the clerk is told, with exit code 1,
