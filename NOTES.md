@@ -6,20 +6,26 @@ None.
 ## Rules that must always hold
 1. No account gets two notices for one trading day, however often the tool is rerun.
 2. An account is in the sent log only if the relay accepted its notice.
-3. Every assigned account gets its notice, or else the clerk is told that it didn't. A rerun mails
-   the accounts that were missed.
+3. Every assigned account gets its notice, by mail or from the clerk, or else the clerk is told that
+   it didn't. A rerun mails the accounts that were missed, unless they've been told.
 4. A notice lists all of its account's assignments, and nobody else's.
 5. The resulting position is the prior one, less the contract size for each assigned call, plus the
    contract size for each assigned put.
 6. A stock is flagged, at the top, exactly when its position went from zero or more to below zero.
 7. Given a file's true row count, no cut of it, at any byte, gets a wrong notice printed or mailed.
 8. A notice never assumes zero shares for want of a row when its account has a look-alike row.
-9. The same rows give a notice the same words and id in every version, since the logs keep the ids.
+9. The same rows give a notice, or a text, the same words and id in every version, since the logs
+   keep the ids.
+10. An account is off the pending list only if the last thing that it heard is what the files now
+    say, and `send` exits with 0 only if nobody is pending.
+11. Once `told` has succeeded, that account is never mailed that day, even after a crash or with a
+    mended address.
+12. Being told never puts an account in the sent log.
 
 ## Other rules
 The owner has decided these:
 - When the relay's answer is lost, "at most one" wins. The notice is held, and named on every run,
-  until the clerk has looked it up at the relay and settled it.
+  until the clerk has looked it up at the relay and settled it, or has told the account.
 - The files are CSV, with the columns in README.md. Nothing in them shows that the positions are from
   before the assignments, so the clerk has to see to that.
 - Every assignment row counts and is listed, even one that repeats another.
@@ -28,6 +34,13 @@ The owner has decided these:
 - Keeping the log folder safe is the clerk's job. An empty one looks like a day's first run, so
   everyone is mailed again. If the last lines of the log of attempts are lost, with none of their
   accounts in the sent log, those notices are owed again.
+- An account's text is its notice without address or subject, and a bad address doesn't prevent one.
+  One that was mailed or told, or may have been mailed, and has left the assignments file has a line
+  that says so. Any other held account has no text, and can't be told.
+- Each of those accounts, and every assigned one, is pending unless the last thing that it heard is
+  still right. A mailed notice, even a found one, is right if its words and address are unchanged.
+  What the clerk told it is right if its text is unchanged, whatever its address.
+- An account that was mailed and then told counts as told, unless it's pending.
 
 The rest:
 - The trading day is the file's `trade_date`, and never the clock's. A file with two dates is refused.
@@ -51,7 +64,14 @@ The rest:
   flagged. A flagged notice's subject begins "Uncovered short stock".
 - If a rerun's files would change a sent notice or its address, the clerk is told, with exit code 1,
   and no correction is mailed. The same goes for an account whose notice went, or may have, and that's
-  no longer in the assignments file. A file with no rows names no day, so it's compared with nothing.
+  no longer in the assignments file. That lasts until the account is told. A file with no rows names
+  no day, so it's compared with nothing.
+- Only the last thing that an account heard counts. If it's told of a correction, and the files then
+  go back to what it was mailed, it's pending again.
+- Being absent from the positions file prevents a text, and isn't listed as a fault of the address.
+- `told` checks the files, then that there are assignments, the account's spelling, the logs, that
+  it's pending, and that it has a text. Each refusal goes to standard error.
+- What the clerk told an account is kept in the log of attempts, so it's lost if that line is.
 - An address is used as the account's first row spells it, and a change of case counts as a change.
 - A notice that the relay refuses, even with a 5xx, is tried again by the next run.
 - The mailing stops if the relay can't be used, leaves a notice unconfirmed, or a log can't be written.
@@ -64,4 +84,6 @@ The rest:
   line, stops that day's runs until it's mended.
 - A day's runs also stop if its sent log has an account that its log of attempts doesn't.
 - Each run replaces a day's logs with fresh copies before it adds to them, so it has to be able to
-  write in the log folder, even to settle a notice.
+  write in the log folder, even to settle a notice. `pending` opens them in the same way, and may
+  create empty ones, but adds no entry. It lets go of them before it prints, so a pager holds up no
+  other run.
