@@ -5,13 +5,13 @@ import io
 import settings
 import smtp
 import time
-import ./inputs { Day, Position, RowCount }
+import ./batch { Batch }
+import ./inputs { Day, RowCount }
 import ./logs { Logs }
 import ./mailing
-import ./notice
 import ./relay { Relay, Route, SmtpRelay }
 import ./report { Report }
-import ./stock { Code }
+import ./stock
 import ./wording
 
 // Emails each account one notice of the day's options assignments.
@@ -68,8 +68,6 @@ const could_not_start: u8 = 2
 // The command was refused before it did anything.
 data Refused { message: Text }
 
-data Batch { day: Day, positions: Map<Code, List<Position>> }
-
 fn read_input<T: Owned, E: Shown>(file: cli.File, parse: fn(Str) -> T fails E) -> T {
   bytes = io.read(file.path()) catch e { fail Refused { message: "{e.unquoted()}" } }
 
@@ -91,12 +89,6 @@ fn read_batch(assignments: cli.File, positions: cli.File, counts: Counts) -> Bat
   accounts = read_input(positions, text => inputs.read_positions(text, counts.position_rows))
   if day is none { Console.print("There are no assignments.") }
   Batch { day: try day, positions: accounts }
-}
-
-fn Batch.notice_for(self, account: Code) -> notice.Notice {
-  assignments = @day.by_account.get(account) else panic("the account was assigned")
-  positions = @positions.get(account) else List<Position>()
-  notice.prepare(@day.date, account, assignments, positions)
 }
 
 fn preview(batch: Batch) -> u8 {

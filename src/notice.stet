@@ -38,7 +38,7 @@ spec fn is_address(address: smtp.Address, positions: [Position]) -> Bool {
   }
 }
 
-fn address_in(positions: [Position]) -> smtp.Address {
+pub fn address_in(positions: [Position]) -> smtp.Address {
   claim if succeeds { is_address(result, positions) }
   claim if fails problem { problem.is_true_of([], positions) }
   claim if fails problem { problem is :no_email | :several_emails | :invalid_email }
@@ -116,26 +116,35 @@ spec fn in_stock(symbol: Code, assignments: [Assignment]) -> [Assignment] {
 }
 
 // Each assigned stock is listed once, with just its own assignments, and no other stock is.
-pub spec fn Notice.lists_exactly(self, assignments: [Assignment]) -> Bool {
+pub spec fn lists_exactly(stocks: [Stock], assignments: [Assignment]) -> Bool {
   (every one in assignments {
-    any listed in @stocks { listed.symbol == one.series.symbol }
+    any listed in stocks { listed.symbol == one.series.symbol }
   })
-    and (every later in 0..@stocks.size {
-      every earlier in 0..later { @stocks[earlier].symbol != @stocks[later].symbol }
+    and (every later in 0..stocks.size {
+      every earlier in 0..later { stocks[earlier].symbol != stocks[later].symbol }
     })
-    and every listed in @stocks {
+    and every listed in stocks {
       listed.assignments.size > 0 and listed.assignments == in_stock(listed.symbol, assignments)
     }
 }
 
-// The address is the one in these rows, and each stock's figures start from its position there,
-// which is never a zero that was assumed in spite of a look-alike row.
-pub spec fn Notice.starts_from(self, positions: [Position]) -> Bool {
-  is_address(@address, positions) and every listed in @stocks {
+// Each stock's figures start from its position in these rows, which is never a zero that was
+// assumed in spite of a look-alike row.
+pub spec fn start_from(stocks: [Stock], positions: [Position]) -> Bool {
+  every listed in stocks {
     is_position(listed.movement.prior, listed.symbol, positions)
       and not is_in_doubt(listed.symbol, positions)
       and listed.movement.follows_from(listed.assignments)
   }
+}
+
+pub spec fn Notice.lists_exactly(self, assignments: [Assignment]) -> Bool {
+  lists_exactly(@stocks, assignments)
+}
+
+// Its address and its figures come from these rows.
+pub spec fn Notice.starts_from(self, positions: [Position]) -> Bool {
+  is_address(@address, positions) and start_from(@stocks, positions)
 }
 
 spec fn Problem.is_true_of(self, assignments: [Assignment], positions: [Position]) -> Bool {
@@ -180,6 +189,23 @@ pub fn prepare(
 
   if positions.is_empty() { fail Problem.no_positions }
   address = address_in(positions)
+  Notice { date, account, address, stocks: figures(assignments, positions) }
+}
+
+// The part of a notice that doesn't depend on its address.
+pub fn figures(assignments: [Assignment], positions: [Position]) -> List<Stock> {
+  claim if succeeds {
+    lists_exactly(result, assignments) and start_from(result, positions)
+  }
+
+  // Figures are only withheld for the reason that's given, which is never the address.
+  claim if fails problem { problem.is_true_of(assignments, positions) }
+  claim if fails problem { problem is not :no_email | :several_emails | :invalid_email }
+
+  // An account that the file leaves out can't be taken to hold nothing.
+  claim if positions.size == 0 { fails }
+
+  if positions.is_empty() { fail Problem.no_positions }
   check_spellings(assignments, positions)
   var stocks = List<Stock>()
   by_symbol = assignments.group_by(one => one.series.symbol)
@@ -199,5 +225,5 @@ pub fn prepare(
 
   // There's one stock for each group, so none is left out or listed twice.
   prove stocks.map(listed => listed.symbol) == by_symbol.keys()
-  Notice { date, account, address, stocks }
+  stocks
 }

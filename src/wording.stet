@@ -1,48 +1,56 @@
 // The words of a notice. Nothing is lined up in columns, since mail is seldom read in a fixed font.
+import time
 import ./notice { Notice, Stock }
-import ./stock { Assignment, Shares }
+import ./stock { Assignment, Code, Shares }
 
-spec fn has_gone_short(notice: Notice) -> Bool {
-  any listed in notice.stocks {
+spec fn has_gone_short(stocks: [Stock]) -> Bool {
+  any listed in stocks {
     listed.movement.prior.units >= 0 and listed.movement.resulting.units < 0
   }
 }
 
-fn newly_uncovered(notice: Notice) -> List<Stock> {
-  claim result.is_empty() == not has_gone_short(notice)
-  claim result == notice.stocks.filter(
-    one => one.movement.prior.units >= 0 and one.movement.resulting.units < 0
-  )
+fn newly_uncovered(stocks: [Stock]) -> List<Stock> {
+  claim result.is_empty() == not has_gone_short(stocks)
+  claim result
+    == stocks.filter(one => one.movement.prior.units >= 0 and one.movement.resulting.units < 0)
 
-  notice.stocks.filter(listed => listed.movement.is_newly_uncovered())
+  stocks.filter(listed => listed.movement.is_newly_uncovered())
 }
 
 pub fn subject(notice: Notice) -> Text {
-  claim result.starts_with("Uncovered short stock") == has_gone_short(notice)
+  claim result.starts_with("Uncovered short stock") == has_gone_short(notice.stocks)
 
-  warning = if newly_uncovered(notice).is_empty() { "" } else { "Uncovered short stock: " }
+  warning = if newly_uncovered(notice.stocks).is_empty() { "" } else { "Uncovered short stock: " }
   "{warning}Assignment notice for account {notice.account}, {notice.date}"
 }
 
-pub fn body(notice: Notice) -> Text {
+pub fn body(notice: Notice) -> Text { assigned_text(notice.date, notice.account, notice.stocks) }
+
+// What an account hears, whether by mail or from the clerk.
+pub fn assigned_text(date: time.Date, account: Code, stocks: [Stock]) -> Text {
   // The flags come first, and are there exactly when a stock has gone short.
-  claim result.starts_with("NEWLY UNCOVERED SHORT STOCK\n") == has_gone_short(notice)
-  claim result.starts_with(flags(newly_uncovered(notice)))
+  claim result.starts_with("NEWLY UNCOVERED SHORT STOCK\n") == has_gone_short(stocks)
+  claim result.starts_with(flags(newly_uncovered(stocks)))
 
   // No stock is left out.
-  claim every listed in notice.stocks { result.contains(section(listed)) }
+  claim every listed in stocks { result.contains(section(listed)) }
 
-  var text = flags(newly_uncovered(notice))
-  text.add("Account {notice.account} was assigned these options on trading day {notice.date}.\n")
+  var text = flags(newly_uncovered(stocks))
+  text.add("Account {account} was assigned these options on trading day {date}.\n")
   spec opening = text
-  prove opening[0] == if has_gone_short(notice) { 'N' } else { 'A' }
-  for listed in notice.stocks {
+  prove opening[0] == if has_gone_short(stocks) { 'N' } else { 'A' }
+  for listed in stocks {
     invariant text.starts_with(opening)
 
     text.add("\n{section(listed)}")
   }
 
   text
+}
+
+// What an account hears once it has left the assignments file.
+pub fn unassigned_text(date: time.Date, account: Code) -> Text {
+  "Account {account} has no assignments on trading day {date}.\n"
 }
 
 fn flags(uncovered: [Stock]) -> Text {

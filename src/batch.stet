@@ -1,0 +1,20 @@
+// What a day's two files say to each account.
+import ./inputs { Day, Position }
+import ./notice { Notice }
+import ./stock { Code }
+import ./wording
+
+pub data Batch { day: Day, positions: Map<Code, List<Position>> }
+
+pub fn Batch.notice_for(self, account: Code) -> Notice {
+  assignments = @day.by_account.get(account) else panic("the account was assigned")
+  positions = @positions.get(account) else List<Position>()
+  notice.prepare(@day.date, account, assignments, positions)
+}
+
+// What the clerk gives an account in place of mail. It doesn't depend on the address.
+pub fn Batch.text_for(self, account: Code) -> Text {
+  assignments = @day.by_account.get(account) else return wording.unassigned_text(@day.date, account)
+  positions = @positions.get(account) else List<Position>()
+  wording.assigned_text(@day.date, account, notice.figures(assignments, positions))
+}
