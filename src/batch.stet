@@ -1,5 +1,6 @@
 // What a day's two files say to each account.
 import ./inputs { Day, Position }
+import ./mailing
 import ./notice { Notice }
 import ./stock { Code }
 import ./wording
@@ -17,4 +18,9 @@ pub fn Batch.text_for(self, account: Code) -> Text {
   assignments = @day.by_account.get(account) else return wording.unassigned_text(@day.date, account)
   positions = @positions.get(account) else List<Position>()
   wording.assigned_text(@day.date, account, notice.figures(assignments, positions))
+}
+
+// Returns none if the account has no text.
+pub fn Batch.text_id(self, account: Code) -> Text? {
+  mailing.text_id(@day.date, @text_for(account) catch _ { return none })
 }

@@ -8,9 +8,11 @@ pub type Event =
   | refused   // The relay said that it didn't take it.
   | found     // The clerk found an unconfirmed notice in the relay's own records.
   | lost      // The clerk found that the relay never took it.
+  | phoned    // The clerk gave the account its text by phone.
+  | posted    // The clerk gave it by post.
 
-// The Text is the id of the notice that went, or may have.
-pub type Status = owed | unconfirmed(Text) | sent(Text)
+// The Text is the id of the notice that went, or may have, or of the text that the clerk last gave.
+pub type Status = owed | unconfirmed(Text) | sent(Text) | told(Text)
 
 pub data Entry { account: Code, event: Event, notice_id: Text, at: Moment }
 
@@ -34,11 +36,12 @@ pub fn History.accounts(self) -> List<Code> {
 }
 
 pub spec fn Status.after(self, event: Event, notice_id: Text) -> Status {
-  if self is :sent(_) { return self }
+  if self is :sent(_) | :told(_) and event is not :phoned | :posted { return self }
   match event {
     :started => :unconfirmed(notice_id)
     :accepted | :found => :sent(notice_id)
     :refused | :lost => :owed
+    :phoned | :posted => :told(notice_id)
   }
 }
 
@@ -54,17 +57,27 @@ pub fn History.apply(edit self, entry: Entry) {
 
   // Nothing makes a sent notice owed again, and only a sure "no" does that to one that may have
   // gone.
-  claim if (old self).status(entry.account) is :sent(_) { @status(entry.account) is :sent(_) }
+  claim if (old self).status(entry.account) is :sent(_) {
+    @status(entry.account) is :sent(_) or entry.event is :phoned | :posted
+  }
+
   claim if @status(entry.account) is :owed { entry.event is :refused | :lost }
+
+  // An account that has been told stays so, and it's known by the last text that it was given.
+  claim if (old self).status(entry.account) is :told(_) { @status(entry.account) is :told(_) }
+  claim if entry.event is :phoned | :posted { @status(entry.account) == :told(entry.notice_id) }
   claim every other: Code {
     other == entry.account or @status(other) == (old self).status(other)
   }
 
-  if @status(entry.account) is :sent(_) { return }
+  // The sent log is read last, but no mail follows a telling, so an acceptance mustn't undo one.
+  has_heard = @status(entry.account) is :sent(_) | :told(_)
+  if has_heard and entry.event is not :phoned | :posted { return }
   @statuses[entry.account] = match entry.event {
     :started => :unconfirmed(entry.notice_id)
     :accepted | :found => :sent(entry.notice_id)
     :refused | :lost => :owed
+    :phoned | :posted => :told(entry.notice_id)
   }
 }
 

@@ -13,6 +13,15 @@ test "a notice is unconfirmed from its start until the relay answers" {
   expect history.status("A") == :sent("id")
 }
 
+test "only another telling changes what's known of a told account" (earlier: List<Event>) {
+  var history = History.new()
+  for event in earlier { history.apply(entry("A", event)) }
+  history.apply(Entry { ..entry("A", each(:phoned, :posted)), notice_id: "text" })
+  later = each(Event.all)
+  history.apply(entry("A", later))
+  expect history.status("A") == :told(if later is :phoned | :posted { "id" } else { "text" })
+}
+
 test "a log reads back as it was written" (events: List<Event>) {
   account: Code = each("A", "1 2,\"3")
   entries = events.map(event => entry(account, event))

@@ -1,6 +1,6 @@
 // A trading day's two logs. DATE.sent has the accounts whose notices the relay accepted.
 // DATE.attempts has every other event, so that a rerun can tell a notice that was missed from one
-// that went just before a crash.
+// that went just before a crash, or from one that the clerk has given by phone or post.
 import io
 import time
 import ./history { Event, History, Status }
@@ -127,8 +127,8 @@ pub LogFiles is Logs {
         == if asked == account and result is :saved { was.after(event, notice_id) } else { was }
     }
 
-    // A notice that went, or may have, isn't owed.
-    claim if result is :saved and event is :started | :accepted | :found {
+    // A notice that went, or may have, isn't owed. Nor is one whose account has been told.
+    claim if result is :saved and event is :started | :accepted | :found | :phoned | :posted {
       @history.status(account) is not :owed
     }
 

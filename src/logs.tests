@@ -35,6 +35,8 @@ test "an entry counts at once, and only an acceptance goes in the sent log" {
     (:found, :sent("second")),
     (:refused, :owed),
     (:lost, :owed),
+    (:phoned, :told("second")),
+    (:posted, :told("second")),
   )
   record_in_new_run("A", :started)
   with Logs = open("log", date) {
@@ -49,6 +51,12 @@ test "an entry counts at once, and only an acceptance goes in the sent log" {
   } else {
     expect sent.is_empty() and attempts == ["started", event.name]
   }
+}
+
+test "a telling counts ahead of an earlier acceptance, though that's in the other log" {
+  for event in [Event.started, :accepted, :phoned] { record_in_new_run("A", event) }
+  Disk.restart(each(0..4))
+  expect status_in_new_run("A") == :told("id")
 }
 
 test "an entry that the disk refuses doesn't count" {

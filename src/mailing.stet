@@ -2,6 +2,7 @@
 import codec
 import sha256
 import smtp
+import time
 import ./history
 import ./logs { Logs }
 import ./notice { Notice }
@@ -14,6 +15,8 @@ pub type Outcome =
   | sent_earlier
   | changed_since_sent             // An earlier run sent it, from files that said something else.
   | unconfirmed_earlier(id: Text)  // An earlier run may have sent it.
+  | told                           // The clerk gave the account the text that it has now.
+  | changed_since_told
   | unwritable(notice.Problem)
   | not_reached  // It's owed, but the mailing had stopped.
   | refused(reason: Text)
@@ -27,13 +30,27 @@ pub fn Outcome.stops_the_mailing(self) -> Bool {
   self is :unconfirmed(_, _) | :relay_unavailable(_) | :log_failed(_) | :sent_but_not_logged(_)
 }
 
-// An earlier run, with other files, may have sent the notice that can't be written now.
-pub fn explain_missing_notice(account: stock.Code, problem: notice.Problem) -> Outcome {
-  // It always needs the clerk, who is told what the logs say of this account.
+// Takes the ids of the text that the clerk gave an account, and of any that it has now.
+pub fn since_told(given: Str, current: Text?) -> Outcome {
+  if current is some(id) and id == given { :told } else { :changed_since_told }
+}
+
+// An earlier run, with other files, may have sent the notice that can't be written now. Or the
+// clerk may have given the account its text, whose id is `current` if it has one.
+pub fn explain_missing_notice(
+  account: stock.Code,
+  problem: notice.Problem,
+  current: Text?,
+) -> Outcome {
+  // Unless it was told that text, it needs the clerk, who hears what the logs say of this account.
   claim match result {
-    :unwritable(told) => told == problem and Logs.status(account) returned :owed
+    :unwritable(named) => named == problem and Logs.status(account) returned :owed
     :unconfirmed_earlier(id) => Logs.status(account) returned :unconfirmed(id)
     :changed_since_sent => Logs.status(account) returned :sent(_)
+    :told => current is some(id) and Logs.status(account) returned :told(id)
+    :changed_since_told => any Logs.status(asked) returned :told(id) {
+      asked == account and current != id
+    }
     else => false
   }
 
@@ -41,6 +58,7 @@ pub fn explain_missing_notice(account: stock.Code, problem: notice.Problem) -> O
     :owed => :unwritable(problem)
     :unconfirmed(id) => :unconfirmed_earlier(id)
     :sent(_) => :changed_since_sent
+    :told(given) => since_told(given, current)
   }
 }
 
@@ -56,6 +74,16 @@ pub fn notice_id(notice: Notice) -> Text {
 
   digest = sha256.sha256("{notice.address.as_str()}\n{wording.body(notice)}")
   "{notice.date}-{codec.hex(digest[..12])}"
+}
+
+// What the logs keep of a text that the clerk gave. Unlike a notice's id, it covers no address.
+pub fn text_id(date: time.Date, text: Str) -> Text {
+  claim result.ends_with(codec.hex(sha256.sha256(text)[..12]))
+
+  // It can be a field of a log's line.
+  claim not result.has('\t') and not result.has('\n') and result.size < history.shortest_line
+
+  "{date}-{codec.hex(sha256.sha256(text)[..12])}"
 }
 
 fn message(notice: Notice, id: Str, sender: smtp.Address) -> Text {
@@ -120,7 +148,7 @@ pub fn deliver(notice: Notice, sender: smtp.Address, has_stopped: Bool) -> Outco
       :started => not Relay.commit called
       :accepted => Relay.commit(account) returned :accepted
       :refused => Relay.commit(account) returned :refused(_)
-      :found | :lost => false
+      :found | :lost | :phoned | :posted => false
     }
   }
 
@@ -144,7 +172,9 @@ pub fn deliver(notice: Notice, sender: smtp.Address, has_stopped: Bool) -> Outco
   claim (result is :unconfirmed(_, _))
     == any Relay.commit returned answer { answer is not :accepted | :refused(_) }
 
-  // A rerun only passes over an account in silence if this very notice went.
+  // A rerun only passes over an account in silence if this very notice went, or the clerk gave it.
+  claim (result is :told)
+    == (Logs.status(notice.account) returned :told(text_id(notice.date, wording.body(notice))))
   claim (result is :sent_earlier) == (Logs.status(notice.account) returned :sent(notice_id(notice)))
 
   // A notice that an earlier run left unconfirmed is always brought up again.
@@ -157,6 +187,7 @@ pub fn deliver(notice: Notice, sender: smtp.Address, has_stopped: Bool) -> Outco
     :owed => if has_stopped { return :not_reached }
     :sent(earlier) => return if earlier == id { :sent_earlier } else { :changed_since_sent }
     :unconfirmed(earlier) => return :unconfirmed_earlier(earlier)
+    :told(given) => return since_told(given, text_id(notice.date, wording.body(notice)))
   }
 
   match Relay.offer(notice.account, notice.address, message(notice, id, sender)) {
@@ -190,7 +221,7 @@ pub type NotSettled = not_unconfirmed | log_failed(reason: Text)
 // holds only what this program saw the relay accept.
 pub fn settle(account: stock.Code, finding: Finding) {
   claim succeeds == (Logs.record returned :saved)
-  claim Logs.status(account) returned :owed | :sent(_) or Logs.record called
+  claim Logs.status(account) returned :owed | :sent(_) | :told(_) or Logs.record called
   claim before Logs.record(settled, event, settled_id) {
     settled == account
       and Logs.status(account) returned :unconfirmed(settled_id)

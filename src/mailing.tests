@@ -34,6 +34,12 @@ test "a sent notice isn't sent again, even if it has changed" {
   expect Relay.offer.calls.size == 1
 }
 
+test "an account that has been told is never offered to the relay" {
+  expect Logs.record("A", each(:phoned, :posted), "another text") == :saved
+  expect deliver_to("A") == :changed_since_told
+  expect Relay.offer never called
+}
+
 test "a refused notice is sent by the next run" {
   if each(true, false) {
     Relay.offer.answer_next(:refused("450"))
@@ -63,6 +69,10 @@ test "a notice's id is its day and a hash of its address and its text" {
   expect deliver_to("A") == :sent
   expect Logs.status("A") == :sent("2027-01-06-8af208b34eb80cecc55c270d")
 }
+
+// So would it report every account that had been told.
+expect text_id(time.Date { year: 2027, month: 1, day: 6 }, "abc")
+  == "2027-01-06-ba7816bf8f01cfea414140de"
 
 test "a notice doesn't go if its attempt can't be logged" {
   Logs.record.answer_next(:failed("full"))

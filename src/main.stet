@@ -114,14 +114,15 @@ spec fn has_relay_or_log_failed() -> Bool {
 }
 
 fn send_all(batch: Batch, sender: smtp.Address) -> Report {
-  // The report only counts everyone if the logs have each account's notice as sent.
+  // The report only counts everyone if the logs have each account's notice as sent, or its text as
+  // told.
   claim result.accounts == batch.day.by_account.size
-  claim result.sent + result.sent_earlier <= result.accounts
-  claim if result.sent + result.sent_earlier == result.accounts {
+  claim result.sent + result.sent_earlier + result.told <= result.accounts
+  claim if result.sent + result.sent_earlier + result.told == result.accounts {
     every account, _ in batch.day.by_account {
-      any mailing.deliver(given, _, _) returned outcome {
-        given.account == account and outcome is :sent | :sent_earlier
-      }
+      (any mailing.deliver(given, _, _) returned outcome {
+        given.account == account and outcome is :sent | :sent_earlier | :told
+      }) or mailing.explain_missing_notice(account, _, batch.text_id(account)) returned :told
     }
   }
 
@@ -145,7 +146,7 @@ fn send_all(batch: Batch, sender: smtp.Address) -> Report {
     invariant has_stopped == has_relay_or_log_failed()
 
     outcome = mailing.deliver(batch.notice_for(account), sender, has_stopped) catch problem {
-      mailing.explain_missing_notice(account, problem)
+      mailing.explain_missing_notice(account, problem, batch.text_id(account))
     }
 
     progress.add(account, outcome)
@@ -155,13 +156,15 @@ fn send_all(batch: Batch, sender: smtp.Address) -> Report {
   progress
 }
 
-// A corrected file may leave out an account that an earlier run mailed, or may have.
-fn report_unassigned(day: Day, edit progress: Report) {
+// A corrected file may leave out an account that an earlier run mailed, or may have, or that the
+// clerk has told.
+fn report_unassigned(batch: Batch, edit progress: Report) {
   claim progress.sent == old progress.sent and progress.sent_earlier == old progress.sent_earlier
-  claim progress.accounts >= old progress.accounts
+  claim progress.accounts - progress.told >= old progress.accounts - old progress.told
 
   for account in Logs.accounts() {
-    if not day.by_account.has(account) { progress.add_unassigned(account, Logs.status(account)) }
+    if batch.day.by_account.has(account) { continue }
+    progress.add_unassigned(account, Logs.status(account), batch.text_id(account))
   }
 }
 
@@ -170,9 +173,10 @@ fn open_logs(folder: Path, date: time.Date) -> logs.LogFiles {
 }
 
 // `send_all`'s claims say what this means for each account.
-spec fn has_mailed_everyone(day: Day) -> Bool {
+spec fn has_reached_everyone(day: Day) -> Bool {
   any send_all(batch, _) returned progress {
-    identical(batch.day, day) and progress.sent + progress.sent_earlier == progress.accounts
+    identical(batch.day, day)
+      and progress.sent + progress.sent_earlier + progress.told == progress.accounts
   }
 }
 
@@ -180,14 +184,14 @@ fn send(batch: Batch, log_folder: Path, route: Route) -> u8 {
   claim before logs.open(folder, date) { folder == log_folder and date == batch.day.date }
   claim if fails { mailing.deliver never called } else { send_all called }
   claim if succeeds {
-    result == 1 or (result == 0 and has_mailed_everyone(batch.day))
+    result == 1 or (result == 0 and has_reached_everyone(batch.day))
   }
 
   files = open_logs(log_folder, batch.day.date)
   var smtp_relay = SmtpRelay.new(route)
   progress = with Logs = take files, Relay = edit smtp_relay {
     var so_far = send_all(batch, route.sender)
-    report_unassigned(batch.day, edit so_far)
+    report_unassigned(batch, edit so_far)
     so_far
   }
 
@@ -275,7 +279,7 @@ fn main() -> u8 {
   claim if result == 0 {
     not cli.read<Command> returned :send(_, _, _, _)
       or any inputs.read_assignments returned assigned {
-        if assigned is some(day) { has_mailed_everyone(day) }
+        if assigned is some(day) { has_reached_everyone(day) }
       }
   }
 

@@ -877,3 +877,55 @@ test "a refusal holds up one account, any other failure stops the run, and the c
       "0 sent, 0 sent earlier, 1 to look into, 2 not reached"
     }
 }
+
+// Starts the logs with the clerk's phone call to each of these accounts, from the sample's files.
+fn log_calls(accounts: [stock.Code]) {
+  lines = accounts.map(account => {
+    id = sample_batch().text_id(account) else panic("it has a text")
+    "{account}\tphoned\t{id}\t2027-01-07T08:00:00Z\n"
+  })
+
+  write_file("log/2027-01-06.attempts", lines.join(""))
+}
+
+test "a told account is passed over in silence, whatever its address" with scenarios {
+  with_tool(() => {
+    log_calls(["B200", "D400"])
+    write_file("positions.csv", sample_positions.replace("bo@", each("bo@", "bob@", "bo ")))
+    expect run_send() == CommandResult {
+      stdout: "A100: sent\nC300: sent\n2027-01-06: 2 sent, 0 sent earlier, 2 told\n",
+    }
+
+    expect Checkpoint {}.outgoing_calls("MAIL").size == 2 and sent_log() == ["A100", "C300"]
+  })
+}
+
+test "if its text has changed, or it has none, it's one to look into" with scenarios {
+  with_tool(() => {
+    log_calls(["A100", "B200", "C300"])
+    (was, now) = each(
+      ("XYZ,100", "XYZ,99"),
+      ("bo@example.com,XYZ,100", ",XYZ,99"),
+      ("XYZ,100", "X.YZ,100"),
+      ("2027-01-06,B200,XYZ,2027-01-15,call,47.5,1,100\n", ""),
+    )
+    write_file("assignments.csv", sample_assignments.replace(was, now))
+    write_file("positions.csv", sample_positions.replace(was, now))
+    expect run_send() == CommandResult {
+      exit_code: 1,
+      stdout: "2027-01-06: 0 sent, 0 sent earlier, 2 told, 1 to look into\n",
+      stderr: "notices: B200: told earlier, from files that said something else. It won't be mailed\n",
+    }
+
+    expect mail_counts() == [0, 0, 0]
+  })
+}
+
+test "a told account still counts as told after the mailing has stopped" with scenarios {
+  with_tool(() => {
+    log_calls(["C300"])
+    set_peer("smtp", :down)
+    expect run_send().stdout
+      == "2027-01-06: 0 sent, 0 sent earlier, 1 told, 1 to look into, 1 not reached\n"
+  })
+}

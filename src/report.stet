@@ -8,6 +8,7 @@ pub type Report {
   pub readonly accounts: Size,
   pub readonly sent: Int = 0,
   pub readonly sent_earlier: Int = 0,
+  pub readonly told: Int = 0,
   pub readonly troubled: Int = 0,
 }
 
@@ -24,8 +25,10 @@ pub fn Report.add(edit self, account: Code, outcome: Outcome) {
   claim @accounts == old @accounts
   claim @sent == old @sent + Int(outcome is :sent)
   claim @sent_earlier == old @sent_earlier + Int(outcome is :sent_earlier)
-  claim @troubled == old @troubled + Int(outcome is not :sent | :sent_earlier | :not_reached)
-  claim (warn called) == (outcome is not :sent | :sent_earlier | :not_reached)
+  claim @told == old @told + Int(outcome is :told)
+  claim @troubled
+    == old @troubled + Int(outcome is not :sent | :sent_earlier | :told | :not_reached)
+  claim (warn called) == (outcome is not :sent | :sent_earlier | :told | :not_reached)
   claim before warn(message) { message.starts_with("{account}: ") }
 
   trouble = match outcome {
@@ -38,8 +41,13 @@ pub fn Report.add(edit self, account: Code, outcome: Outcome) {
       @sent_earlier += 1
       return
     }
+    :told => {
+      @told += 1
+      return
+    }
     :not_reached => return  // The summary counts these, which would bury the reason if listed.
     :changed_since_sent => "sent earlier, from files that said something else. It won't be resent"
+    :changed_since_told => "told earlier, from files that said something else. It won't be mailed"
     :unconfirmed_earlier(id) => "may have been sent by an earlier run. {how_to_settle(id)}"
     :unconfirmed(id, reason) => "may have been sent ({reason}). {how_to_settle(id)}"
     :unwritable(problem) => "can't be sent: {problem.message()}"
@@ -53,16 +61,21 @@ pub fn Report.add(edit self, account: Code, outcome: Outcome) {
   @troubled += 1
 }
 
-// Adds an account that's in the logs, but isn't one of those that were assigned.
-pub fn Report.add_unassigned(edit self, account: Code, status: Status) {
+// Adds an account that's in the logs, but isn't one of those that were assigned. `current` is the
+// id of the text that says so.
+pub fn Report.add_unassigned(edit self, account: Code, status: Status, current: Text?) {
+  spec has_been_told = status is :told(given) and current == given
+
+  claim @told == old @told + Int(has_been_told)
   claim @sent == old @sent and @sent_earlier == old @sent_earlier
   claim @accounts == old @accounts + Int(status is not :owed)
-  claim (warn called) == (status is not :owed)
+  claim (warn called) == (status is not :owed and not has_been_told)
 
   outcome: Outcome = match status {
     :owed => return
     :unconfirmed(id) => :unconfirmed_earlier(id)
     :sent(_) => :changed_since_sent
+    :told(given) => mailing.since_told(given, current)
   }
 
   @accounts += 1
@@ -71,12 +84,13 @@ pub fn Report.add_unassigned(edit self, account: Code, status: Status) {
 
 fn how_to_settle(id: Str) -> Text { "Look for message {id} at the relay, then use settle" }
 
-pub fn Report.is_complete(self) -> Bool { @sent + @sent_earlier == @accounts }
+pub fn Report.is_complete(self) -> Bool { @sent + @sent_earlier + @told == @accounts }
 
 pub fn Report.summary(self) -> Text {
   var text = "{@sent} sent, {@sent_earlier} sent earlier"
+  if @told > 0 { text.add(", {@told} told") }
   if @troubled > 0 { text.add(", {@troubled} to look into") }
-  not_reached = @accounts - @sent - @sent_earlier - @troubled
+  not_reached = @accounts - @sent - @sent_earlier - @told - @troubled
   if not_reached > 0 { text.add(", {not_reached} not reached") }
   text
 }
