@@ -6,6 +6,7 @@ import settings
 import smtp
 import time
 import ./batch { Batch }
+import ./follow_up
 import ./inputs { Day, RowCount }
 import ./logs { Logs }
 import ./mailing
@@ -20,6 +21,8 @@ type Command =
   | preview(assignments: cli.File, positions: cli.File, Counts)
   // mail the notices that are still owed
   | send(assignments: cli.File, positions: cli.File, Counts, Send)
+  // list the accounts that the clerk has to reach, with what to tell each
+  | pending(assignments: cli.File, positions: cli.File, Counts, Pending)
   // say what became of an unconfirmed notice
   | settle(day: time.Date, account: Text, Settle)
 
@@ -34,6 +37,10 @@ data Send {
   from: Text,                       // the sender's email address
   tls: relay.Security = :starttls,  // how the connection is secured
   user: Text?,                      // sign in with this name, and the password in RELAY_PASSWORD
+}
+
+data Pending {
+  log: cli.File,  // the folder of logs
 }
 
 data Settle {
@@ -51,6 +58,7 @@ Send is cli.Cli {
   log as "--log FOLDER", from as "--from ADDRESS", tls as "--tls", user as "--user NAME"
 }
 
+Pending is cli.Cli { log as "--log FOLDER" }
 Settle is cli.Cli { log as "--log FOLDER", finding as "--as" }
 
 // Nothing is mailed or logged except by these two, so their claims hold for the whole program.
@@ -163,7 +171,7 @@ fn report_unassigned(batch: Batch, edit progress: Report) {
   claim progress.accounts - progress.told >= old progress.accounts - old progress.told
 
   for account in Logs.accounts() {
-    if batch.day.by_account.has(account) { continue }
+    if batch.is_assigned(account) { continue }
     progress.add_unassigned(account, Logs.status(account), batch.text_id(account))
   }
 }
@@ -198,6 +206,15 @@ fn send(batch: Batch, log_folder: Path, route: Route) -> u8 {
   smtp_relay.close()
   Console.print("{batch.day.date}: {progress.summary()}")
   if progress.is_complete() { all_done } else { needs_attention }
+}
+
+fn pending(batch: Batch, log_folder: Path) -> u8 {
+  // The logs are closed before anything is printed, so that a pager holds up no other run.
+  overview = with Logs = open_logs(log_folder, batch.day.date) { follow_up.overview(batch) }
+  for item in overview.pending { Console.print("{item.account}: {item.heading}\n{item.text}") }
+
+  Console.print("{batch.day.date}: {overview.summary()}")
+  if overview.pending.is_empty() { all_done } else { needs_attention }
 }
 
 fn settle(log_folder: Path, date: time.Date, name: Str, finding: mailing.Finding) -> u8 {
@@ -245,13 +262,17 @@ fn run(command: Command) -> u8 {
       batch = read_batch(assignments, positions, counts) else return all_done
       send(batch, options.log.path(), route)
     }
+    :pending(assignments, positions, counts, options) => {
+      batch = read_batch(assignments, positions, counts) else return all_done
+      pending(batch, options.log.path())
+    }
     :settle(day, account, options) => settle(options.log.path(), day, account, options.finding)
   }
 }
 
 spec fn has_passed_counts() -> Bool {
   any cli.read<Command> returned asked {
-    asked is :preview(_, _, counts) | :send(_, _, counts, _)
+    asked is :preview(_, _, counts) | :send(_, _, counts, _) | :pending(_, _, counts, _)
       and inputs.read_assignments(_, counts.assignment_rows) returned _
       and inputs.read_positions(_, counts.position_rows) returned _
   }
@@ -272,6 +293,7 @@ fn main() -> u8 {
 
   // No notice is printed or mailed until both files have passed the counts that the clerk gave.
   claim before preview(_) { has_passed_counts() }
+  claim before pending(_, _) { has_passed_counts() }
   claim before mailing.deliver(_, _, _) { has_passed_counts() }
 
   // `send` only exits with 0 if every account in the assignments file has had its notice.
@@ -299,6 +321,7 @@ fn main() -> u8 {
       match asked {
         :preview(_, _, _) => false
         :send(_, _, _, options) => folder == options.log.path()
+        :pending(_, _, _, options) => folder == options.log.path()
         :settle(day, _, options) => folder == options.log.path() and date == day
       }
     }

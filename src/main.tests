@@ -83,6 +83,7 @@ test "a day may have no assignments" with scenarios {
     write_file("assignments.csv", assignments_header)
     expect run_preview() == CommandResult { stdout: "There are no assignments.\n" }
     expect run_send() == CommandResult { stdout: "There are no assignments.\n" }
+    expect run_pending() == CommandResult { stdout: "There are no assignments.\n" }
   })
 }
 
@@ -283,12 +284,13 @@ fn run_send_with(options: Str) -> CommandResult { run_command("{send_command()} 
 
 fn files_on_disk() -> Map<Text, List<u8>> { scenarios.main_host().edit_disk(disk => disk.files) }
 
-// Both commands give this reason, and neither prints, mails or saves anything.
+// Each command gives this reason, and none prints, mails or saves anything.
 fn expect_refusal(reason: Str, options: Str = "") {
   refusal = CommandResult { exit_code: 2, stderr: "notices: {reason}\n" }
   files = files_on_disk()
   expect run_preview_with(options) == refusal
   expect run_send_with(options) == refusal
+  expect run_pending(options) == refusal
   expect Checkpoint {}.outgoing_calls("MAIL").is_empty() and files_on_disk() == files
 }
 
@@ -927,5 +929,175 @@ test "a told account still counts as told after the mailing has stopped" with sc
     set_peer("smtp", :down)
     expect run_send().stdout
       == "2027-01-06: 0 sent, 0 sent earlier, 1 told, 1 to look into, 1 not reached\n"
+  })
+}
+
+fn run_pending(options: Str = "") -> CommandResult {
+  run_command("pending assignments.csv positions.csv --log log {options}")
+}
+
+// The headings and the summary, without the texts.
+fn pending_headings() -> List<Text> {
+  run_pending().stdout.lines().filter(line => line.cut(' ').0.ends_with(":")).map(line => copy line)
+}
+
+// A1's notice is right, D4's is out of date, F6's is unconfirmed, and G7 has left the file.
+fn write_troubled_day() {
+  write_inputs(
+    """
+      2027-01-06,F6,XYZ,2027-01-15,put,50,1,100
+      2027-01-06,A1,XYZ,2027-01-15,call,50,1,100
+      2027-01-06,B2,ABC,2027-01-15,put,12.5,1,100
+      2027-01-06,E5,BRKB,2027-01-15,call,450,1,100
+      2027-01-06,D4,XYZ,2027-01-15,call,50,1,100
+      2027-01-06,C3,XYZ,2027-01-15,call,50,1,100
+
+      """,
+    """
+      A1,ann@example.com,XYZ,150
+      B2,,ABC,10
+      C3,cy@example.com,,
+      D4,di@example.com,XYZ,40
+      E5,,BRK.B,100
+      F6,fay@example.com,XYZ,-300
+      G7,gus@example.com,XYZ,100
+
+      """,
+  )
+  write_file(
+    "log/2027-01-06.attempts",
+    """
+      G7\tstarted\t2027-01-06-7fb22fad3a5a8956930921e4\t2027-01-07T06:00:00.100000Z
+      A1\tstarted\t2027-01-06-5d074b23e05eaf128976d8f7\t2027-01-07T06:00:01.100000Z
+      D4\tstarted\t2027-01-06-0ce70028b2afe84abb645b5b\t2027-01-07T06:00:02.100000Z
+      F6\tstarted\t2027-01-06-b299514f26e96b4db0617d10\t2027-01-07T06:00:03.100000Z
+
+      """,
+  )
+  write_file(
+    "log/2027-01-06.sent",
+    """
+      G7\taccepted\t2027-01-06-7fb22fad3a5a8956930921e4\t2027-01-07T06:00:00.200000Z
+      A1\taccepted\t2027-01-06-5d074b23e05eaf128976d8f7\t2027-01-07T06:00:01.200000Z
+      D4\taccepted\t2027-01-06-0ce70028b2afe84abb645b5b\t2027-01-07T06:00:02.200000Z
+
+      """,
+  )
+}
+
+test "pending gives each account's heading and text, the uncovered first" with scenarios {
+  with_tool(() => {
+    write_troubled_day()
+    files = files_on_disk()
+    expect run_pending("--assignment-rows 6 --position-rows 7") == CommandResult {
+      exit_code: 1,
+      stdout: """
+        D4: heard something else
+        NEWLY UNCOVERED SHORT STOCK
+          XYZ: now -60 (short)
+
+        Account D4 was assigned these options on trading day 2027-01-06.
+
+        XYZ
+          Assigned: XYZ 2027-01-15 50 call, 1 contract of 100 shares
+          Prior position: 40
+          Shares delivered: 100
+          Resulting position: -60 (short)
+
+        C3: not mailed
+        NEWLY UNCOVERED SHORT STOCK
+          XYZ: now -100 (short)
+
+        Account C3 was assigned these options on trading day 2027-01-06.
+
+        XYZ
+          Assigned: XYZ 2027-01-15 50 call, 1 contract of 100 shares
+          Prior position: 0
+          Shares delivered: 100
+          Resulting position: -100 (short)
+
+        F6: may have been mailed
+        Account F6 was assigned these options on trading day 2027-01-06.
+
+        XYZ
+          Assigned: XYZ 2027-01-15 50 put, 1 contract of 100 shares
+          Prior position: -300 (short)
+          Shares received: 100
+          Resulting position: -200 (short)
+
+        B2: not mailed: it has no email address
+        Account B2 was assigned these options on trading day 2027-01-06.
+
+        ABC
+          Assigned: ABC 2027-01-15 12.5 put, 1 contract of 100 shares
+          Prior position: 10
+          Shares received: 100
+          Resulting position: 110
+
+        E5: not mailed: it has no email address
+        No figures: it was assigned BRKB, but holds BRK.B
+
+        G7: heard something else
+        Account G7 has no assignments on trading day 2027-01-06.
+
+        2027-01-06: 1 mailed, 0 told, 6 pending
+
+        """,
+    }
+
+    expect Checkpoint {}.outgoing_calls("MAIL").is_empty() and files_on_disk() == files
+  })
+}
+
+test "nobody is pending once everyone is mailed or told" with scenarios {
+  with_tool(() => {
+    log_calls(["B200"])
+    expect pending_headings()
+      == ["A100: not mailed", "C300: not mailed", "2027-01-06: 0 mailed, 1 told, 2 pending"]
+    expect run_send().exit_code == 0
+    expect run_pending() == CommandResult { stdout: "2027-01-06: 2 mailed, 1 told, 0 pending\n" }
+  })
+}
+
+test "an address's fault is named only if the account has heard nothing" with scenarios {
+  with_tool(() => {
+    (rows, fault) = each(
+      ("A1,ann,XYZ,150\n", "its email address isn't valid"),
+      ("A1,ann@example.com,XYZ,150\nA1,bo@example.com,,\n", "it has more than one email address"),
+    )
+    write_inputs(one_call, rows)
+    expect pending_headings()[0] == "A1: not mailed: {fault}"
+    write_inputs(one_call, "A1,ann@example.com,XYZ,150\n")
+    expect run_send().exit_code == 0
+    write_inputs(one_call, rows)
+    expect pending_headings()[0] == "A1: heard something else"
+  })
+}
+
+test "an account that isn't in the positions file has no figures" with scenarios {
+  with_tool(() => {
+    write_inputs(one_call, "")
+    expect run_pending().stdout
+      == "A1: not mailed\nNo figures: it isn't in the positions file\n\n"
+        + "2027-01-06: 0 mailed, 0 told, 1 pending\n"
+  })
+}
+
+test "those that have left the file come last, in ASCII order, if they may have heard"
+    with scenarios {
+  with_tool(() => {
+    events = ["Z\tstarted", "A9\tfound", "A2\tlost", "A10\tposted", "_\tstarted", "9\tphoned"]
+    lines = events.map(event => "{event}\tthe-id\t2027-01-07T08:00:00Z\n")
+    write_file("log/2027-01-06.attempts", lines.join(""))
+    write_inputs(one_call.replace("A1", "ZZ"), "ZZ,zed@example.com,XYZ,150\n")
+    expect pending_headings() == [
+      "ZZ: not mailed",
+      "9: heard something else",
+      "A10: heard something else",
+      "A9: heard something else",
+      "Z: may have been mailed",
+      "_: may have been mailed",
+      "2027-01-06: 0 mailed, 0 told, 6 pending",
+    ]
   })
 }

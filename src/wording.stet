@@ -48,6 +48,8 @@ pub fn assigned_text(date: time.Date, account: Code, stocks: [Stock]) -> Text {
   text
 }
 
+pub fn is_flagged(text: Str) -> Bool { text.starts_with("NEWLY UNCOVERED SHORT STOCK\n") }
+
 // What an account hears once it has left the assignments file.
 pub fn unassigned_text(date: time.Date, account: Code) -> Text {
   "Account {account} has no assignments on trading day {date}.\n"
