@@ -1,7 +1,9 @@
 // The accounts that mail didn't reach, or reached with something that's no longer right.
 import ./batch { Batch }
-import ./history { Status }
+import ./history { Event, Status }
 import ./logs { Logs }
+import ./mailing
+import ./notice { Problem }
 import ./stock { Code }
 import ./wording
 
@@ -62,3 +64,20 @@ pub fn overview(batch: Batch) -> Overview {
 }
 
 pub fn Overview.summary(self) -> Text { "{@mailed} mailed, {@told} told, {@pending.size} pending" }
+
+pub table Channel | event: Event {
+  phone           | :phoned
+  post            | :posted
+}
+
+pub type NotTold = not_pending | no_figures(Problem) | log_failed(reason: Text)
+
+// Records that the clerk gave a pending account the text that these files have for it.
+pub fn tell(batch: Batch, account: Code, channel: Channel) {
+  if standing(batch, account, Logs.status(account)) is not :pending(_) { fail NotTold.not_pending }
+  text = batch.text_for(account) catch problem { fail NotTold.no_figures(problem) }
+  id = mailing.text_id(batch.day.date, text)
+  if mailing.record(account, channel.event, id) is some(failure) {
+    fail NotTold.log_failed(failure)
+  }
+}

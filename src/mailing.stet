@@ -114,7 +114,7 @@ fn message(notice: Notice, id: Str, sender: smtp.Address) -> Text {
 }
 
 // Returns why the entry wasn't saved, or none if it was.
-fn record(account: stock.Code, event: history.Event, id: Str) -> Text? {
+pub fn record(account: stock.Code, event: history.Event, id: Str) -> Text? {
   match Logs.record(account, event, id) {
     :saved => none
     :failed(reason) => reason

@@ -12,7 +12,7 @@ import ./logs { Logs }
 import ./mailing
 import ./relay { Relay, Route, SmtpRelay }
 import ./report { Report }
-import ./stock
+import ./stock { Code }
 import ./wording
 
 // Emails each account one notice of the day's options assignments.
@@ -23,6 +23,8 @@ type Command =
   | send(assignments: cli.File, positions: cli.File, Counts, Send)
   // list the accounts that the clerk has to reach, with what to tell each
   | pending(assignments: cli.File, positions: cli.File, Counts, Pending)
+  // record that the clerk gave a pending account its text, so that it's never mailed that day
+  | told(assignments: cli.File, positions: cli.File, account: Text, Counts, Told)
   // say what became of an unconfirmed notice
   | settle(day: time.Date, account: Text, Settle)
 
@@ -43,6 +45,11 @@ data Pending {
   log: cli.File,  // the folder of logs
 }
 
+data Told {
+  log: cli.File,               // the folder of logs
+  channel: follow_up.Channel,  // how the account was told
+}
+
 data Settle {
   log: cli.File,             // the folder of logs
   finding: mailing.Finding,  // found: the relay took it. lost: it didn't, so the next run sends it
@@ -59,11 +66,12 @@ Send is cli.Cli {
 }
 
 Pending is cli.Cli { log as "--log FOLDER" }
+Told is cli.Cli { log as "--log FOLDER", channel as "--by" }
 Settle is cli.Cli { log as "--log FOLDER", finding as "--as" }
 
-// Nothing is mailed or logged except by these two, so their claims hold for the whole program.
+// Nothing is mailed or logged except by these three, so their claims hold for the whole program.
 claim never uses Relay except [mailing.deliver]
-claim never uses Logs.record except [mailing.deliver, mailing.settle]
+claim never uses Logs.record except [mailing.deliver, mailing.settle, follow_up.tell]
 claim never uses files except [files.read, logs.open, Logs.record]
 
 // No row is ever read from a file that stops in the middle of a line.
@@ -91,12 +99,20 @@ fn read_input<T: Owned, E: Shown>(file: cli.File, parse: fn(Str) -> T fails E) -
   parse(text) catch e { fail Refused { message: "{file.text()}: {e}" } }
 }
 
-// Returns none, and says so, if nobody was assigned.
+// Returns none if nobody was assigned.
 fn read_batch(assignments: cli.File, positions: cli.File, counts: Counts) -> Batch? {
   day = read_input(assignments, text => inputs.read_assignments(text, counts.assignment_rows))
   accounts = read_input(positions, text => inputs.read_positions(text, counts.position_rows))
-  if day is none { Console.print("There are no assignments.") }
   Batch { day: try day, positions: accounts }
+}
+
+fn no_assignments() -> u8 {
+  Console.print("There are no assignments.")
+  all_done
+}
+
+fn read_account(name: Str) -> Code {
+  stock.read_code(name) else fail Refused { message: "that isn't an account" }
 }
 
 fn preview(batch: Batch) -> u8 {
@@ -217,10 +233,28 @@ fn pending(batch: Batch, log_folder: Path) -> u8 {
   if overview.pending.is_empty() { all_done } else { needs_attention }
 }
 
+fn told(batch: Batch, log_folder: Path, name: Str, channel: follow_up.Channel) -> u8 {
+  account = read_account(name)
+  with Logs = open_logs(log_folder, batch.day.date) {
+    follow_up.tell(batch, account, channel) catch failure {
+      message = match failure {
+        :not_pending => "{account} isn't pending for {batch.day.date}"
+        :no_figures(problem) => "{account} has no figures: {problem.message()}"
+        :log_failed(reason) => reason
+      }
+
+      fail Refused { message }
+    }
+  }
+
+  Console.print("{account}: told by {channel.name}")
+  all_done
+}
+
 fn settle(log_folder: Path, date: time.Date, name: Str, finding: mailing.Finding) -> u8 {
   claim if succeeds { result == 0 and mailing.settle returned _ }
 
-  account = stock.read_code(name) else fail Refused { message: "that isn't an account" }
+  account = read_account(name)
   with Logs = open_logs(log_folder, date) {
     mailing.settle(account, finding) catch failure {
       message = match failure {
@@ -256,15 +290,20 @@ fn Send.login(self) -> relay.Login? {
 fn run(command: Command) -> u8 {
   match command {
     :preview(assignments, positions, counts) =>
-      preview(read_batch(assignments, positions, counts) else return all_done)
+      preview(read_batch(assignments, positions, counts) else return no_assignments())
     :send(assignments, positions, counts, options) => {
       route = options.route()
-      batch = read_batch(assignments, positions, counts) else return all_done
+      batch = read_batch(assignments, positions, counts) else return no_assignments()
       send(batch, options.log.path(), route)
     }
     :pending(assignments, positions, counts, options) => {
-      batch = read_batch(assignments, positions, counts) else return all_done
+      batch = read_batch(assignments, positions, counts) else return no_assignments()
       pending(batch, options.log.path())
+    }
+    :told(assignments, positions, account, counts, options) => {
+      batch = read_batch(assignments, positions, counts)
+        else fail Refused { message: "there are no assignments" }
+      told(batch, options.log.path(), account, options.channel)
     }
     :settle(day, account, options) => settle(options.log.path(), day, account, options.finding)
   }
@@ -272,7 +311,10 @@ fn run(command: Command) -> u8 {
 
 spec fn has_passed_counts() -> Bool {
   any cli.read<Command> returned asked {
-    asked is :preview(_, _, counts) | :send(_, _, counts, _) | :pending(_, _, counts, _)
+    asked is :preview(_, _, counts)
+        | :send(_, _, counts, _)
+        | :pending(_, _, counts, _)
+        | :told(_, _, _, counts, _)
       and inputs.read_assignments(_, counts.assignment_rows) returned _
       and inputs.read_positions(_, counts.position_rows) returned _
   }
@@ -322,6 +364,7 @@ fn main() -> u8 {
         :preview(_, _, _) => false
         :send(_, _, _, options) => folder == options.log.path()
         :pending(_, _, _, options) => folder == options.log.path()
+        :told(_, _, _, _, options) => folder == options.log.path()
         :settle(day, _, options) => folder == options.log.path() and date == day
       }
     }

@@ -6,6 +6,7 @@ import server/scenarios {
 }
 import system { FakeLog }
 import ./fakes { FakeLogs, FakeRelay }
+import ./history
 
 const sample_assignments: [u8] = embed "../sample/assignments.csv"
 const sample_positions: [u8] = embed "../sample/positions.csv"
@@ -84,6 +85,7 @@ test "a day may have no assignments" with scenarios {
     expect run_preview() == CommandResult { stdout: "There are no assignments.\n" }
     expect run_send() == CommandResult { stdout: "There are no assignments.\n" }
     expect run_pending() == CommandResult { stdout: "There are no assignments.\n" }
+    expect_not_told("A100", "there are no assignments")
   })
 }
 
@@ -291,6 +293,7 @@ fn expect_refusal(reason: Str, options: Str = "") {
   expect run_preview_with(options) == refusal
   expect run_send_with(options) == refusal
   expect run_pending(options) == refusal
+  expect run_told("A1", "--by phone {options}") == refusal
   expect Checkpoint {}.outgoing_calls("MAIL").is_empty() and files_on_disk() == files
 }
 
@@ -1099,5 +1102,147 @@ test "those that have left the file come last, in ASCII order, if they may have 
       "_: may have been mailed",
       "2027-01-06: 0 mailed, 0 told, 6 pending",
     ]
+  })
+}
+
+fn run_told(account: Str, options: Str = "--by phone") -> CommandResult {
+  run_command("told assignments.csv positions.csv {account} --log log {options}")
+}
+
+fn attempts_log() -> Text { read_file("log/2027-01-06.attempts") else "" }
+
+fn expect_not_told(account: Str, reason: Str) {
+  earlier = (attempts_log(), sent_log())
+  expect run_told(account) == CommandResult { exit_code: 2, stderr: "notices: {reason}\n" }
+  expect (attempts_log(), sent_log()) == earlier
+}
+
+test "only a pending account that has a text can be told" with scenarios {
+  with_tool(() => {
+    write_troubled_day()
+    expect_not_told("E5", "E5 has no figures: it was assigned BRKB, but holds BRK.B")
+    expect_not_told("A1", "A1 isn't pending for 2027-01-06")
+    expect_not_told("z9", "Z9 isn't pending for 2027-01-06")
+    expect_not_told("Zoë", "that isn't an account")
+    for account in ["D4", "C3", "F6", "B2", "G7"] { expect run_told(account).exit_code == 0 }
+
+    expect pending_headings()
+      == ["E5: not mailed: it has no email address", "2027-01-06: 1 mailed, 5 told, 1 pending"]
+  })
+}
+
+test "a told account is done with until its text changes, and can then be told again"
+    with scenarios {
+  with_tool(() => {
+    assignments = one_call + "2027-01-06,B2,ABC,2027-01-15,put,12.5,1,100\n"
+    write_inputs(assignments, "A1,ann@example.com,XYZ,150\nB2,,ABC,10\n")
+    write_file(
+      "log/2027-01-06.attempts",
+      "A1\tstarted\t2027-01-06-aa58c4450c89f39462987a54\t2027-01-07T06:00:00.100000Z\n",
+    )
+    write_file(
+      "log/2027-01-06.sent",
+      "A1\taccepted\t2027-01-06-aa58c4450c89f39462987a54\t2027-01-07T06:00:00.200000Z\n",
+    )
+    expect run_told("a1") == CommandResult { stdout: "A1: told by phone\n" }
+    expect run_told("B2", "--by post") == CommandResult { stdout: "B2: told by post\n" }
+
+    write_inputs(assignments, "A1,ann@example.com,XYZ,150\nB2,bo@example.com,ABC,10\n")
+    expect run_send() == CommandResult { stdout: "2027-01-06: 0 sent, 0 sent earlier, 2 told\n" }
+    expect_not_told("B2", "B2 isn't pending for 2027-01-06")
+
+    write_inputs(assignments, "A1,ann@example.com,XYZ,15\nB2,bo@example.com,ABC,10\n")
+    expect run_pending() == CommandResult {
+      exit_code: 1,
+      stdout: """
+        A1: heard something else
+        NEWLY UNCOVERED SHORT STOCK
+          XYZ: now -85 (short)
+
+        Account A1 was assigned these options on trading day 2027-01-06.
+
+        XYZ
+          Assigned: XYZ 2027-01-15 50 call, 1 contract of 100 shares
+          Prior position: 15
+          Shares delivered: 100
+          Resulting position: -85 (short)
+
+        2027-01-06: 0 mailed, 1 told, 1 pending
+
+        """,
+    }
+
+    expect run_send() == CommandResult {
+      exit_code: 1,
+      stdout: "2027-01-06: 0 sent, 0 sent earlier, 1 told, 1 to look into\n",
+      stderr: "notices: A1: told earlier, from files that said something else. It won't be mailed\n",
+    }
+
+    expect run_told("A1").exit_code == 0 and run_send().exit_code == 0
+    expect mail_counts() == [0, 0, 0] and sent_log() == ["A1"]
+  })
+}
+
+test "the log says how and when an account was told, however its name was typed" with scenarios {
+  with_tool(() => {
+    (channel, event) = each(("phone", "phoned"), ("post", "posted"))
+    asked_at = Clock.now()
+    expect run_told("' b200 '", "--by {channel}")
+      == CommandResult { stdout: "B200: told by {channel}\n" }
+    [entry] = history.read_log(attempts_log()).entries else panic("there's one")
+    expect entry.account == "B200"
+      and entry.event.name == event
+      and asked_at <= entry.at <= Clock.now()
+    expect sent_log().is_empty()
+  })
+}
+
+test "told needs to know how" with scenarios {
+  with_tool(() => {
+    expect run_told("B200", each("", "--by fax")).exit_code == 2 and attempts_log() == ""
+  })
+}
+
+test "files that go back to what was mailed don't undo what was told" with scenarios {
+  with_tool(() => {
+    _ = run_send()
+    write_file("positions.csv", sample_positions.replace("XYZ,100", "XYZ,99"))
+    expect run_told("B200").exit_code == 0
+    write_file("positions.csv", sample_positions)
+    expect pending_headings()
+      == ["B200: heard something else", "2027-01-06: 2 mailed, 0 told, 1 pending"]
+    expect run_send().exit_code == 1
+  })
+}
+
+test "telling an unconfirmed account leaves nothing to settle" with scenarios {
+  with_tool(() => {
+    write_file("log/2027-01-06.attempts", "B200\tstarted\tthe-id\t2027-01-07T08:00:00Z\n")
+    expect run_told("B200").exit_code == 0
+    expect run_settle("B200", each("lost", "found")) == CommandResult {
+      exit_code: 2,
+      stderr: "notices: B200 has no unconfirmed notice for 2027-01-06\n",
+    }
+
+    expect run_send().exit_code == 0 and mail_counts() == [1, 0, 1]
+  })
+}
+
+test "pending and told refuse the logs that send does" with scenarios {
+  with_tool(() => {
+    (folder, sent, reason) = each(
+      ("lgo", "", "lgo/2027-01-06.attempts: no such file or folder"),
+      ("log", "junk\n", "log/2027-01-06.sent: line 1 is damaged"),
+      (
+        "log",
+        "A100\taccepted\tthe-id\t2027-01-07T08:00:00Z\n",
+        "log/2027-01-06.attempts: entries are missing, such as A100's",
+      ),
+    )
+    write_file("log/2027-01-06.sent", sent)
+    refusal = CommandResult { exit_code: 2, stderr: "notices: {reason}\n" }
+    rest = "assignments.csv positions.csv --log {folder}"
+    expect run_command("pending {rest}") == refusal
+    expect run_command("told {rest} B200 --by post") == refusal and attempts_log() == ""
   })
 }
