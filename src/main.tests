@@ -1369,3 +1369,60 @@ test "who is pending and who is mailed match the model after every step" (
     }
   })
 }
+
+test "whatever fails, an account that was told isn't mailed once its address is mended"
+    with scenarios {
+  set_time_limit(120s)
+  with_tool(() => {
+    write_file("positions.csv", sample_positions.replace("bo@", "bo "))
+    _ = run_send()
+    telling = simulate(() => run_told("B200"))
+    write_file("positions.csv", sample_positions)
+    is_off_the_list = run_pending().exit_code == 0
+    if telling.exit_code == 0 { expect is_off_the_list }
+
+    // A run that was cut short may have got as far as the log. The list shows whether it did.
+    scenarios.power_loss()
+    expect run_send().exit_code == 0
+    expect mail_counts() == [1, if is_off_the_list { 0 } else { 1 }, 1]
+    expect sent_log().has("B200") == not is_off_the_list
+  })
+}
+
+test "a telling that can't be saved isn't reported as told" with scenarios {
+  with_tool(() => {
+    scenarios.set_disk_fault(:full)
+    expect_not_told("B200", "log/2027-01-06.attempts: the disk is full")
+    scenarios.set_disk_fault(:ok)
+    expect pending_headings().has("B200: not mailed")
+  })
+}
+
+test "if one clerk tells an account while another sends, it hears from just one" with scenarios {
+  set_time_limit(120s)
+  with_tool(() => {
+    if each(true, false) { log_calls(["C300"]) }
+    (_, telling, _) =
+      simulate(only: [], () => tasks.all(run_send, () => run_told("B200"), () => run_pending()))
+    expect run_send().exit_code == 0
+    expect mail_counts()[1] == if telling.exit_code == 0 { 0 } else { 1 }
+  })
+}
+
+test "pending and told are refused while a notice is on its way" with scenarios {
+  with_tool(() => {
+    set_peer("smtp", :slow(2s))
+    (sending, others) = tasks.all(run_send, () => {
+      expect scenarios.becomes_true(1m, () => attempts_log() != "")
+      [run_pending(), run_told("C300")]
+    })
+
+    refusal = CommandResult {
+      exit_code: 2,
+      stderr: "notices: another run is working on this trading day\n",
+    }
+
+    expect others == [refusal, refusal]
+    expect sending.exit_code == 0 and mail_counts() == [1, 1, 1]
+  })
+}

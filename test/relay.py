@@ -111,6 +111,11 @@ class Sending(unittest.TestCase):
         self.stdout, self.stderr = self.process.communicate(timeout=240)
         return self.process.returncode
 
+    def follow_up(self, name, *options):
+        command = [os.environ["PROGRAM"], name, "assignments.csv", "positions.csv", "--log", self.log]
+        pipe = subprocess.PIPE
+        return subprocess.Popen([*command, *options], stdout=pipe, text=True)
+
     def recipients(self):
         return [email.message_from_bytes(message)["To"] for message in self.relay.messages]
 
@@ -176,6 +181,18 @@ class Sending(unittest.TestCase):
         self.assertEqual((self.send(), self.send()), (0, 0), self.stderr)
         self.assertEqual(self.recipients(), [f"a{n}@example.com" for n in range(accounts)])
         self.assertEqual(len(self.sent_log()), accounts)
+
+        # A correction makes everyone pending. The list fills its pipe, as it would a pager's, and
+        # an account is told meanwhile.
+        with open("assignments.csv", "a") as file:
+            file.writelines(f"2027-01-06,A{n},ABC,2027-01-15,put,50,1,100\n" for n in range(accounts))
+        with self.follow_up("pending") as listing:
+            self.assertEqual(listing.stdout.readline(), "A0: heard something else\n")
+            with self.follow_up("told", "A0", "--by", "phone") as telling:
+                self.assertEqual(telling.stdout.read(), "A0: told by phone\n")
+            summary = listing.stdout.readlines()[-1]
+        self.assertEqual(summary, f"2027-01-06: 0 mailed, 0 told, {accounts} pending\n")
+        self.assertEqual((listing.returncode, telling.returncode), (1, 0))
 
 
 unittest.main()
