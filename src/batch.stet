@@ -1,4 +1,5 @@
 // What a day's two files say to each account.
+import ./history { Status }
 import ./inputs { Day, Position }
 import ./mailing
 import ./notice { Notice, Problem }
@@ -30,6 +31,23 @@ pub fn Batch.address_fault(self, account: Code) -> Problem? {
 
 // What the clerk gives an account in place of mail. It doesn't depend on the address.
 pub fn Batch.text_for(self, account: Code) -> Text {
+  // It's made from the account's own rows, and is word for word what would be mailed.
+  claim if @day.by_account.get(account) is some(own) {
+    if succeeds {
+      any notice.figures returned stocks {
+        notice.lists_exactly(stocks, own)
+          and notice.start_from(stocks, @positions.get(account) else [])
+          and result == wording.assigned_text(@day.date, account, stocks)
+      }
+    }
+  } else {
+    succeeds and result == wording.unassigned_text(@day.date, account)
+  }
+
+  claim if @is_assigned(account) and @notice_for(account) returns ready {
+    succeeds and result == wording.body(ready)
+  }
+
   assignments = @day.by_account.get(account) else return wording.unassigned_text(@day.date, account)
   positions = @positions.get(account) else List<Position>()
   wording.assigned_text(@day.date, account, notice.figures(assignments, positions))
@@ -37,5 +55,19 @@ pub fn Batch.text_for(self, account: Code) -> Text {
 
 // Returns none if the account has no text.
 pub fn Batch.text_id(self, account: Code) -> Text? {
+  claim every id: Text { (result == id) == @is_up_to_date(account, :told(id)) }
+
   mailing.text_id(@day.date, @text_for(account) catch _ { return none })
+}
+
+// The last thing that the account heard is what these files say, or they've nothing to say to it.
+pub spec fn Batch.is_up_to_date(self, account: Code, status: Status) -> Bool {
+  match status {
+    :owed => not @day.by_account.has(account)
+    :unconfirmed(_) => false
+    :sent(id) => @day.by_account.has(account)
+      and @notice_for(account) returns ready
+      and mailing.notice_id(ready) == id
+    :told(id) => @text_for(account) returns text and mailing.text_id(@day.date, text) == id
+  }
 }

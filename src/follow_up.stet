@@ -24,6 +24,8 @@ pub data Item { account: Code, heading: Text, text: Text }
 pub data Overview { mailed: Int = 0, told: Int = 0, pending: List<Item> = [] }
 
 fn standing(batch: Batch, account: Code, status: Status) -> Standing {
+  claim (result is :pending(_)) == not batch.is_up_to_date(account, status)
+
   match status {
     :owed => if batch.is_assigned(account) { :pending(:not_mailed) } else { :uninvolved }
     :unconfirmed(_) => :pending(:may_have_been_mailed)
@@ -37,6 +39,9 @@ fn standing(batch: Batch, account: Code, status: Status) -> Standing {
 }
 
 fn item(batch: Batch, account: Code, reason: Reason) -> Item {
+  claim result.account == account
+  claim if batch.text_for(account) returns text { result.text == text }
+
   var heading: Text = reason.heading
   if reason is :not_mailed and batch.address_fault(account) is some(fault) {
     heading.add(": {fault.message()}")
@@ -46,10 +51,37 @@ fn item(batch: Batch, account: Code, reason: Reason) -> Item {
   Item { account, heading, text }
 }
 
+// The logs were asked about this account, and it's listed unless it has heard what the files say.
+spec fn has_placed(batch: Batch, account: Code, pending: [Item]) -> Bool {
+  any Logs.status(asked) returned status {
+    asked == account
+      and (batch.is_up_to_date(account, status) or any one in pending { one.account == account })
+  }
+}
+
 pub fn overview(batch: Batch) -> Overview {
-  unassigned = Logs.accounts().filter(account => not batch.is_assigned(account))
+  // No account that's assigned or in the logs is left off the list, unless it's up to date.
+  claim every account, _ in batch.day.by_account { has_placed(batch, account, result.pending) }
+  claim any Logs.accounts returned logged {
+    every account in logged { has_placed(batch, account, result.pending) }
+  }
+
+  // Nobody is listed without cause.
+  claim every one in result.pending {
+    any Logs.status(asked) returned status {
+      asked == one.account and not batch.is_up_to_date(asked, status)
+    }
+  }
+
+  logged = Logs.accounts()
+  unassigned = logged.filter(account => not batch.is_assigned(account))
+  accounts = batch.day.by_account.keys() + unassigned.sorted()
+  prove every account in logged { accounts.has(account) }
+
   var found = Overview {}
-  for account in batch.day.by_account.keys() + unassigned.sorted() {
+  for at, account in accounts {
+    invariant every earlier in accounts[..at] { has_placed(batch, earlier, found.pending) }
+
     match standing(batch, account, Logs.status(account)) {
       :mailed => found.mailed += 1
       :told => found.told += 1
@@ -58,8 +90,11 @@ pub fn overview(batch: Batch) -> Overview {
     }
   }
 
+  prove every account in accounts { has_placed(batch, account, found.pending) }
+
   // The sort is stable, so each group keeps its order.
   found.pending.sort_by(one => not wording.is_flagged(one.text))
+  prove every account in accounts { has_placed(batch, account, found.pending) }
   found
 }
 
@@ -74,6 +109,21 @@ pub type NotTold = not_pending | no_figures(Problem) | log_failed(reason: Text)
 
 // Records that the clerk gave a pending account the text that these files have for it.
 pub fn tell(batch: Batch, account: Code, channel: Channel) {
+  // It's only reported as done once it's saved, and it's tried for any pending account with a text.
+  claim succeeds == (Logs.record returned :saved)
+  claim any Logs.status(asked) returned status {
+    asked == account
+      and (Logs.record called)
+        == (not batch.is_up_to_date(account, status) and batch.text_for(account) succeeds)
+  }
+
+  // The entry is for this account and its text. It's never an acceptance, so never in the sent log.
+  claim before Logs.record(told, event, id) {
+    told == account
+      and batch.is_up_to_date(account, :told(id))
+      and event == if channel is :phone { Event.phoned } else { :posted }
+  }
+
   if standing(batch, account, Logs.status(account)) is not :pending(_) { fail NotTold.not_pending }
   text = batch.text_for(account) catch problem { fail NotTold.no_figures(problem) }
   id = mailing.text_id(batch.day.date, text)

@@ -51,6 +51,20 @@ pub spec fn Status.after_all(self, account: Code, entries: [Entry]) -> Status {
   if entry.account == account { earlier.after(entry.event, entry.notice_id) } else { earlier }
 }
 
+// Whatever either log has before or after it, a telling keeps its account from being owed mail.
+pub proof fn a_telling_lasts(start: Status, account: Code, entries: [Entry]) {
+  require start is :told(_) or any entry in entries {
+    entry.account == account and entry.event is :phoned | :posted
+  }
+
+  claim start.after_all(account, entries) is :told(_)
+
+  if entries.last() is some(entry)
+      and not (entry.account == account and entry.event is :phoned | :posted) {
+    a_telling_lasts(start, account, entries[..entries.size - 1])
+  }
+}
+
 pub fn History.apply(edit self, entry: Entry) {
   claim @status(entry.account)
     == (old self).status(entry.account).after(entry.event, entry.notice_id)

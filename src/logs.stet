@@ -117,7 +117,11 @@ pub LogFiles is Logs {
     @history.status(account)
   }
 
-  fn accounts(self) -> List<Code> { @history.accounts() }
+  fn accounts(self) -> List<Code> {
+    claim every account: Code { @history.status(account) is :owed or result.has(account) }
+
+    @history.accounts()
+  }
 
   fn record(edit self, account: Code, event: Event, notice_id: Str) -> Logs.record {
     // Once it's saved, `status` answers accordingly. No other answer changes.

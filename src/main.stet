@@ -137,6 +137,16 @@ spec fn has_relay_or_log_failed() -> Bool {
     or any Logs.record returned answer { answer is not :saved }
 }
 
+// The logs have the account as up to date, either from before or from this run's mail.
+spec fn is_not_pending(batch: Batch, account: Code) -> Bool {
+  (any Logs.status(asked) returned status {
+    asked == account and batch.is_up_to_date(account, status)
+  })
+    or any Logs.record(mailed, event, id) returned :saved {
+      mailed == account and event is :accepted and batch.is_up_to_date(account, :sent(id))
+    }
+}
+
 fn send_all(batch: Batch, sender: smtp.Address) -> Report {
   // The report only counts everyone if the logs have each account's notice as sent, or its text as
   // told.
@@ -148,6 +158,10 @@ fn send_all(batch: Batch, sender: smtp.Address) -> Report {
         given.account == account and outcome is :sent | :sent_earlier | :told
       }) or mailing.explain_missing_notice(account, _, batch.text_id(account)) returned :told
     }
+  }
+
+  claim if result.sent + result.sent_earlier + result.told == result.accounts {
+    every account, _ in batch.day.by_account { is_not_pending(batch, account) }
   }
 
   // Whatever fails, each account is reported on, from its own notice and what the logs say of it.
@@ -168,11 +182,20 @@ fn send_all(batch: Batch, sender: smtp.Address) -> Report {
   var progress = Report.new(batch.day.by_account.size), has_stopped = false
   for account, _ in batch.day.by_account {
     invariant has_stopped == has_relay_or_log_failed()
+    invariant progress.sent + progress.sent_earlier + progress.told
+      <= batch.day.by_account.size - _rest.size()
+    invariant if progress.sent + progress.sent_earlier + progress.told
+        == batch.day.by_account.size - _rest.size() {
+      every earlier, _ in batch.day.by_account {
+        _rest.has(earlier) or is_not_pending(batch, earlier)
+      }
+    }
 
     outcome = mailing.deliver(batch.notice_for(account), sender, has_stopped) catch problem {
       mailing.explain_missing_notice(account, problem, batch.text_id(account))
     }
 
+    prove if outcome is :sent | :sent_earlier | :told { is_not_pending(batch, account) }
     progress.add(account, outcome)
     if outcome.stops_the_mailing() { has_stopped = true }
   }
@@ -186,7 +209,20 @@ fn report_unassigned(batch: Batch, edit progress: Report) {
   claim progress.sent == old progress.sent and progress.sent_earlier == old progress.sent_earlier
   claim progress.accounts - progress.told >= old progress.accounts - old progress.told
 
-  for account in Logs.accounts() {
+  // Each one that's pending keeps the report from being complete.
+  claim if progress.accounts - progress.told == old progress.accounts - old progress.told {
+    any Logs.accounts returned logged {
+      every account in logged { batch.is_assigned(account) or is_not_pending(batch, account) }
+    }
+  }
+
+  logged = Logs.accounts()
+  for at, account in logged {
+    invariant progress.accounts - progress.told >= old progress.accounts - old progress.told
+    invariant if progress.accounts - progress.told == old progress.accounts - old progress.told {
+      every earlier in logged[..at] { batch.is_assigned(earlier) or is_not_pending(batch, earlier) }
+    }
+
     if batch.is_assigned(account) { continue }
     progress.add_unassigned(account, Logs.status(account), batch.text_id(account))
   }
@@ -211,6 +247,17 @@ fn send(batch: Batch, log_folder: Path, route: Route) -> u8 {
     result == 1 or (result == 0 and has_reached_everyone(batch.day))
   }
 
+  // The report goes on to those that have left the file, and 0 needs it to be complete after that.
+  claim before report_unassigned(given, progress) {
+    identical(given, batch) and send_all returned progress
+  }
+
+  claim if succeeds and result == 0 {
+    any report_unassigned(_, progress) returned _ {
+      progress.sent + progress.sent_earlier + progress.told == progress.accounts
+    }
+  }
+
   files = open_logs(log_folder, batch.day.date)
   var smtp_relay = SmtpRelay.new(route)
   progress = with Logs = take files, Relay = edit smtp_relay {
@@ -225,6 +272,14 @@ fn send(batch: Batch, log_folder: Path, route: Route) -> u8 {
 }
 
 fn pending(batch: Batch, log_folder: Path) -> u8 {
+  claim before logs.open(folder, date) { folder == log_folder and date == batch.day.date }
+  claim logs.LogFiles.record never called
+  claim if succeeds {
+    any follow_up.overview(given) returned found {
+      identical(given, batch) and result == if found.pending.size == 0 { 0 } else { 1 }
+    }
+  }
+
   // The logs are closed before anything is printed, so that a pager holds up no other run.
   overview = with Logs = open_logs(log_folder, batch.day.date) { follow_up.overview(batch) }
   for item in overview.pending { Console.print("{item.account}: {item.heading}\n{item.text}") }
@@ -234,6 +289,10 @@ fn pending(batch: Batch, log_folder: Path) -> u8 {
 }
 
 fn told(batch: Batch, log_folder: Path, name: Str, channel: follow_up.Channel) -> u8 {
+  claim before logs.open(folder, date) { folder == log_folder and date == batch.day.date }
+  claim succeeds == (follow_up.tell returned _)
+  claim if succeeds { result == 0 }
+
   account = read_account(name)
   with Logs = open_logs(log_folder, batch.day.date) {
     follow_up.tell(batch, account, channel) catch failure {
@@ -320,6 +379,11 @@ spec fn has_passed_counts() -> Bool {
   }
 }
 
+spec fn is_from_the_files(batch: Batch) -> Bool {
+  (any inputs.read_assignments returned some(day) { identical(day, batch.day) })
+    and any inputs.read_positions returned accounts { identical(accounts, batch.positions) }
+}
+
 fn main() -> u8 {
   // Each notice is made from the rows that the two files have for its own account.
   claim before mailing.deliver(given, _, _) {
@@ -333,18 +397,30 @@ fn main() -> u8 {
       }
   }
 
+  // Who is pending, and what an account was told, go by those files too.
+  claim before send(batch, _, _) { is_from_the_files(batch) }
+  claim before follow_up.overview(batch) { is_from_the_files(batch) }
+  claim before follow_up.tell(batch, _, _) { is_from_the_files(batch) }
+
   // No notice is printed or mailed until both files have passed the counts that the clerk gave.
   claim before preview(_) { has_passed_counts() }
   claim before pending(_, _) { has_passed_counts() }
+  claim before follow_up.tell(_, _, _) { has_passed_counts() }
   claim before mailing.deliver(_, _, _) { has_passed_counts() }
 
-  // `send` only exits with 0 if every account in the assignments file has had its notice.
+  // `send` only exits with 0 if every account in the assignments file has had its notice, by mail
+  // or from the clerk.
   claim cli.read<Command> called
   claim if result == 0 {
     not cli.read<Command> returned :send(_, _, _, _)
       or any inputs.read_assignments returned assigned {
         if assigned is some(day) { has_reached_everyone(day) }
       }
+  }
+
+  // `told` only exits with 0 once the telling is saved.
+  claim if result == 0 {
+    not cli.read<Command> returned :told(_, _, _, _, _) or follow_up.tell returned _
   }
 
   // Nothing is mailed by another command, or by a run that says that it couldn't start.
@@ -355,6 +431,13 @@ fn main() -> u8 {
   claim before mailing.settle(account, finding) {
     any cli.read<Command> returned :settle(_, name, options) {
       stock.read_code(name) == account and finding == options.finding
+    }
+  }
+
+  // Only the clerk says that an account was told, and how.
+  claim before follow_up.tell(_, account, channel) {
+    any cli.read<Command> returned :told(_, _, name, _, options) {
+      stock.read_code(name) == account and channel == options.channel
     }
   }
 

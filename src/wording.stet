@@ -39,8 +39,9 @@ pub fn assigned_text(date: time.Date, account: Code, stocks: [Stock]) -> Text {
   text.add("Account {account} was assigned these options on trading day {date}.\n")
   spec opening = text
   prove opening[0] == if has_gone_short(stocks) { 'N' } else { 'A' }
-  for listed in stocks {
+  for at, listed in stocks {
     invariant text.starts_with(opening)
+    invariant every earlier in stocks[..at] { text.contains(section(earlier)) }
 
     text.add("\n{section(listed)}")
   }
