@@ -2,7 +2,8 @@
 
 Emails each account one notice per trading day. It lists the options that were assigned, the shares
 delivered or received and the resulting stock position, with any newly uncovered short stock at the
-top. It's safe to rerun: it mails only the accounts that were missed.
+top. It's safe to rerun: it mails only the accounts that were missed. It also lists those that mail
+didn't reach, and records the clerk's calls and letters to them.
 
 ## Running it
 
@@ -14,8 +15,8 @@ top. It's safe to rerun: it mails only the accounts that were missed.
       --assignment-rows 4 --position-rows 5 --log sent-log \
       --from ops@example.com --relay 127.0.0.1:2525 --tls off
 
-`preview` prints the notices and sends nothing. **Give `send` the same `--log` folder every time,**
-since that's its only memory of who has been mailed. It never creates the folder.
+`preview` prints the notices and sends nothing. **Give every command the same `--log` folder,**
+since that's the only memory of who has been mailed or told. The tool never creates the folder.
 
 `--assignment-rows` and `--position-rows` take the row counts that come with the files, and a file
 with more or fewer rows is refused. They're optional, but **without them, a file that's cut exactly
@@ -27,11 +28,58 @@ Without `--tls`, the relay has to offer STARTTLS. Use `--tls implicit` for port 
 
 | Exit code | Meaning |
 |-|-|
-| 0 | Every assigned account has had its notice. |
-| 1 | Some accounts need attention, and standard error says why. Mend that, and run it again. |
-| 2 | Nothing was done, because of a bad option, file or log, or another run on the same day. |
+| 0 | Nobody is pending. From `told` or `settle`, it's been recorded. |
+| 1 | Some accounts need attention. `send` says why on standard error, and `pending` lists them. |
+| 2 | Nothing was done, because of a bad option, file or log, another run on the same day, or an account that can't be told or settled. |
 
 Any other code means that the run was cut short or its output was lost. It's safe to run it again.
+
+### A morning's work
+Say that B200's address is blank in the sample. `send` mails the others, and exits with 1. `pending`
+then lists who has to be reached, with the text to give each, and records nothing:
+
+    $ files="assignments.csv positions.csv --assignment-rows 4 --position-rows 5 --log sent-log"
+    $ mail="--from ops@example.com --relay 127.0.0.1:2525 --tls off"
+    $ out/notices send $files $mail
+    A100: sent
+    notices: B200: can't be sent: it has no email address
+    C300: sent
+    2027-01-06: 2 sent, 0 sent earlier, 1 to look into
+    $ out/notices pending $files
+    B200: not mailed: it has no email address
+    Account B200 was assigned these options on trading day 2027-01-06.
+
+    XYZ
+      Assigned: XYZ 2027-01-15 47.5 call, 1 contract of 100 shares
+      Prior position: 100
+      Shares delivered: 100
+      Resulting position: 0
+
+    2027-01-06: 2 mailed, 0 told, 1 pending
+
+Give the account its text, and then record that, with `--by phone` or `--by post`:
+
+    $ out/notices told $files B200 --by phone
+    B200: told by phone
+    $ out/notices pending $files
+    2027-01-06: 2 mailed, 1 told, 0 pending
+    $ out/notices send $files $mail
+    2027-01-06: 0 sent, 2 sent earlier, 1 told
+
+**Give `told` the files that you read the text from,** since it records what they say. It can't be
+undone, and **a told account is never mailed that day,** even if its address is mended. If corrected
+files change its text, it's pending again, and can be told again.
+
+| Heading | The account |
+|-|-|
+| `not mailed` | has heard nothing. Any fault of its address follows. |
+| `may have been mailed` | has an unconfirmed notice. Settle that, or tell the account. |
+| `heard something else` | was told a text that has changed, or was mailed a notice whose words or address have. |
+
+Accounts with newly uncovered short stock come first, then the other assigned ones, each in the
+assignments file's order. Last, in ASCII order, are those that have left the file after they heard
+something, or may have. Their text says that they have no assignments. An account with `No figures`
+can't be told until its rows are mended.
 
 ### If a notice "may have been sent"
 After a crash, Ctrl-C or a broken connection at the very end of a notice, only the relay knows whether
@@ -39,6 +87,8 @@ it went. The tool holds that notice and prints the start of its Message-ID. Look
 relay's records, and settle it as `found`, or as `lost` to have the next `send` mail it:
 
     out/notices settle 2027-01-06 B200 --as lost --log sent-log
+
+Telling the account closes the question too, and `settle` refuses it after that.
 
 ### If an account "was assigned BRKB, but holds BRK.B"
 Two symbols look alike if they're equal once case, and everything but letters and digits, is ignored.
@@ -54,7 +104,8 @@ starts from zero.
 Nothing is sent for that day until it's mended. **Don't delete the logs, or everyone is mailed again.**
 Put the lines back from the relay's records: each has an account, an event, the start of the
 Message-ID and a time, with tabs between them. A notice that went needs `started` in `DATE.attempts`
-and `accepted` in `DATE.sent`.
+and `accepted` in `DATE.sent`. An account that was told needs `phoned` or `posted` in `DATE.attempts`.
+If its id is lost, write `unknown`: it's then pending, but not mailed, until you run `told` again.
 
 ## The files
 Both are UTF-8 CSV with a header, as in sample/. Columns may be in any order, and others are ignored,
@@ -68,7 +119,8 @@ inside quotes is one row.
   negative if short. An account with no stock needs a row with `symbol` and `shares` left blank.
 
 In the log folder, `DATE.sent` has a line for each notice that the relay accepted. `DATE.attempts` has
-each notice that was about to go, the relay's late refusals, and what the clerk settled.
+each notice that was about to go, the relay's late refusals, what the clerk settled, and each time
+that an account was `phoned` or `posted`, with an id of its text.
 
 ## What's proved, and what's tested
 **At most one notice, and a true sent log**
@@ -88,18 +140,35 @@ each notice that was about to go, the relay's late refusals, and what the clerk 
 - Checked on every call: the message that's completed is for the account whose message was offered.
 
 **Every account hears, or the clerk does**
-- Proved: `send` only exits with 0 if the logs have every assigned account's notice as sent, with the
-  id that today's files give it. That includes a notice that the clerk settled as `found`. A run that
-  exits with 2 has mailed nothing.
+- Proved: `send` only exits with 0 if the logs have every assigned account's notice as sent, or its
+  text as told, with the id that today's files give it. That includes a notice that the clerk settled
+  as `found`. Any other account that heard something, or may have, must have last been told that it
+  has no assignments. A file with no rows names no day, so it exits with 0 whatever the logs say. A
+  run that exits with 2 has mailed nothing.
 - Proved: once the files and the logs have been read, every account is reported on, and each notice
   that's owed and can be written is offered to the relay, unless the relay or a log fails. The first
-  such failure stops the mailing, but not the report. Each account that hasn't had its notice gets a
-  warning with its name, unless it was only waiting its turn when the mailing stopped.
+  such failure stops the mailing, but not the report. Each account that hasn't had its notice, by mail
+  or from the clerk, gets a warning with its name, unless it was only waiting its turn when the
+  mailing stopped.
 - Proved: an account is only held for a fault that its rows really have. A notice that went, or may
   have, isn't classed as unsent by the run that tried it.
 - Only tested: the words of the warnings and the summary, that a good run does exit with 0, telling a
   relay that can't be used from one that refuses an account, and naming an account that has left the
   assignments file.
+
+**Following up**
+- Proved: `pending` lists an account that's assigned or in the logs unless the last thing that the
+  logs say it heard has the id that today's files give it, or it's unassigned and has heard nothing.
+  It lists no others, exits with 0 exactly when the list is empty, and adds no entry to a log.
+- Proved: `told` only exits with 0 once it has saved an entry for the pending account that the clerk
+  named, with the clerk's `--by` and the id of that account's text. The entry never goes in the sent
+  log. No other entry in either log makes that account owed mail again, or lets it be settled. That
+  the entry is still there after a crash is tested, as above.
+- Proved: an account's text is made from its own rows, and is word for word its notice's, if it has
+  one. A bad address never prevents a text.
+- Only tested: the list's order, headings and counts, printing it, and the words of `told`'s refusals.
+  Random mornings of edits, sends, crashes, calls and settlements are compared with a plain model.
+- An id is 96 bits of a SHA-256 hash, and two texts with the same id are taken to be the same.
 
 **A file that's cut short**
 - Proved: no row is read from a file whose last line has no line break. No notice is printed or mailed
