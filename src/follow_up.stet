@@ -90,8 +90,6 @@ pub fn overview(batch: Batch) -> Overview {
     }
   }
 
-  prove every account in accounts { has_placed(batch, account, found.pending) }
-
   // The sort is stable, so each group keeps its order.
   found.pending.sort_by(one => not wording.is_flagged(one.text))
   prove every account in accounts { has_placed(batch, account, found.pending) }

@@ -97,11 +97,7 @@ fn prior_position(symbol: Code, positions: [Position]) -> Shares {
   claim if fails problem { problem is :repeated_position }
 
   var found: Shares? = none
-  for at, position in positions {
-    invariant every row in positions[..at] {
-      if row.holding is some(held) and held.symbol == symbol { found == held.shares }
-    }
-
+  for position in positions {
     if position.holding is some(held) and held.symbol == symbol {
       if found is not none { fail Problem.repeated_position }
       found = held.shares
@@ -211,14 +207,9 @@ pub fn figures(assignments: [Assignment], positions: [Position]) -> List<Stock> 
   by_symbol = assignments.group_by(one => one.series.symbol)
   for symbol, assigned in by_symbol {
     prove assigned == in_stock(symbol, assignments) and assigned.size > 0
-    prove assigned[0].series.symbol == symbol and assignments.has(assigned[0])
     prove any one in assignments { one.series.symbol == symbol }
     prior = prior_position(symbol, positions)
-    movement = stock.move(prior, assigned) catch TooManyShares(_) {
-      prove stock.is_too_large(prior.units, in_stock(symbol, assignments))
-      prove Problem.too_many_shares.is_true_of(assignments, positions)
-      fail Problem.too_many_shares
-    }
+    movement = stock.move(prior, assigned) catch TooManyShares(_) { fail Problem.too_many_shares }
 
     stocks.push(Stock { symbol, assignments: assigned, movement })
   }

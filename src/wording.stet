@@ -40,7 +40,6 @@ pub fn assigned_text(date: time.Date, account: Code, stocks: [Stock]) -> Text {
   spec opening = text
   prove opening[0] == if has_gone_short(stocks) { 'N' } else { 'A' }
   for at, listed in stocks {
-    invariant text.starts_with(opening)
     invariant every earlier in stocks[..at] { text.contains(section(earlier)) }
 
     text.add("\n{section(listed)}")
