@@ -28,8 +28,8 @@ Without `--tls`, the relay has to offer STARTTLS. Use `--tls implicit` for port 
 
 | Exit code | Meaning |
 |-|-|
-| 0 | Nobody is pending. From `told` or `settle`, it's been recorded. |
-| 1 | Some accounts need attention. `send` says why on standard error, and `pending` lists them. |
+| 0 | It's done. From `send` or `pending`, that means that nobody is pending. |
+| 1 | Some accounts need attention. Standard error says why, or `pending`'s list does. |
 | 2 | Nothing was done, because of a bad option, file or log, another run on the same day, or an account that can't be told or settled. |
 
 Any other code means that the run was cut short or its output was lost. It's safe to run it again.
@@ -201,3 +201,4 @@ OpenSSL. The proofs rely on the claims of Stet's own libraries, and take the rel
 their word.
 
 A day of 10,000 notices with 2,000,000 positions took about 10 seconds and 500 MB, with a local relay.
+`pending` and `told` each took about a second.

@@ -48,6 +48,9 @@ pub fn Batch.text_for(self, account: Code) -> Text {
     succeeds and result == wording.body(ready)
   }
 
+  // Only a fault of its figures prevents one.
+  claim if fails problem { notice.figures failed problem }
+
   assignments = @day.by_account.get(account) else return wording.unassigned_text(@day.date, account)
   positions = @positions.get(account) else List<Position>()
   wording.assigned_text(@day.date, account, notice.figures(assignments, positions))

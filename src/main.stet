@@ -418,6 +418,9 @@ fn main() -> u8 {
       }
   }
 
+  // `pending`'s own claims say what its exit code means.
+  claim every pending returned exit_code { result == exit_code }
+
   // `told` only exits with 0 once the telling is saved.
   claim if result == 0 {
     not cli.read<Command> returned :told(_, _, _, _, _) or follow_up.tell returned _
