@@ -1,7 +1,8 @@
 // What a day's two files say to each account.
 import ./history { Status }
 import ./inputs { Day, Position }
-import ./mailing
+import ./logs { Logs }
+import ./mailing { Outcome }
 import ./notice { Notice, Problem }
 import ./stock { Code }
 import ./wording
@@ -61,6 +62,28 @@ pub fn Batch.text_id(self, account: Code) -> Text? {
   claim every id: Text { (result == id) == @is_up_to_date(account, :told(id)) }
 
   mailing.text_id(@day.date, @text_for(account) catch _ { return none })
+}
+
+// An earlier run, with other files, may have sent the notice that can't be written now. Or the
+// clerk may have given the account its text.
+pub fn Batch.explain_missing_notice(self, account: Code, problem: Problem) -> Outcome {
+  // Unless it was told that text, it needs the clerk, who hears what the logs say of this account.
+  claim match result {
+    :unwritable(named) => named == problem and Logs.status(account) returned :owed
+    :unconfirmed_earlier(id) => Logs.status(account) returned :unconfirmed(id)
+    :changed_since_sent => Logs.status(account) returned :sent(_)
+    :told | :changed_since_told => any Logs.status(asked) returned :told(id) {
+      asked == account and (result is :told) == @is_up_to_date(account, :told(id))
+    }
+    else => false
+  }
+
+  match Logs.status(account) {
+    :owed => :unwritable(problem)
+    :unconfirmed(id) => :unconfirmed_earlier(id)
+    :sent(_) => :changed_since_sent
+    :told(given) => mailing.since_told(given, @text_id(account))
+  }
 }
 
 // The last thing that the account heard is what these files say, or they've nothing to say to it.

@@ -35,33 +35,6 @@ pub fn since_told(given: Str, current: Text?) -> Outcome {
   if current is some(id) and id == given { :told } else { :changed_since_told }
 }
 
-// An earlier run, with other files, may have sent the notice that can't be written now. Or the
-// clerk may have given the account its text, whose id is `current` if it has one.
-pub fn explain_missing_notice(
-  account: stock.Code,
-  problem: notice.Problem,
-  current: Text?,
-) -> Outcome {
-  // Unless it was told that text, it needs the clerk, who hears what the logs say of this account.
-  claim match result {
-    :unwritable(named) => named == problem and Logs.status(account) returned :owed
-    :unconfirmed_earlier(id) => Logs.status(account) returned :unconfirmed(id)
-    :changed_since_sent => Logs.status(account) returned :sent(_)
-    :told => current is some(id) and Logs.status(account) returned :told(id)
-    :changed_since_told => any Logs.status(asked) returned :told(id) {
-      asked == account and current != id
-    }
-    else => false
-  }
-
-  match Logs.status(account) {
-    :owed => :unwritable(problem)
-    :unconfirmed(id) => :unconfirmed_earlier(id)
-    :sent(_) => :changed_since_sent
-    :told(given) => since_told(given, current)
-  }
-}
-
 // The left side of the Message-ID. It depends only on what the notice says and where it goes, so a
 // rerun can tell whether either has changed.
 pub fn notice_id(notice: Notice) -> Text {

@@ -156,7 +156,7 @@ fn send_all(batch: Batch, sender: smtp.Address) -> Report {
     every account, _ in batch.day.by_account {
       (any mailing.deliver(given, _, _) returned outcome {
         given.account == account and outcome is :sent | :sent_earlier | :told
-      }) or mailing.explain_missing_notice(account, _, batch.text_id(account)) returned :told
+      }) or Batch.explain_missing_notice(account: account) returned :told
     }
   }
 
@@ -171,7 +171,7 @@ fn send_all(batch: Batch, sender: smtp.Address) -> Report {
       given.account == account and fared == outcome
     })
       or (Batch.notice_for(account: account) failed _
-        and mailing.explain_missing_notice(account) returned outcome)
+        and Batch.explain_missing_notice(account: account) returned outcome)
   }
 
   // The mailing stops when the relay or a log fails, so it leaves at most one notice to settle. No
@@ -192,7 +192,7 @@ fn send_all(batch: Batch, sender: smtp.Address) -> Report {
     }
 
     outcome = mailing.deliver(batch.notice_for(account), sender, has_stopped) catch problem {
-      mailing.explain_missing_notice(account, problem, batch.text_id(account))
+      batch.explain_missing_notice(account, problem)
     }
 
     prove if outcome is :sent | :sent_earlier | :told { is_not_pending(batch, account) }
