@@ -15,7 +15,7 @@ didn't reach, and records the clerk's calls and letters to them.
       --assignment-rows 4 --position-rows 5 --log sent-log \
       --from ops@example.com --relay 127.0.0.1:2525 --tls off
 
-`preview` prints the notices and sends nothing. **Give every command the same `--log` folder,**
+`preview` prints the notices and sends nothing. **Give the other commands the same `--log` folder,**
 since that's the only memory of who has been mailed or told. The tool never creates the folder.
 
 `--assignment-rows` and `--position-rows` take the row counts that come with the files, and a file

@@ -95,6 +95,12 @@ pub fn record(account: stock.Code, event: history.Event, id: Str) -> Text? {
   }
 }
 
+pub spec fn has_relay_or_log_failed() -> Bool {
+  (any Relay.offer returned answer { answer is not :ready | :refused(_) })
+    or (any Relay.commit returned answer { answer is not :accepted | :refused(_) })
+    or any Logs.record returned answer { answer is not :saved }
+}
+
 // If the mailing has stopped, this only says what became of the notice in earlier runs.
 pub fn deliver(notice: Notice, sender: smtp.Address, has_stopped: Bool) -> Outcome {
   // A notice only goes to its own account's address.
@@ -149,6 +155,9 @@ pub fn deliver(notice: Notice, sender: smtp.Address, has_stopped: Bool) -> Outco
   claim (result is :told)
     == (Logs.status(notice.account) returned :told(text_id(notice.date, wording.body(notice))))
   claim (result is :sent_earlier) == (Logs.status(notice.account) returned :sent(notice_id(notice)))
+
+  // The mailing stops when the relay or a log fails, and for nothing else.
+  claim result.stops_the_mailing() == has_relay_or_log_failed()
 
   // A notice that an earlier run left unconfirmed is always brought up again.
   claim every Logs.status returned status {

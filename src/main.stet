@@ -131,12 +131,6 @@ fn preview(batch: Batch) -> u8 {
   exit_code
 }
 
-spec fn has_relay_or_log_failed() -> Bool {
-  (any Relay.offer returned answer { answer is not :ready | :refused(_) })
-    or (any Relay.commit returned answer { answer is not :accepted | :refused(_) })
-    or any Logs.record returned answer { answer is not :saved }
-}
-
 // The logs have the account as up to date, either from before or from this run's mail.
 spec fn is_not_pending(batch: Batch, account: Code) -> Bool {
   (any Logs.status(asked) returned status {
@@ -145,6 +139,20 @@ spec fn is_not_pending(batch: Batch, account: Code) -> Bool {
     or any Logs.record(mailed, event, id) returned :saved {
       mailed == account and event is :accepted and batch.is_up_to_date(account, :sent(id))
     }
+}
+
+fn send_one(
+  batch: Batch,
+  account: Code,
+  sender: smtp.Address,
+  has_stopped: Bool,
+) -> mailing.Outcome {
+  claim if result is :sent | :sent_earlier | :told { is_not_pending(batch, account) }
+  claim result.stops_the_mailing() == mailing.has_relay_or_log_failed()
+
+  mailing.deliver(batch.notice_for(account), sender, has_stopped) catch problem {
+    batch.explain_missing_notice(account, problem)
+  }
 }
 
 fn send_all(batch: Batch, sender: smtp.Address) -> Report {
@@ -176,12 +184,12 @@ fn send_all(batch: Batch, sender: smtp.Address) -> Report {
 
   // The mailing stops when the relay or a log fails, so it leaves at most one notice to settle. No
   // other trouble holds up the next account.
-  claim before Relay.offer(_, _, _) { not has_relay_or_log_failed() }
-  claim before mailing.deliver(_, _, stopped) { stopped == has_relay_or_log_failed() }
+  claim before Relay.offer(_, _, _) { not mailing.has_relay_or_log_failed() }
+  claim before mailing.deliver(_, _, stopped) { stopped == mailing.has_relay_or_log_failed() }
 
   var progress = Report.new(batch.day.by_account.size), has_stopped = false
   for account, _ in batch.day.by_account {
-    invariant has_stopped == has_relay_or_log_failed()
+    invariant has_stopped == mailing.has_relay_or_log_failed()
     invariant progress.sent + progress.sent_earlier + progress.told
       <= batch.day.by_account.size - _rest.size()
     invariant if progress.sent + progress.sent_earlier + progress.told
@@ -191,11 +199,7 @@ fn send_all(batch: Batch, sender: smtp.Address) -> Report {
       }
     }
 
-    outcome = mailing.deliver(batch.notice_for(account), sender, has_stopped) catch problem {
-      batch.explain_missing_notice(account, problem)
-    }
-
-    prove if outcome is :sent | :sent_earlier | :told { is_not_pending(batch, account) }
+    outcome = send_one(batch, account, sender, has_stopped)
     progress.add(account, outcome)
     if outcome.stops_the_mailing() { has_stopped = true }
   }
