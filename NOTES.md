@@ -1,7 +1,10 @@
 # Notes
 
 ## Open questions
-None.
+- Should an account that was mailed, or may have been, and was then told, be mailed again after
+  `untell`? The ticket says that it's "owed its notice again", but that could be a second notice,
+  against rule 1. So it isn't: it goes back to what the mail left it as. An unconfirmed notice is held
+  again until it's settled, and a sent one is pending only if the files now say something else.
 
 ## Rules that must always hold
 1. No account gets two notices for one trading day, however often the tool is rerun.
@@ -18,9 +21,11 @@ None.
    keep the ids.
 10. An account is off the pending list only if the last thing that it heard is what the files now
     say, and `send` exits with 0 only if nobody is pending.
-11. Once `told` has succeeded, that account is never mailed that day, even after a crash or with a
-    mended address.
-12. Being told never puts an account in the sent log.
+11. Once `told` has succeeded, that account is never mailed that day while any telling of it stands,
+    even after a crash or with a mended address.
+12. Neither being told nor `untell` ever puts an account in the sent log.
+13. Once `untell` has succeeded, the telling that it took back counts for nothing, even after a crash.
+    It changes nothing for another account or day.
 
 ## Other rules
 The owner has decided these:
@@ -41,6 +46,9 @@ The owner has decided these:
   still right. A mailed notice, even a found one, is right if its words and address are unchanged.
   What the clerk told it is right if its text is unchanged, whatever its address.
 - An account that was mailed and then told counts as told, unless it's pending.
+- `untell` takes back an account's latest telling, and only if it has been told since its last
+  `untell`. Any earlier telling that wasn't taken back then stands, and can no longer be taken back.
+  With none, an account that mail didn't reach is owed its notice again. The logs keep both entries.
 
 The rest:
 - The trading day is the file's `trade_date`, and never the clock's. A file with two dates is refused.
@@ -71,7 +79,9 @@ The rest:
 - Being absent from the positions file prevents a text, and isn't listed as a fault of the address.
 - `told` checks the files, then that there are assignments, the account's spelling, the logs, that
   it's pending, and that it has a text. Each refusal goes to standard error.
-- What the clerk told an account is kept in the log of attempts, so it's lost if that line is.
+- `untell` checks the account's spelling, then the logs, then that there's a telling to take back.
+- What the clerk told an account is kept in the log of attempts, so it's lost if that line is. The
+  same goes for taking it back.
 - An address is used as the account's first row spells it, and a change of case counts as a change.
 - A notice that the relay refuses, even with a 5xx, is tried again by the next run.
 - The mailing stops if the relay can't be used, leaves a notice unconfirmed, or a log can't be written.
@@ -84,6 +94,6 @@ The rest:
   line, stops that day's runs until it's mended.
 - A day's runs also stop if its sent log has an account that its log of attempts doesn't.
 - Each run replaces a day's logs with fresh copies before it adds to them, so it has to be able to
-  write in the log folder, even to settle a notice. `pending` opens them in the same way, and may
-  create empty ones, but adds no entry. It lets go of them before it prints, so a pager holds up no
-  other run.
+  write in the log folder, even to settle a notice or take back a telling. `pending` opens them in the
+  same way, and may create empty ones, but adds no entry. It lets go of them before it prints, so a
+  pager holds up no other run.
