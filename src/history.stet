@@ -10,6 +10,7 @@ pub type Event =
   | lost      // The clerk found that the relay never took it.
   | phoned    // The clerk gave the account its text by phone.
   | posted    // The clerk gave it by post.
+  | untold    // The clerk took back its latest telling, which was recorded by mistake.
 
 // The Text is the id of the notice that went, or may have, or of the text that the clerk last gave.
 pub type Status = owed | unconfirmed(Text) | sent(Text) | told(Text)
@@ -23,75 +24,109 @@ pub data DamagedLine { line: Int }
 // No line that this program writes is shorter: its id takes 35 bytes, and its time at least 24.
 pub const shortest_line = 68
 
-pub type History { statuses: Map<Code, Status> }
+type Mail = unsent | unconfirmed(Text) | sent(Text)
 
-pub fn History.new() -> History { History { statuses: Map() } }
+// What the logs say of one account. Its mail is kept apart from its tellings, so that what became
+// of the notice is still known if they're taken back. Each Text is an id.
+pub type Past {
+  mail: Mail = :unsent,
+  revocable: Text? = none,  // The latest telling, unless one has been taken back since.
+  lasting: Text? = none,    // The last of the other tellings that stand.
+}
 
-pub fn History.status(self, account: Code) -> Status { @statuses.get(account) else :owed }
+pub fn Past.new() -> Past { Past {} }
+
+// No mail follows a telling that stands, so that's the last thing that the account heard.
+pub fn Past.status(self) -> Status {
+  if (@revocable else @lasting) is some(id) { return :told(id) }
+  match @mail {
+    :unsent => :owed
+    :unconfirmed(id) => :unconfirmed(id)
+    :sent(id) => :sent(id)
+  }
+}
+
+pub type History { pasts: Map<Code, Past> }
+
+pub fn History.new() -> History { History { pasts: Map() } }
+
+pub fn History.past(self, account: Code) -> Past { @pasts.get(account) else Past.new() }
+
+pub fn History.status(self, account: Code) -> Status { @past(account).status() }
 
 pub fn History.accounts(self) -> List<Code> {
   claim every account: Code { @status(account) is :owed or result.has(account) }
 
-  @statuses.keys()
+  @pasts.keys()
 }
 
-pub spec fn Status.after(self, event: Event, notice_id: Text) -> Status {
-  if self is :sent(_) | :told(_) and event is not :phoned | :posted { return self }
+pub spec fn Past.after(self, event: Event, notice_id: Text) -> Past {
+  if @mail is :sent(_) and event is not :phoned | :posted | :untold { return self }
   match event {
-    :started => :unconfirmed(notice_id)
-    :accepted | :found => :sent(notice_id)
-    :refused | :lost => :owed
-    :phoned | :posted => :told(notice_id)
+    :started => Past { ..self, mail: :unconfirmed(notice_id) }
+    :accepted | :found => Past { ..self, mail: :sent(notice_id) }
+    :refused | :lost => Past { ..self, mail: :unsent }
+    :phoned | :posted => Past { ..self, revocable: notice_id, lasting: @revocable else @lasting }
+    :untold => Past { ..self, revocable: none }
   }
 }
 
-pub spec fn Status.after_all(self, account: Code, entries: [Entry]) -> Status {
+pub spec fn Past.after_all(self, account: Code, entries: [Entry]) -> Past {
   entry = entries.last() else return self
   earlier = @after_all(account, entries[..entries.size - 1])
   if entry.account == account { earlier.after(entry.event, entry.notice_id) } else { earlier }
 }
 
-// Whatever either log has before or after it, a telling keeps its account from being owed mail.
-pub proof fn a_telling_lasts(start: Status, account: Code, entries: [Entry]) {
-  require start is :told(_) or any entry in entries {
-    entry.account == account and entry.event is :phoned | :posted
-  }
+spec fn count_of(account: Code, events: [Event], entries: [Entry]) -> Int {
+  entries.count(entry => entry.account == account and events.has(entry.event))
+}
 
-  claim start.after_all(account, entries) is :told(_)
+// Whatever else either log has, an account that has been told more often than that was taken back
+// isn't owed mail.
+pub proof fn a_telling_lasts(start: Past, account: Code, entries: [Entry]) {
+  spec standing = Int(start.status() is :told(_))
+    + count_of(account, [:phoned, :posted], entries)
+    - count_of(account, [:untold], entries)
 
-  if entries.last() is some(entry)
-      and not (entry.account == account and entry.event is :phoned | :posted) {
-    a_telling_lasts(start, account, entries[..entries.size - 1])
-  }
+  claim if standing >= 1 { start.after_all(account, entries).status() is :told(_) }
+  claim if standing >= 2 { start.after_all(account, entries).lasting is not none }
+
+  if entries.size > 0 { a_telling_lasts(start, account, entries[..entries.size - 1]) }
 }
 
 pub fn History.apply(edit self, entry: Entry) {
-  claim @status(entry.account)
-    == (old self).status(entry.account).after(entry.event, entry.notice_id)
+  spec was = (old self).past(entry.account)
+
+  claim @past(entry.account) == was.after(entry.event, entry.notice_id)
 
   // Nothing makes a sent notice owed again, and only a sure "no" does that to one that may have
-  // gone.
-  claim if (old self).status(entry.account) is :sent(_) {
-    @status(entry.account) is :sent(_) or entry.event is :phoned | :posted
+  // gone. A telling hides neither for good.
+  claim if was.mail is :sent(_) { @past(entry.account).mail == was.mail }
+  claim if @status(entry.account) is :owed {
+    entry.event is :refused | :lost or (entry.event is :untold and was.mail is :unsent)
   }
 
-  claim if @status(entry.account) is :owed { entry.event is :refused | :lost }
+  claim if entry.event is :phoned | :posted | :untold { @past(entry.account).mail == was.mail }
 
-  // An account that has been told stays so, and it's known by the last text that it was given.
-  claim if (old self).status(entry.account) is :told(_) { @status(entry.account) is :told(_) }
+  // An account that has been told stays so until that's taken back, and it's known by the last text
+  // that it was given.
+  claim if was.status() is :told(_) { @status(entry.account) is :told(_) or entry.event is :untold }
   claim if entry.event is :phoned | :posted { @status(entry.account) == :told(entry.notice_id) }
   claim every other: Code {
-    other == entry.account or @status(other) == (old self).status(other)
+    other == entry.account or @past(other) == (old self).past(other)
   }
 
-  // The sent log is read last, but no mail follows a telling, so an acceptance mustn't undo one.
-  has_heard = @status(entry.account) is :sent(_) | :told(_)
-  if has_heard and entry.event is not :phoned | :posted { return }
-  @statuses[entry.account] = match entry.event {
-    :started => :unconfirmed(entry.notice_id)
-    :accepted | :found => :sent(entry.notice_id)
-    :refused | :lost => :owed
-    :phoned | :posted => :told(entry.notice_id)
+  edit past = @pasts.get_or_insert(entry.account, Past.new())
+  match entry.event {
+    :phoned | :posted => {
+      if past.revocable is not none { past.lasting = past.revocable }
+      past.revocable = entry.notice_id
+    }
+    :untold => past.revocable = none
+    _ if past.mail is :sent(_) => {}
+    :started => past.mail = :unconfirmed(entry.notice_id)
+    :accepted | :found => past.mail = :sent(entry.notice_id)
+    :refused | :lost => past.mail = :unsent
   }
 }
 

@@ -13,13 +13,32 @@ test "a notice is unconfirmed from its start until the relay answers" {
   expect history.status("A") == :sent("id")
 }
 
-test "only another telling changes what's known of a told account" (earlier: List<Event>) {
+test "no mail event changes what's known of a told account" (earlier: List<Event>) {
   var history = History.new()
   for event in earlier { history.apply(entry("A", event)) }
   history.apply(Entry { ..entry("A", each(:phoned, :posted)), notice_id: "text" })
-  later = each(Event.all)
+  later = each(Event.all.filter(event => event is not :untold))
   history.apply(entry("A", later))
   expect history.status("A") == :told(if later is :phoned | :posted { "id" } else { "text" })
+}
+
+// Each entry's id is its position.
+fn status_after(events: [Event]) -> Status {
+  var history = History.new()
+  for at, event in events {
+    history.apply(Entry { ..entry("A", event), notice_id: "{at}" })
+  }
+
+  history.status("A")
+}
+
+expect status_after([:phoned, :untold]) == :owed
+expect status_after([:phoned, :untold, :started, :accepted]) == :sent("3")
+expect status_after([:phoned, :posted, :untold, :phoned, :untold]) == :told("0")
+expect status_after([:phoned, :posted, :phoned, :untold, :untold]) == :told("1")
+
+test "a telling that's taken back leaves the account as it was" (earlier: List<Event>) {
+  expect status_after(earlier + [each(Event.phoned, :posted), :untold]) == status_after(earlier)
 }
 
 test "a log reads back as it was written" (events: List<Event>) {

@@ -3,7 +3,7 @@
 // that went just before a crash, or from one that the clerk has given by phone or post.
 import io
 import time
-import ./history { Event, History, Status }
+import ./history { Event, History, Past, Status }
 import ./stock { Code }
 
 pub port Logs {
@@ -37,8 +37,8 @@ pub fn open(folder: Path, date: time.Date) -> LogFiles {
       and history.read_log.calls[0].result is some(first)
       and history.read_log.calls[1].result is some(second)
       and every account: Code {
-        result.history.status(account)
-          == Status.owed.after_all(account, first.entries).after_all(account, second.entries)
+        result.history.past(account)
+          == Past.new().after_all(account, first.entries).after_all(account, second.entries)
       }
   }
 
@@ -82,7 +82,7 @@ fn replay(take log: io.Appender, edit known: History) -> io.Appender {
   claim if succeeds {
     any history.read_log(bytes) returned contents {
       io.File.read_all returned bytes and every account: Code {
-        known.status(account) == (old known).status(account).after_all(account, contents.entries)
+        known.past(account) == (old known).past(account).after_all(account, contents.entries)
       }
     }
   }
@@ -93,8 +93,7 @@ fn replay(take log: io.Appender, edit known: History) -> io.Appender {
   contents = history.read_log(bytes)
   for at, entry in contents.entries {
     invariant every account: Code {
-      known.status(account)
-        == (old known).status(account).after_all(account, contents.entries[..at])
+      known.past(account) == (old known).past(account).after_all(account, contents.entries[..at])
     }
 
     known.apply(entry)
@@ -126,8 +125,8 @@ pub LogFiles is Logs {
   fn record(edit self, account: Code, event: Event, notice_id: Str) -> Logs.record {
     // Once it's saved, `status` answers accordingly. No other answer changes.
     claim every asked: Code {
-      was = (old @history).status(asked)
-      @history.status(asked)
+      was = (old @history).past(asked)
+      @history.past(asked)
         == if asked == account and result is :saved { was.after(event, notice_id) } else { was }
     }
 

@@ -37,6 +37,7 @@ test "an entry counts at once, and only an acceptance goes in the sent log" {
     (:lost, :owed),
     (:phoned, :told("second")),
     (:posted, :told("second")),
+    (:untold, :unconfirmed("id")),
   )
   record_in_new_run("A", :started)
   with Logs = open("log", date) {
@@ -57,6 +58,14 @@ test "a telling counts ahead of an earlier acceptance, though that's in the othe
   for event in [Event.started, :accepted, :phoned] { record_in_new_run("A", event) }
   Disk.restart(each(0..4))
   expect status_in_new_run("A") == :told("id")
+}
+
+test "once a telling is taken back, an acceptance counts, whether it came before or after" {
+  events: List<Event> =
+    each([:started, :accepted, :phoned, :untold], [:phoned, :untold, :started, :accepted])
+  for event in events { record_in_new_run("A", event) }
+  Disk.restart(each(0..4))
+  expect status_in_new_run("A") == :sent("id")
 }
 
 test "an entry that the disk refuses doesn't count" {

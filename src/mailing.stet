@@ -127,7 +127,7 @@ pub fn deliver(notice: Notice, sender: smtp.Address, has_stopped: Bool) -> Outco
       :started => not Relay.commit called
       :accepted => Relay.commit(account) returned :accepted
       :refused => Relay.commit(account) returned :refused(_)
-      :found | :lost | :phoned | :posted => false
+      :found | :lost | :phoned | :posted | :untold => false
     }
   }
 
