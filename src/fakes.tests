@@ -20,6 +20,7 @@ pub shared type FakeLogs { pub known: History = History.new() }
 
 pub FakeLogs is Logs {
   fn status(self, account: Code) -> Status { @known.status(account) }
+  fn revocable_telling(self, account: Code) -> Text? { @known.past(account).revocable }
   fn accounts(self) -> List<Code> { @known.accounts() }
 
   fn record(edit self, account: Code, event: Event, id: Str) -> Logs.record {

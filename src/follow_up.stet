@@ -129,3 +129,22 @@ pub fn tell(batch: Batch, account: Code, channel: Channel) {
     fail NotTold.log_failed(failure)
   }
 }
+
+pub type NotTakenBack = no_telling | log_failed(reason: Text)
+
+// Records that the account's latest telling was a mistake.
+pub fn untell(account: Code) {
+  // It's only reported as done once it's saved, and it's tried whenever there's such a telling.
+  claim succeeds == (Logs.record returned :saved)
+  claim Logs.revocable_telling(account) returned none or Logs.record called
+
+  // There's one entry at most, which names that telling. It's never an acceptance, so never in the
+  // sent log.
+  claim Logs.record.calls.size <= 1
+  claim before Logs.record(untold, event, id) {
+    untold == account and event is :untold and Logs.revocable_telling(account) returned some(id)
+  }
+
+  id = Logs.revocable_telling(account) else fail NotTakenBack.no_telling
+  if mailing.record(account, :untold, id) is some(failure) { fail NotTakenBack.log_failed(failure) }
+}

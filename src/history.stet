@@ -30,8 +30,8 @@ type Mail = unsent | unconfirmed(Text) | sent(Text)
 // of the notice is still known if they're taken back. Each Text is an id.
 pub type Past {
   mail: Mail = :unsent,
-  revocable: Text? = none,  // The latest telling, unless one has been taken back since.
-  lasting: Text? = none,    // The last of the other tellings that stand.
+  pub readonly revocable: Text? = none,  // The latest telling, unless one was taken back since.
+  lasting: Text? = none,                 // The last of the other tellings that stand.
 }
 
 pub fn Past.new() -> Past { Past {} }

@@ -9,6 +9,9 @@ import ./stock { Code }
 pub port Logs {
   status(account: Code) readonly -> Status
 
+  // The id of the account's latest telling, unless one has been taken back since.
+  revocable_telling(account: Code) readonly -> Text?
+
   // The accounts that have any entry.
   accounts() readonly -> List<Code>
 
@@ -114,6 +117,12 @@ pub LogFiles is Logs {
     claim result == @history.status(account)
 
     @history.status(account)
+  }
+
+  fn revocable_telling(self, account: Code) -> Text? {
+    claim result == @history.past(account).revocable
+
+    @history.past(account).revocable
   }
 
   fn accounts(self) -> List<Code> {

@@ -25,6 +25,8 @@ type Command =
   | pending(assignments: cli.File, positions: cli.File, Counts, Pending)
   // record that the clerk gave a pending account its text, so that it's never mailed that day
   | told(assignments: cli.File, positions: cli.File, account: Text, Counts, Told)
+  // take back an account's latest telling, which was recorded by mistake
+  | untell(day: time.Date, account: Text, Untell)
   // say what became of an unconfirmed notice
   | settle(day: time.Date, account: Text, Settle)
 
@@ -50,6 +52,10 @@ data Told {
   channel: follow_up.Channel,  // how the account was told
 }
 
+data Untell {
+  log: cli.File,  // the folder of logs
+}
+
 data Settle {
   log: cli.File,             // the folder of logs
   finding: mailing.Finding,  // found: the relay took it. lost: it didn't, so the next run sends it
@@ -67,11 +73,19 @@ Send is cli.Cli {
 
 Pending is cli.Cli { log as "--log FOLDER" }
 Told is cli.Cli { log as "--log FOLDER", channel as "--by" }
+Untell is cli.Cli { log as "--log FOLDER" }
 Settle is cli.Cli { log as "--log FOLDER", finding as "--as" }
 
-// Nothing is mailed or logged except by these three, so their claims hold for the whole program.
+// Nothing is mailed or logged except by these four, so their claims hold for the whole program.
 claim never uses Relay except [mailing.deliver]
-claim never uses Logs.record except [mailing.deliver, mailing.settle, follow_up.tell]
+
+claim never uses Logs.record except [
+  mailing.deliver,
+  mailing.settle,
+  follow_up.tell,
+  follow_up.untell,
+]
+
 claim never uses files except [files.read, logs.open, Logs.record]
 
 // No row is ever read from a file that stops in the middle of a line.
@@ -314,6 +328,26 @@ fn told(batch: Batch, log_folder: Path, name: Str, channel: follow_up.Channel) -
   all_done
 }
 
+fn untell(log_folder: Path, date: time.Date, name: Str) -> u8 {
+  claim succeeds == (follow_up.untell returned _)
+  claim if succeeds { result == 0 }
+
+  account = read_account(name)
+  with Logs = open_logs(log_folder, date) {
+    follow_up.untell(account) catch failure {
+      message = match failure {
+        :no_telling => "{account} has no telling to take back for {date}"
+        :log_failed(reason) => reason
+      }
+
+      fail Refused { message }
+    }
+  }
+
+  Console.print("{account}: telling taken back")
+  all_done
+}
+
 fn settle(log_folder: Path, date: time.Date, name: Str, finding: mailing.Finding) -> u8 {
   claim if succeeds { result == 0 and mailing.settle returned _ }
 
@@ -368,6 +402,7 @@ fn run(command: Command) -> u8 {
         else fail Refused { message: "there are no assignments" }
       told(batch, options.log.path(), account, options.channel)
     }
+    :untell(day, account, options) => untell(options.log.path(), day, account)
     :settle(day, account, options) => settle(options.log.path(), day, account, options.finding)
   }
 }
@@ -430,6 +465,11 @@ fn main() -> u8 {
     not cli.read<Command> returned :told(_, _, _, _, _) or follow_up.tell returned _
   }
 
+  // `untell` only exits with 0 once its entry is saved.
+  claim if result == 0 {
+    not cli.read<Command> returned :untell(_, _, _) or follow_up.untell returned _
+  }
+
   // Nothing is mailed by another command, or by a run that says that it couldn't start.
   claim if result == 2 { mailing.deliver never called }
   claim before mailing.deliver(_, _, _) { cli.read<Command> returned :send(_, _, _, _) }
@@ -448,6 +488,11 @@ fn main() -> u8 {
     }
   }
 
+  // Only the clerk takes a telling back, and only for the account that was named.
+  claim before follow_up.untell(account) {
+    any cli.read<Command> returned :untell(_, name, _) { stock.read_code(name) == account }
+  }
+
   claim before logs.open(folder, date) {
     any cli.read<Command> returned asked {
       match asked {
@@ -455,6 +500,7 @@ fn main() -> u8 {
         :send(_, _, _, options) => folder == options.log.path()
         :pending(_, _, _, options) => folder == options.log.path()
         :told(_, _, _, _, options) => folder == options.log.path()
+        :untell(day, _, options) => folder == options.log.path() and date == day
         :settle(day, _, options) => folder == options.log.path() and date == day
       }
     }

@@ -1228,7 +1228,7 @@ test "telling an unconfirmed account leaves nothing to settle" with scenarios {
   })
 }
 
-test "pending and told refuse the logs that send does" with scenarios {
+test "pending, told and untell refuse the logs that send does" with scenarios {
   with_tool(() => {
     (folder, sent, reason) = each(
       ("lgo", "", "lgo/2027-01-06.attempts: no such file or folder"),
@@ -1243,6 +1243,7 @@ test "pending and told refuse the logs that send does" with scenarios {
     refusal = CommandResult { exit_code: 2, stderr: "notices: {reason}\n" }
     rest = "assignments.csv positions.csv --log {folder}"
     expect run_command("pending {rest}") == refusal
+    expect run_command("untell 2027-01-06 B200 --log {folder}") == refusal
     expect run_command("told {rest} B200 --by post") == refusal and attempts_log() == ""
   })
 }
@@ -1409,12 +1410,12 @@ test "if one clerk tells an account while another sends, it hears from just one"
   })
 }
 
-test "pending and told are refused while a notice is on its way" with scenarios {
+test "pending, told and untell are refused while a notice is on its way" with scenarios {
   with_tool(() => {
     set_peer("smtp", :slow(2s))
     (sending, others) = tasks.all(run_send, () => {
       expect scenarios.becomes_true(1m, () => attempts_log() != "")
-      [run_pending(), run_told("C300")]
+      [run_pending(), run_told("C300"), run_untell("C300")]
     })
 
     refusal = CommandResult {
@@ -1422,7 +1423,178 @@ test "pending and told are refused while a notice is on its way" with scenarios 
       stderr: "notices: another run is working on this trading day\n",
     }
 
-    expect others == [refusal, refusal]
+    expect others == [refusal, refusal, refusal]
     expect sending.exit_code == 0 and mail_counts() == [1, 1, 1]
+  })
+}
+
+fn run_untell(account: Str) -> CommandResult {
+  run_command("untell 2027-01-06 {account} --log log")
+}
+
+fn expect_nothing_to_take_back(account: Str) {
+  earlier = (attempts_log(), sent_log())
+  expect run_untell(account) == CommandResult {
+    exit_code: 2,
+    stderr: "notices: {account} has no telling to take back for 2027-01-06\n",
+  }
+
+  expect (attempts_log(), sent_log()) == earlier
+}
+
+test "an account that was told by mistake is owed its notice again" with scenarios {
+  with_tool(() => {
+    assignments = one_call
+      + "2027-01-06,B3,ABC,2027-01-15,put,12.5,1,100\n2027-01-06,B2,XYZ,2027-01-15,call,50,2,100\n"
+    positions = "A1,ann@example.com,XYZ,150\nB2,,XYZ,120\nB3,,ABC,10\n"
+    write_inputs(assignments, positions)
+    write_file(
+      "log/2027-01-06.attempts",
+      "A1\tstarted\t2027-01-06-5d074b23e05eaf128976d8f7\t2027-01-07T06:00:00.100000Z\n"
+        + "B2\tphoned\t2027-01-06-cce4752654019a9bb3af52d8\t2027-01-07T08:15:00.100000Z\n",
+    )
+    write_file(
+      "log/2027-01-06.sent",
+      "A1\taccepted\t2027-01-06-5d074b23e05eaf128976d8f7\t2027-01-07T06:00:01.100000Z\n",
+    )
+    expect run_untell("' b2 '") == CommandResult { stdout: "B2: telling taken back\n" }
+    expect run_pending() == CommandResult {
+      exit_code: 1,
+      stdout: """
+        B2: not mailed: it has no email address
+        NEWLY UNCOVERED SHORT STOCK
+          XYZ: now -80 (short)
+
+        Account B2 was assigned these options on trading day 2027-01-06.
+
+        XYZ
+          Assigned: XYZ 2027-01-15 50 call, 2 contracts of 100 shares
+          Prior position: 120
+          Shares delivered: 200
+          Resulting position: -80 (short)
+
+        B3: not mailed: it has no email address
+        Account B3 was assigned these options on trading day 2027-01-06.
+
+        ABC
+          Assigned: ABC 2027-01-15 12.5 put, 1 contract of 100 shares
+          Prior position: 10
+          Shares received: 100
+          Resulting position: 110
+
+        2027-01-06: 1 mailed, 0 told, 2 pending
+
+        """,
+    }
+
+    expect run_send() == CommandResult {
+      exit_code: 1,
+      stdout: "2027-01-06: 0 sent, 1 sent earlier, 2 to look into\n",
+      stderr: "notices: B3: can't be sent: it has no email address\n"
+        + "notices: B2: can't be sent: it has no email address\n",
+    }
+
+    for account in ["A1", "B2", "B3"] { expect_nothing_to_take_back(account) }
+
+    write_inputs(assignments, positions.replace("B2,,", "B2,bo@example.com,"))
+    for _ in 0..2 { expect run_send().exit_code == 1 }
+    expect mail_counts() == [0, 1, 0] and sent_log() == ["A1", "B2"]
+  })
+}
+
+test "an earlier telling stands instead, and a second untell leaves it alone" with scenarios {
+  with_tool(() => {
+    write_inputs("2027-01-06,C3,XYZ,2027-01-15,put,50,1,100\n", "C3,,XYZ,400\n")
+    write_file(
+      "log/2027-01-06.attempts",
+      "C3\tphoned\t2027-01-06-c178a8bcea1bd82bdca524ad\t2027-01-07T08:15:00.100000Z\n"
+        + "C3\tposted\t2027-01-06-816deddf9e50bdb3ee68ddd8\t2027-01-07T10:30:00.100000Z\n",
+    )
+
+    // It can be told again, and that can be taken back too.
+    for _ in 0..2 {
+      expect run_untell("C3") == CommandResult { stdout: "C3: telling taken back\n" }
+      expect_nothing_to_take_back("C3")
+      expect run_pending() == CommandResult {
+        exit_code: 1,
+        stdout: """
+          C3: heard something else
+          Account C3 was assigned these options on trading day 2027-01-06.
+
+          XYZ
+            Assigned: XYZ 2027-01-15 50 put, 1 contract of 100 shares
+            Prior position: 400
+            Shares received: 100
+            Resulting position: 500
+
+          2027-01-06: 0 mailed, 0 told, 1 pending
+
+          """,
+      }
+
+      expect run_told("C3") == CommandResult { stdout: "C3: told by phone\n" }
+    }
+
+    write_file("positions.csv", "{positions_header}C3,cy@example.com,XYZ,400\n")
+    expect run_untell("C3").exit_code == 0
+    expect run_send().exit_code == 1 and mail_counts() == [0, 0, 0]
+  })
+}
+
+test "taking back a telling can't bring about a second copy of a sent notice" with scenarios {
+  with_tool(() => {
+    _ = run_send()
+    write_file("positions.csv", sample_positions.replace("XYZ,100", "XYZ,99"))
+    expect run_told("B200").exit_code == 0 and run_untell("B200").exit_code == 0
+    expect pending_headings()[0] == "B200: heard something else"
+    expect run_send().exit_code == 1
+    write_file("positions.csv", sample_positions)
+    expect run_send() == CommandResult { stdout: "2027-01-06: 0 sent, 3 sent earlier\n" }
+    expect mail_counts() == [1, 1, 1]
+  })
+}
+
+test "nor of one that may have gone, which has to be settled after all" with scenarios {
+  with_tool(() => {
+    write_file("log/2027-01-06.attempts", "B200\tstarted\tthe-id\t2027-01-07T08:00:00Z\n")
+    expect run_told("B200").exit_code == 0 and run_untell("B200").exit_code == 0
+    expect run_send().exit_code == 1 and mail_counts() == [1, 0, 1]
+    expect pending_headings()[0] == "B200: may have been mailed"
+    expect run_settle("B200", "lost").exit_code == 0
+    expect run_send().exit_code == 0 and mail_counts() == [1, 1, 1]
+  })
+}
+
+test "untell adds one entry, with its time and the telling's id, and changes nothing else"
+    with scenarios {
+  with_tool(() => {
+    log_calls(["B200", "C300"])
+    _ = run_send()
+    earlier = attempts_log()
+    write_file("log/2027-01-05.attempts", earlier)
+    var files = files_on_disk()
+    asked_at = Clock.now()
+    expect run_untell("B200").exit_code == 0
+
+    added = attempts_log().strip_prefix(earlier) else panic("the old entries are kept")
+    [entry] = history.read_log(added).entries else panic("there's one")
+    expect (entry.account, entry.event.name) == ("B200", "untold")
+    expect sample_batch().text_id("B200") == entry.notice_id and asked_at <= entry.at <= Clock.now()
+    files["log/2027-01-06.attempts"] = attempts_log().into_bytes()
+    expect files_on_disk() == files and mail_counts() == [1, 0, 0]
+    expect pending_headings() == ["B200: not mailed", "2027-01-06: 1 mailed, 1 told, 1 pending"]
+  })
+}
+
+test "untell needs an account, and the day on which it was told" with scenarios {
+  with_tool(() => {
+    log_calls(["B200"])
+    (operands, reason) = each(
+      ("2027-01-06 Zoë", "that isn't an account"),
+      ("2027-01-07 b200", "B200 has no telling to take back for 2027-01-07"),
+    )
+    expect run_command("untell {operands} --log log")
+      == CommandResult { exit_code: 2, stderr: "notices: {reason}\n" }
+    expect pending_headings().last() == "2027-01-06: 0 mailed, 1 told, 2 pending"
   })
 }
