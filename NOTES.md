@@ -92,7 +92,8 @@ The rest:
 - A half-written last line of a log is dropped, unless it's long enough to be two lines (136 bytes,
   which one line only reaches with an account of over 60 characters). That, or any other unreadable
   line, stops that day's runs until it's mended.
-- A day's runs also stop if its sent log has an account that its log of attempts doesn't.
+- A day's runs also stop if its sent log has an account that its log of attempts doesn't, or has only
+  as told or untold.
 - Each run replaces a day's logs with fresh copies before it adds to them, so it has to be able to
   write in the log folder, even to settle a notice or take back a telling. `pending` opens them in the
   same way, and may create empty ones, but adds no entry. It lets go of them before it prints, so a

@@ -24,12 +24,12 @@ pub data DamagedLine { line: Int }
 // No line that this program writes is shorter: its id takes 35 bytes, and its time at least 24.
 pub const shortest_line = 68
 
-type Mail = unsent | unconfirmed(Text) | sent(Text)
+type Mail = untried | unsent | unconfirmed(Text) | sent(Text)
 
 // What the logs say of one account. Its mail is kept apart from its tellings, so that what became
 // of the notice is still known if they're taken back. Each Text is an id.
 pub type Past {
-  mail: Mail = :unsent,
+  mail: Mail = :untried,
   pub readonly revocable: Text? = none,  // The latest telling, unless one was taken back since.
   lasting: Text? = none,                 // The last of the other tellings that stand.
 }
@@ -40,7 +40,7 @@ pub fn Past.new() -> Past { Past {} }
 pub fn Past.status(self) -> Status {
   if (@revocable else @lasting) is some(id) { return :told(id) }
   match @mail {
-    :unsent => :owed
+    :untried | :unsent => :owed
     :unconfirmed(id) => :unconfirmed(id)
     :sent(id) => :sent(id)
   }
@@ -58,6 +58,11 @@ pub fn History.accounts(self) -> List<Code> {
   claim every account: Code { @status(account) is :owed or result.has(account) }
 
   @pasts.keys()
+}
+
+// The accounts that have any entry about their mail.
+pub fn History.tried_accounts(self) -> List<Code> {
+  @accounts().filter(account => @past(account).mail is not :untried)
 }
 
 pub spec fn Past.after(self, event: Event, notice_id: Text) -> Past {
@@ -103,7 +108,7 @@ pub fn History.apply(edit self, entry: Entry) {
   // gone. A telling hides neither for good.
   claim if was.mail is :sent(_) { @past(entry.account).mail == was.mail }
   claim if @status(entry.account) is :owed {
-    entry.event is :refused | :lost or (entry.event is :untold and was.mail is :unsent)
+    entry.event is :refused | :lost or (entry.event is :untold and was.mail is :untried | :unsent)
   }
 
   claim if entry.event is :phoned | :posted | :untold { @past(entry.account).mail == was.mail }

@@ -139,3 +139,13 @@ test "whatever end of either log is lost, no notice before the last logged one i
   files = open("log", date) catch _ { return }
   expect accounts.all(account => files.history.status(account) is not :owed)
 }
+
+test "a telling doesn't stand in for the lost attempt of an account that was mailed after all" {
+  for event in [Event.phoned, :untold, :started, :accepted] { record_in_new_run("A", event) }
+  record_in_new_run("B", :started)
+  lines = io.read_text(attempts_path("log", date)).lines().map(line => "{line}\n")
+  io.save(attempts_path("log", date), lines.first_items(each(1, 2)).join(""))
+  expect open("log", date) fails CannotOpen {
+    message: "log/2027-01-06.attempts: entries are missing, such as A's",
+  }
+}
