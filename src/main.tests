@@ -1248,18 +1248,27 @@ test "pending, told and untell refuse the logs that send does" with scenarios {
   })
 }
 
-// A model of the follow-up, from the ticket's words. It keeps what each account heard, and no ids.
+// A model of the follow-up, from the tickets' words. It keeps what each account heard, and no ids.
 type Stake = covered | uncovered | look_alike | unassigned
 type Mailbox = home | work | blank
 data Rows { stake: Stake, mailbox: Mailbox }
 type Heard = nothing | maybe_mail(Rows) | mail(Rows) | clerk(Stake)
-data Customer { name: Text, rows: Rows, heard: Heard = :nothing, mails: Int = 0 }
+
+data Customer {
+  name: Text,
+  rows: Rows,
+  heard: Heard = :nothing,
+  mails: Int = 0,
+  before_tellings: List<Heard> = [],  // What it had heard before each telling that stands.
+  is_told_since_untell: Bool = false,
+}
 
 type Step =
   | set_stake(Name, Stake)
   | set_mailbox(Name, Mailbox)
   | send(loses_acceptances: Bool)
   | tell(Name)
+  | untell(Name)
   | settle(Name, mailing.Finding)
 
 // Returns none unless it's pending.
@@ -1332,7 +1341,18 @@ fn Step.take_with(self, edit customers: List<Customer>) {
       earlier = sent_log()
       expect run_told(one.name).exit_code == if can_be_told { 0 } else { 2 }
       expect sent_log() == earlier
-      if can_be_told { one.heard = :clerk(one.rows.stake) }
+      if can_be_told {
+        one.before_tellings.push(one.heard)
+        (one.heard, one.is_told_since_untell) = (:clerk(one.rows.stake), true)
+      }
+    }
+    :untell(name) => {
+      edit one = customers[Int(name)]
+      if not one.is_told_since_untell { return expect_nothing_to_take_back(one.name) }
+      earlier = sent_log()
+      expect run_untell(one.name).exit_code == 0 and sent_log() == earlier
+      one.heard = one.before_tellings.pop() else panic("it was told")
+      one.is_told_since_untell = false
     }
     :settle(name, finding) => {
       edit one = customers[Int(name)]
@@ -1345,30 +1365,47 @@ fn Step.take_with(self, edit customers: List<Customer>) {
   }
 }
 
+fn expect_the_model_to_hold(first: Rows, second: Rows, steps: [Step]) {
+  // The third never changes, so that the assignments file always names a day.
+  var customers: List<Customer> = [
+    Customer { name: "Q2", rows: first },
+    Customer { name: "P1", rows: second },
+    Customer { name: "R3", rows: Rows { stake: :covered, mailbox: :home } },
+  ]
+  write_customers(customers)
+  for step in steps {
+    step.take_with(edit customers)
+    write_customers(customers)
+    expect pending_headings() == model_headings(customers)
+    mails = Checkpoint {}.outgoing_calls("MAIL").map(mail => mail.header("to"))
+    for one in customers {
+      expect mails.count(to => to.starts_with(one.name)) == one.mails
+    }
+  }
+}
+
 test "who is pending and who is mailed match the model after every step" (
   first: Rows,
   second: Rows,
   steps: [Step; 12],
 ) with scenarios {
   set_time_limit(120s)
-  with_tool(() => {
-    // The third never changes, so that the assignments file always names a day.
-    var customers: List<Customer> = [
-      Customer { name: "Q2", rows: first },
-      Customer { name: "P1", rows: second },
-      Customer { name: "R3", rows: Rows { stake: :covered, mailbox: :home } },
-    ]
-    write_customers(customers)
-    for step in steps {
-      step.take_with(edit customers)
-      write_customers(customers)
-      expect pending_headings() == model_headings(customers)
-      mails = Checkpoint {}.outgoing_calls("MAIL").map(mail => mail.header("to"))
-      for one in customers {
-        expect mails.count(to => to.starts_with(one.name)) == one.mails
-      }
-    }
-  })
+  with_tool(() => expect_the_model_to_hold(first, second, steps))
+}
+
+// Those steps seldom tell one account several times, so each of these turns does.
+data Turn { first: Step, stake: Stake, untells: Bool }
+
+test "so they do if one account is told again and again" (rows: Rows, turns: [Turn; 4])
+    with scenarios {
+  set_time_limit(120s)
+  var steps = List<Step>()
+  for turn in turns {
+    steps.extend([turn.first, :set_stake(:p, turn.stake), :tell(:p)])
+    if turn.untells { steps.push(:untell(:p)) }
+  }
+
+  with_tool(() => expect_the_model_to_hold(rows, rows, steps))
 }
 
 test "whatever fails, an account that was told isn't mailed once its address is mended"
@@ -1596,5 +1633,65 @@ test "untell needs an account, and the day on which it was told" with scenarios 
     expect run_command("untell {operands} --log log")
       == CommandResult { exit_code: 2, stderr: "notices: {reason}\n" }
     expect pending_headings().last() == "2027-01-06: 0 mailed, 1 told, 2 pending"
+  })
+}
+
+test "whatever fails, an account is mailed exactly if its telling was taken back" with scenarios {
+  set_time_limit(120s)
+  with_tool(() => {
+    log_calls(["B200", "C300"])
+    _ = run_send()
+    untelling = simulate(() => run_untell("B200"))
+    if untelling.exit_code == 0 { scenarios.power_loss() }
+    is_pending = pending_headings().has("B200: not mailed")
+    if untelling.exit_code == 0 { expect is_pending }
+
+    // A run that was cut short may have got as far as the log. The list shows whether it did.
+    scenarios.power_loss()
+    expect run_send().exit_code == 0
+    expect mail_counts() == [1, if is_pending { 1 } else { 0 }, 0]
+  })
+}
+
+test "whatever fails, running untell again takes back just the one telling" with scenarios {
+  set_time_limit(120s)
+  with_tool(() => {
+    log_calls(["B200"])
+    write_file("positions.csv", sample_positions.replace("XYZ,100", "XYZ,99"))
+    expect run_told("B200").exit_code == 0
+    _ = simulate(() => run_untell("B200"))
+    _ = run_untell("B200")
+    scenarios.power_loss()
+    write_file("positions.csv", sample_positions)
+    expect run_send().exit_code == 0 and mail_counts() == [1, 0, 1]
+  })
+}
+
+test "a telling isn't reported as taken back if that can't be saved" with scenarios {
+  with_tool(() => {
+    log_calls(["B200"])
+    scenarios.set_disk_fault(:full)
+    expect run_untell("B200") == CommandResult {
+      exit_code: 2,
+      stderr: "notices: log/2027-01-06.attempts: the disk is full\n",
+    }
+
+    scenarios.set_disk_fault(:ok)
+    expect run_send().exit_code == 0 and mail_counts() == [1, 0, 1]
+  })
+}
+
+test "if two clerks take a telling back while another sends, it's done once at most"
+    with scenarios {
+  set_time_limit(120s)
+  with_tool(() => {
+    log_calls(["B200"])
+    (first, _, second) = simulate(
+      only: [],
+      () => tasks.all(() => run_untell("B200"), run_send, () => run_untell("B200")),
+    )
+    successes = [first, second].count(one => one.exit_code == 0)
+    expect successes <= 1 and attempts_log().count("untold") == successes
+    expect run_send().exit_code == 0 and mail_counts() == [1, successes, 1]
   })
 }

@@ -194,5 +194,12 @@ class Sending(unittest.TestCase):
         self.assertEqual(summary, f"2027-01-06: 0 mailed, 0 told, {accounts} pending\n")
         self.assertEqual((listing.returncode, telling.returncode), (1, 0))
 
+        # That call is taken back. The account was mailed before it, so it isn't mailed again.
+        untell = [os.environ["PROGRAM"], "untell", "2027-01-06", "A0", "--log", self.log]
+        self.assertEqual(subprocess.check_output(untell, text=True), "A0: telling taken back\n")
+        self.assertEqual(self.send(), 1)
+        self.assertIn("A0: sent earlier", self.stderr)
+        self.assertEqual(len(self.relay.messages), accounts)
+
 
 unittest.main()
