@@ -99,6 +99,29 @@ pub proof fn a_telling_lasts(start: Past, account: Code, entries: [Entry]) {
   if entries.size > 0 { a_telling_lasts(start, account, entries[..entries.size - 1]) }
 }
 
+// Once a telling is taken back, the account is as if neither entry were there, whatever mail
+// follows. From its next telling on, nothing at all sets the two apart. `untell` adds no entry
+// before then, since there's no revocable telling.
+pub proof fn a_telling_taken_back_counts_for_nothing(start: Past, telling: Entry, later: [Entry]) {
+  require telling.event is :phoned | :posted
+  require count_of(telling.account, [:untold], later) == 0
+
+  spec taken_back = start.after(telling.event, telling.notice_id).after(:untold, telling.notice_id)
+  spec mended = taken_back.after_all(telling.account, later)
+  spec without_either = start.after_all(telling.account, later)
+
+  claim mended.status() == without_either.status() and mended.mail == without_either.mail
+  claim if count_of(telling.account, [:phoned, :posted], later) == 0 {
+    mended.revocable is none
+  } else {
+    mended == without_either
+  }
+
+  if later.size > 0 {
+    a_telling_taken_back_counts_for_nothing(start, telling, later[..later.size - 1])
+  }
+}
+
 pub fn History.apply(edit self, entry: Entry) {
   spec was = (old self).past(entry.account)
 
