@@ -30,7 +30,7 @@ Without `--tls`, the relay has to offer STARTTLS. Use `--tls implicit` for port 
 |-|-|
 | 0 | It's done. From `send` or `pending`, that means that nobody is pending. |
 | 1 | Some accounts need attention. Standard error says why, or `pending`'s list does. |
-| 2 | Nothing was done, because of a bad option, file or log, another run on the same day, or an account that can't be told or settled. |
+| 2 | Nothing was done, because of a bad option, file or log, another run on the same day, an account that can't be told or settled, or no telling to take back. |
 
 Any other code means that the run was cut short or its output was lost. It's safe to run it again.
 
@@ -66,8 +66,8 @@ Give the account its text, and then record that, with `--by phone` or `--by post
     $ out/notices send $files $mail
     2027-01-06: 0 sent, 2 sent earlier, 1 told
 
-**Give `told` the files that you read the text from,** since it records what they say. It can't be
-undone, and **a told account is never mailed that day,** even if its address is mended. If corrected
+**Give `told` the files that you read the text from,** since it records what they say. **A told account
+is never mailed that day while any telling of it stands,** even if its address is mended. If corrected
 files change its text, it's pending again, and can be told again.
 
 | Heading | The account |
@@ -81,6 +81,28 @@ assignments file's order. Last, in ASCII order, are those that have left the fil
 something, or may have. Their text says that they have no assignments. An account with `No figures`
 can't be told until its rows are mended.
 
+### If you recorded a call for the wrong account
+Say that B200 and C300 are both pending, and you phoned C300 but typed B200. Take that back with
+`untell`, which needs the trading day and neither file, and then record the call that you made:
+
+    $ out/notices untell 2027-01-06 B200 --log sent-log
+    B200: telling taken back
+    $ out/notices told $files C300 --by phone
+    C300: told by phone
+
+B200 is then as it was before the slip:
+
+| Before the slip, it had | After `untell` |
+|-|-|
+| heard nothing | It's `not mailed`, and the next `send` mails it, or says why it can't. |
+| been told | That telling stands, as the last thing that it heard, so it isn't mailed. |
+| been mailed | That notice is the last thing that it heard, and it isn't mailed again. |
+| an unconfirmed notice | It's `may have been mailed`, and is held until it's settled or told. |
+
+It can be told again while it's pending, and that can be taken back too. Running `untell` twice does no
+harm: unless the account has been told since its last `untell`, it records nothing and exits with 2.
+So **take a slip back before you tell that account again,** since only the latest telling can be.
+
 ### If a notice "may have been sent"
 After a crash, Ctrl-C or a broken connection at the very end of a notice, only the relay knows whether
 it went. The tool holds that notice and prints the start of its Message-ID. Look that up in the
@@ -88,7 +110,7 @@ relay's records, and settle it as `found`, or as `lost` to have the next `send` 
 
     out/notices settle 2027-01-06 B200 --as lost --log sent-log
 
-Telling the account closes the question too, and `settle` refuses it after that.
+Telling the account closes the question too, and `settle` refuses it while that telling stands.
 
 ### If an account "was assigned BRKB, but holds BRK.B"
 Two symbols look alike if they're equal once case, and everything but letters and digits, is ignored.
@@ -105,7 +127,8 @@ Nothing is sent for that day until it's mended. **Don't delete the logs, or ever
 Put the lines back from the relay's records: each has an account, an event, the start of the
 Message-ID and a time, with tabs between them. A notice that went needs `started` in `DATE.attempts`
 and `accepted` in `DATE.sent`. An account that was told needs `phoned` or `posted` in `DATE.attempts`.
-If its id is lost, write `unknown`: it's then pending, but not mailed, until you run `told` again.
+If its id is lost, write `unknown`: it's then pending, but not mailed, until you run `told` again. A
+telling that was taken back needs an `untold` line after it, and before the account's next telling.
 
 ## The files
 Both are UTF-8 CSV with a header, as in sample/. Columns may be in any order, and others are ignored,
@@ -120,7 +143,8 @@ inside quotes is one row.
 
 In the log folder, `DATE.sent` has a line for each notice that the relay accepted. `DATE.attempts` has
 each notice that was about to go, the relay's late refusals, what the clerk settled, and each time
-that an account was `phoned` or `posted`, with an id of its text.
+that an account was `phoned` or `posted`, with an id of its text. A mistaken one stays there, and a
+later `untold` line has its id and the time when it was taken back.
 
 ## What's proved, and what's tested
 **At most one notice, and a true sent log**
@@ -162,12 +186,19 @@ that an account was `phoned` or `posted`, with an id of its text.
   It lists no others, exits with 0 exactly when the list is empty, and adds no entry to a log.
 - Proved: `told` only exits with 0 once it has saved an entry for the pending account that the clerk
   named, with the clerk's `--by` and the id of that account's text. The entry never goes in the sent
-  log. No other entry in either log makes that account owed mail again, or lets it be settled. That
-  the entry is still there after a crash is tested, as above.
+  log. While any telling of it stands, no entry in either log makes that account owed mail, or lets it
+  be settled. That the entry is still there after a crash is tested, as above.
+- Proved: `untell` only exits with 0 once it has saved one entry, for the account and in the day's logs
+  that the clerk named. It tries to exactly when that account has been told since its last `untell`.
+  It mails nothing, adds nothing to the sent log, and changes nothing for another account.
+- Proved: once a telling is taken back, the account is as if it had never been recorded, except that
+  an earlier telling can't be taken back as well. So a notice that went, or may have, doesn't become
+  owed. That this outlasts a crash, and leaves other days' files alone, is only tested.
 - Proved: an account's text is made from its own rows, and is word for word its notice's, if it has
   one. A bad address never prevents a text.
-- Only tested: the list's order, headings and counts, printing it, and the words of `told`'s refusals.
-  Random mornings of edits, sends, crashes, calls and settlements are compared with a plain model.
+- Only tested: the list's order, headings and counts, printing it, and the words of `told`'s and
+  `untell`'s refusals. Random mornings of edits, sends, crashes, calls, slips and settlements are
+  compared with a plain model.
 - An id is 96 bits of a SHA-256 hash, and two texts with the same id are taken to be the same.
 
 **A file that's cut short**

@@ -23,7 +23,7 @@ type Command =
   | send(assignments: cli.File, positions: cli.File, Counts, Send)
   // list the accounts that the clerk has to reach, with what to tell each
   | pending(assignments: cli.File, positions: cli.File, Counts, Pending)
-  // record that the clerk gave a pending account its text, so that it's never mailed that day
+  // record that the clerk gave a pending account its text, so that it isn't mailed that day
   | told(assignments: cli.File, positions: cli.File, account: Text, Counts, Told)
   // take back an account's latest telling, which was recorded by mistake
   | untell(day: time.Date, account: Text, Untell)
