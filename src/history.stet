@@ -62,7 +62,7 @@ pub fn History.accounts(self) -> List<Code> {
 
 // The accounts that have any entry about their mail.
 pub fn History.tried_accounts(self) -> List<Code> {
-  @accounts().filter(account => @past(account).mail is not :untried)
+  @pasts.filter_map((account, past) => if past.mail is :untried { none } else { account })
 }
 
 pub spec fn Past.after(self, event: Event, notice_id: Text) -> Past {
