@@ -1,0 +1,60 @@
+# Reviews
+
+## 2027-01-07, at 5626689
+One bug, which needs a log that has lost lines. None was found with whole logs.
+
+### Bug: lost attempts go unnoticed after a retried notice, and another account is mailed twice
+**Input.** A0 and A1 are each assigned on 2027-01-06, and have good rows.
+1. `send`. The relay answers A0's last line with 451, and refuses A1's address with 550.
+   2027-01-06.attempts now has two lines, A0's `started` and `refused`.
+2. `send`. The relay accepts A0's notice. It takes A1's too, but hangs up before it answers.
+3. Cut 2027-01-06.attempts back to its first two lines, as restoring an earlier copy of it would. The
+   lost lines are A0's second `started` and A1's `started`. 2027-01-06.sent still has A0's `accepted`.
+4. `send`, with a working relay.
+
+**Right answer.** Step 4 mails nothing, and exits with 2 for missing entries, as it does when A0 had no
+earlier refusal. An account gets at most one notice a day. The owner's exception in NOTES.md is for lost
+lines "with none of their accounts in the sent log", and A0 is in it.
+
+**What it did.** It printed `A1: sent`, warned of nothing and exited with 0. The relay had two notices
+for A1. Before step 4, `pending` listed A1 as `not mailed`. The same happens if A0's first attempt was
+settled as `lost`. And if the lost line for A1 is a `phoned`, the told account is mailed.
+
+### Gaps for the owner to decide
+The claims, README.md or NOTES.md name each of these. Each was tried, and could hurt a user. The first
+two seem the most worth a look.
+- **A mistyped last line of a hand-mended log is erased without a word, if it has no line break.** It's
+  taken for a half-written one. With `A0<tab>phoned<tab>unknown<tab>2027-01-07 08:15` last, A0 was mailed,
+  with exit code 0. With a `started` and an `accepted` typed like that, it got a second notice. Spaces
+  for tabs do it too. With a line break, the run stops. README.md's steps for mending a log ask for
+  "a time", but don't say that it needs a zone, as in 2027-01-07T08:15:00Z, or to end the line.
+- **Two wrong tellings in a row leave the first standing for good.** After `told`, a correction, `told`
+  and `untell`, a second `untell` is refused. The account has heard nothing, and can't be mailed. If
+  the files go back to the first text, `send` and `pending` exit with 0.
+- A corrected assignments file with no rows makes `send` and `pending` exit with 0, even with
+  `--assignment-rows 0`, though accounts were mailed assignments that it withdraws. `told` refuses them.
+- Without the row counts, a positions file that's cut between rows gets a covered account mailed as
+  newly short. So does holding `BRK.B` and being assigned `BRKPB`, with or without the counts.
+- Without the counts, assignment rows that are pasted in twice double the shares in the notice.
+- `told` records the files that it's given. If they've changed since `pending`, the account comes off
+  the list with a text that it never heard.
+- Lost last lines of the log of attempts, with none of their accounts in the sent log, bring no warning.
+  A lost `started` gave a second notice, a lost `phoned` got a told account mailed, and a lost `untold`
+  left an account that had heard nothing off the list. Another, empty `--log` folder mails everyone again.
+- An account that was mailed, told and then untold isn't mailed again, though the ticket calls it owed.
+  That's the open question in NOTES.md. It agrees with SPEC.md.
+
+### What was tried
+All of it was on the built program, with a scripted relay on the loopback address.
+- **Files:** odd numbers, dates, addresses, accounts and symbols, the largest share counts, a byte-order
+  mark, repeated columns, swapped and doubled files, pipes, and a cut at every byte with the counts given.
+- **Relay:** refusals and hang-ups at each stage, a limit on messages per connection, no EHLO, and
+  extra, overlong and non-UTF-8 replies.
+- **Logs:** missing, cut, linked, mended by hand, replaced during a run, and too large to add to.
+- **Mornings:** 6,000 random edits, sends, tellings, untellings and settlements matched a model that was
+  written for this review. 2,250 runs, eight at a time and some killed by signals, mailed nobody twice
+  and lost no account or standing telling.
+- **Size:** 20,000 notices took 10 s, `pending` on 500,000 accounts 1.5 s, and one account with 100,000
+  assignments and 50,000 positions 3 s.
+
+TLS, signing in, a relay that stalls for minutes and power cuts weren't tried.
