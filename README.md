@@ -155,51 +155,57 @@ later `untold` line has its id and the time when it was taken back.
 - Proved: an acceptance is only logged after the relay has accepted that account's notice.
   Acceptances, and no other entries, are added to the sent log. A saved entry has been synced, and
   counts at once.
-- Proved: an entry's line reads back as the same account, event and id. A run starts from every line
-  of both logs, except for a torn end that's too short to be two lines.
-- Only tested: the logs' file names and locks, repairing a torn end, noticing lost entries, and that
-  the files still hold what was synced. So "at most once" from one run to the next is tested, and not
-  proved as a whole. It's simulated with kills, power cuts, failing disks, lost replies and two runs
-  at once.
+- Proved: an entry's line reads back as the same account, event and id. A run uses every line that it
+  reads from the two logs, or else stops. The one exception is a short, unreadable last line that has
+  no line break, or has a zero byte. That's taken for half-written and erased without a warning,
+  **even if you typed it.**
+- Only tested: that the logs keep their entries from one run to the next. That takes in their file
+  names and locks, the fresh copy that each run makes of them, and erasing a half-written line. **So
+  every rule here about the logs is proved within one run, and only tested across runs,** with simulated
+  kills, power cuts, failing disks, lost replies and two runs at once. Lines that are lost from a log
+  aren't always noticed.
 - Checked on every call: the message that's completed is for the account whose message was offered.
 
 **Every account hears, or the clerk does**
-- Proved: `send` only exits with 0 if the logs have every assigned account's notice as sent, or its
-  text as told, with the id that today's files give it. That includes a notice that the clerk settled
-  as `found`. Any other account that heard something, or may have, must have last been told that it
-  has no assignments. A file with no rows names no day, so it exits with 0 whatever the logs say. A
-  run that exits with 2 has mailed nothing.
+- Proved: `send` only exits with 0 if, by the logs, every assigned account was last mailed or told what
+  the files now say. A notice that the clerk settled as `found` counts as mailed. Any other account
+  that heard something, or may have, must have last been told that it has no assignments. A run that
+  exits with 2 has mailed nothing.
 - Proved: once the files and the logs have been read, every account is reported on, and each notice
   that's owed and can be written is offered to the relay, unless the relay or a log fails. The first
   such failure stops the mailing, but not the report. Each account that hasn't had its notice, by mail
   or from the clerk, gets a warning with its name, unless it was only waiting its turn when the
   mailing stopped.
-- Proved: an account is only held for a fault that its rows really have. A notice that went, or may
-  have, isn't classed as unsent by the run that tried it.
+- An account is only held for a fault that its rows really have. That's proved of the check on its
+  rows. That nothing else holds it is only tested.
+- Proved: a notice that went, or may have, isn't classed as unsent by the run that tried it.
 - Only tested: the words of the warnings and the summary, that a good run does exit with 0, telling a
   relay that can't be used from one that refuses an account, and naming an account that has left the
   assignments file.
+- An assignments file with no rows names no day. `send` and `pending` then don't read the logs, and
+  **exit with 0 even if accounts were mailed from an earlier file.**
 
 **Following up**
-- Proved: `pending` lists an account that's assigned or in the logs unless the last thing that the
-  logs say it heard has the id that today's files give it, or it's unassigned and has heard nothing.
-  It lists no others, exits with 0 exactly when the list is empty, and adds no entry to a log.
+- Proved: `pending` lists an account if it's assigned and has heard nothing, if it may have been mailed
+  and hasn't been told since, or if it last heard something other than what the files now say. It lists
+  no others, exits with 0 exactly when the list is empty, and adds no entry to a log.
 - Proved: `told` only exits with 0 once it has saved an entry for the pending account that the clerk
   named, with the clerk's `--by` and the id of that account's text. The entry never goes in the sent
   log. While any telling of it stands, no entry in either log makes that account owed mail, or lets it
-  be settled. That the entry is still there after a crash is tested, as above.
+  be settled.
 - Proved: `untell` only exits with 0 once it has saved one entry, for the account and in the day's logs
   that the clerk named. It tries to exactly when that account has been told since its last `untell`.
   It mails nothing, adds nothing to the sent log, and changes nothing for another account.
 - Proved: once a telling is taken back, the account is as if it had never been recorded, except that
   an earlier telling can't be taken back as well. So a notice that went, or may have, doesn't become
-  owed. That this outlasts a crash, and leaves other days' files alone, is only tested.
+  owed. That other days' files are left alone is only tested.
 - Proved: an account's text is made from its own rows, and is word for word its notice's, if it has
   one. A bad address never prevents a text.
-- Only tested: the list's order, headings and counts, printing it, and the words of `told`'s and
-  `untell`'s refusals. Random mornings of edits, sends, crashes, calls, slips and settlements are
-  compared with a plain model.
-- An id is 96 bits of a SHA-256 hash, and two texts with the same id are taken to be the same.
+- Only tested: the list's order, headings and counts, printing it with each account's text, and the
+  words of `told`'s and `untell`'s refusals. Random mornings of edits, sends, crashes, calls, slips and
+  settlements are compared with a plain model.
+- What an account heard is compared with the files by its id, which is 96 bits of a SHA-256 hash. Two
+  texts with the same id are taken to be the same.
 
 **A file that's cut short**
 - Proved: no row is read from a file whose last line has no line break. No notice is printed or mailed
@@ -210,22 +216,24 @@ later `untold` line has its id and the time when it was taken back.
   alone, are only tested too.
 
 **What a notice says, and who gets it**
-- Proved: a notice that's mailed has all the rows of the assignments file that name its account, and
-  no others. Each stock is listed once. Its address and prior positions come from that account's rows
-  in the positions file. The message that's handed to the SMTP client is that notice, for that
-  address alone.
+- Proved: a notice that's mailed is made from all the rows of the assignments file that name its
+  account, and no others. Each stock is listed once. Its address and prior positions come from that
+  account's rows in the positions file. The message that's handed to the SMTP client is that notice,
+  for that address alone.
 - Proved: a notice never starts a stock from zero for want of a row if its account has a look-alike
   row. Which pair the warning names, if there are several, and which of an account's faults comes
   first, are only tested.
-- Proved: the shares delivered and received and the resulting position are exactly right. Nobody who
-  holds enough shares for every call ends up short.
+- Proved: the shares delivered and received and the resulting position are worked out exactly. Nobody
+  who holds enough shares for every call ends up short.
 - Proved: the subject and the top of the text carry the warning exactly when a stock went from zero or
-  more to below zero, and each such stock is named there. The text has a line for each assignment, and
-  gives each stock's prior position, shares delivered or received, and resulting position. Any position
-  below zero is called short.
+  more to below zero, and the top of the text names each such stock.
+- Proved: the text has lines for the assignments, and for each stock's prior position, shares delivered
+  or received, and resulting position. Any position below zero is called short.
+- Only tested: **that those lines show the right numbers and series,** such as the strike and call or
+  put, and that a repeated row gets a line of its own. So are the rest of the wording, that the text
+  has nothing extra, and `preview`.
 - Only tested: opening the two files, splitting them into rows and cells, and reading their dates and
-  numbers. So are the rest of the wording, how a series or a number is spelled, that the text has
-  nothing extra, and `preview`.
+  numbers.
 
 SMTP, TLS and signing in are tested against a real server in test/relay.py, which needs Python and
 OpenSSL. The proofs rely on the claims of Stet's own libraries, and take the relay and the clerk at
