@@ -58,3 +58,63 @@ All of it was on the built program, with a scripted relay on the loopback addres
   assignments and 50,000 positions 3 s.
 
 TLS, signing in, a relay that stalls for minutes and power cuts weren't tried.
+
+## 2027-01-07, at d0309ce
+A second look at the same code, where the first review didn't go. One small bug, which needs a failing
+disk. None was found with a sound disk and whole logs. The bug and the gaps above are still open.
+
+### Bug: `told`, `untell` and `settle` can exit with 2, "nothing was done", and still take effect
+**Input.** A0 and A1 are assigned, and A1 has no address.
+1. `send`, which mails A0.
+2. `told … A1 --by phone`, on a disk that fails the entry's sync and then refuses to cut the file, as
+   one that turns read-only on an error would. Put this before the command to get that:
+   `strace -f -o trace -e inject=fsync:error=EIO:when=9+ -e inject=ftruncate:error=EROFS`
+3. With the disk working again, `pending`. Then mend A1's address, and `send`.
+
+**Right answer.** README.md says that exit code 2 means that nothing was done. So either A1 is still
+pending and is then mailed, or step 2 doesn't exit with 2, and says that the telling may stand.
+
+**What it did.** Step 2 exited with 2, saying that a file's "last writes may be lost" and that "the
+system reported an error". `pending` then printed `1 mailed, 1 told, 0 pending`, and `send` didn't mail
+A1. Both exited with 0. If A1 was a slip, the clerk sees no reason to take it back, and it never hears.
+`untell` and `settle --as found` also took effect after exiting with 2. If only the sync fails, A1 stays
+pending, though step 2's words and exit code are the same.
+
+### Gaps for the owner to decide
+Each was tried, and could hurt a user. The first seems the most worth a look.
+- **A mistaken `settle` can't be taken back.** After `--as found` for a notice that never went, the
+  account has heard nothing, yet `send` and `pending` exit with 0, and `settle`, `told` and `untell` all
+  refuse it. After `--as lost` for one that did go, `--as found` is refused, and the next `send` mails a
+  second notice, unless the account is told first. README.md warns of neither.
+- Look-alikes are only sought between an account's assigned symbols and its own positions. An account
+  with no stock that's assigned a `BRK.B` put and a `BRKB` call is flagged as short of `BRKB`. So is one
+  whose covering shares are in a row for `A-1`, while its other rows say `A1`. Neither brings a warning.
+- If corrected files both respell an account, as when a spreadsheet turns `00123` into `123`, its address
+  gets a second notice. The clerk is only told that `00123` was sent earlier from other files.
+- Without the row counts, two stray quotes in one column, such as ditto marks in an ignored `note`
+  column, swallow the rows after the first. A covered account was flagged as newly short, with exit
+  code 0. With the counts, the file is refused.
+- One zero byte in the last line of the log of attempts erases that line without a warning, even if it
+  was whole and saved. When that was an unconfirmed notice's `started`, the account got a second notice.
+- A stall can last longer than NOTES.md's five minutes. A recipient that stalls after another's notice
+  was accepted took ten. A relay that sends one more line of its reply each minute was still holding the
+  run, and so the day's logs, when it was stopped after 21 minutes.
+
+### What was tried
+All of it was on the built program, with a scripted relay on the loopback address.
+- **TLS:** both kinds, with expired, untrusted and misnamed certificates, STARTTLS withheld or refused,
+  replies slipped in before the handshake, and resets or plain text in mid-session. No password or
+  notice went in the clear, or to an untrusted relay. 10,000 notices over TLS took 7 s.
+- **Signing in:** PLAIN and LOGIN, odd and very long names and passwords, and refusals that repeat the
+  password, which was never shown.
+- **Replies:** 1,968 runs, with 41 different replies at each stage, mailed nobody twice and lost nobody.
+- **Stalls,** in real time, at the greeting, handshake, login, recipient, body, last line and goodbye. An
+  acceptance that took nine minutes was logged, and silence for ten left the notice held.
+- **Failing disks and kills:** 1,420 runs of the five commands that open the logs, each with an error or
+  a kill at one of its system calls. None lost an entry, mailed twice or logged a false acceptance.
+- **Power cuts** were imitated, by tearing or zeroing the last write at every byte. A trace shows each
+  entry, and the folder, synced before anything relies on it. No real one was tried.
+- **Two at once:** 210 runs in which `send` was paused at a step of opening, copying or syncing the logs
+  while another `send`, `told` or `untell` ran. Nobody was mailed twice, or mailed though told.
+- **Text and output:** symbols such as `NULL` and `..`, accounts of 5,000 characters or that look like
+  encoded headers, 300 ignored columns, and output that's closed, full or sent into a log.
