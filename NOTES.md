@@ -1,10 +1,7 @@
 # Notes
 
 ## Open questions
-- Should an account that was mailed, or may have been, and was then told, be mailed again after
-  `untell`? The ticket says that it's "owed its notice again", but that could be a second notice,
-  against rule 1. So it isn't: it goes back to what the mail left it as. An unconfirmed notice is held
-  again until it's settled, and a sent one is pending only if the files now say something else.
+None.
 
 ## Rules that must always hold
 1. No account gets two notices for one trading day, however often the tool is rerun.
@@ -48,7 +45,8 @@ The owner has decided these:
 - An account that was mailed and then told counts as told, unless it's pending.
 - `untell` takes back an account's latest telling, and only if it has been told since its last
   `untell`. Any earlier telling that wasn't taken back then stands, and can no longer be taken back.
-  With none, an account that mail didn't reach is owed its notice again. The logs keep both entries.
+  With none, an account that mail didn't reach is owed its notice again. One that was mailed, or may
+  have been, goes back to what the mail left it as. The logs keep both entries.
 
 The rest:
 - The trading day is the file's `trade_date`, and never the clock's. A file with two dates is refused.
