@@ -1695,3 +1695,83 @@ test "if two clerks take a telling back while another sends, it's done once at m
     expect run_send().exit_code == 0 and mail_counts() == [1, successes, 1]
   })
 }
+
+const anns_id = "2027-01-06-5d074b23e05eaf128976d8f7"
+const bobs_id = "2027-01-06-468ca9d986c89654767a943d"
+
+// Both A1 and B2 can be mailed. Each entry is an account and an event, as in "A1 started".
+fn write_day_with(attempts: [Str], sent: [Str] = []) {
+  write_inputs(
+    one_call + "2027-01-06,B2,XYZ,2027-01-15,call,50,2,100\n",
+    "A1,ann@example.com,XYZ,150\nB2,bob@example.com,XYZ,120\n",
+  )
+  write_file("log/2027-01-06.attempts", log_of(attempts))
+  write_file("log/2027-01-06.sent", log_of(sent))
+}
+
+fn log_of(entries: [Str]) -> Text {
+  lines = entries.map(entry => {
+    id = if entry.starts_with("A1") { anns_id } else { bobs_id }
+    "{entry.replace(" ", "\t")}\t{id}\t2027-01-07T06:00:00.100000Z\n"
+  })
+
+  lines.join("")
+}
+
+fn recipients() -> List<Text> {
+  Checkpoint {}.outgoing_calls("MAIL").map(mail => mail.header("to"))
+}
+
+test "a wrong finding can be corrected, either way" with scenarios {
+  with_tool(() => {
+    write_day_with(["A1 started", "B2 started", "A1 found", "B2 lost"])
+    earlier = attempts_log()
+    expect run_settle("A1", "lost") == CommandResult { stdout: "A1: settled as lost\n" }
+    expect run_settle("b2", "found") == CommandResult { stdout: "B2: settled as found\n" }
+    expect run_pending() == CommandResult {
+      exit_code: 1,
+      stdout: """
+        A1: not mailed
+        Account A1 was assigned these options on trading day 2027-01-06.
+
+        XYZ
+          Assigned: XYZ 2027-01-15 50 call, 1 contract of 100 shares
+          Prior position: 150
+          Shares delivered: 100
+          Resulting position: 50
+
+        2027-01-06: 1 mailed, 0 told, 1 pending
+
+        """,
+    }
+
+    expect attempts_log().starts_with(earlier) and attempts_log().lines().size == 6
+    expect sent_log().is_empty()
+    expect run_send().exit_code == 0 and recipients() == ["ann@example.com"]
+  })
+}
+
+test "but not to the same finding, under a telling, or once the relay has answered" with scenarios {
+  with_tool(() => {
+    retried: List<Str> = ["A1 started", "A1 found", "A1 lost", "A1 started"]
+    (attempts, sent, findings): (List<Str>, List<Str>, List<Str>) = each(
+      (["A1 started", "A1 found"], [], ["found"]),
+      (["A1 started", "A1 lost"], [], ["lost"]),
+      (["A1 started", "A1 found", "A1 phoned"], [], ["found", "lost"]),
+      (["A1 started", "A1 lost", "A1 posted"], [], ["found", "lost"]),
+      (retried + ["A1 refused"], [], ["found", "lost"]),
+      (retried, ["A1 accepted"], ["found", "lost"]),
+      (["A1 started", "A1 found"], ["A1 accepted"], ["found", "lost"]),
+    )
+    write_day_with(attempts, sent)
+    files = files_on_disk()
+    for finding in findings {
+      expect run_settle("A1", finding) == CommandResult {
+        exit_code: 2,
+        stderr: "notices: A1 has no unconfirmed notice for 2027-01-06\n",
+      }
+    }
+
+    expect files_on_disk() == files
+  })
+}
