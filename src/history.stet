@@ -122,6 +122,20 @@ pub proof fn a_telling_taken_back_counts_for_nothing(start: Past, telling: Entry
   }
 }
 
+// However often the clerk has settled a notice, it's as if only the latest finding had been given,
+// whatever tellings came between.
+pub proof fn the_latest_finding_decides(start: Past, earlier: [Entry], latest: Entry) {
+  require start.mail is :unconfirmed(_) and latest.event is :found | :lost
+  require count_of(latest.account, [:started, :accepted, :refused], earlier) == 0
+
+  claim start.after_all(latest.account, earlier).after(latest.event, latest.notice_id).mail
+    == start.after(latest.event, latest.notice_id).mail
+
+  if earlier.size > 0 {
+    the_latest_finding_decides(start, earlier[..earlier.size - 1], latest)
+  }
+}
+
 pub fn History.apply(edit self, entry: Entry) {
   spec was = (old self).past(entry.account)
 

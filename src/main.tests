@@ -1261,6 +1261,7 @@ data Customer {
   mails: Int = 0,
   before_tellings: List<Heard> = [],  // What it had heard before each telling that stands.
   is_told_since_untell: Bool = false,
+  settled: (mailing.Finding, Rows)? = none,  // The clerk's latest finding on its latest mail.
 }
 
 type Step =
@@ -1318,7 +1319,7 @@ fn send_to_customers(edit customers: List<Customer>, loses_acceptances: Bool) {
   for at, edit one in customers {
     is_writable = one.rows.stake is :covered | :uncovered and one.rows.mailbox is not :blank
     if one.heard is :nothing and is_writable {
-      (one.heard, one.mails) = (:mail(one.rows), one.mails + 1)
+      (one.heard, one.mails, one.settled) = (:mail(one.rows), one.mails + 1, none)
       mailed.push(at)
     }
   }
@@ -1356,10 +1357,19 @@ fn Step.take_with(self, edit customers: List<Customer>) {
     }
     :settle(name, finding) => {
       edit one = customers[Int(name)]
+
+      // A correction is as if the earlier finding had never been given.
+      if one.settled is some((given, rows)) and given != finding and one.heard is not :clerk(_) {
+        one.heard = :maybe_mail(rows)
+      }
+
+      earlier = sent_log()
       exit_code = run_settle(one.name, finding.name).exit_code
       expect exit_code == if one.heard is :maybe_mail(_) { 0 } else { 2 }
+      expect sent_log() == earlier
       if one.heard is :maybe_mail(rows) {
         one.heard = if finding is :found { :mail(rows) } else { :nothing }
+        one.settled = (finding, rows)
       }
     }
   }
@@ -1405,6 +1415,16 @@ test "so they do if one account is told again and again" (rows: Rows, turns: [Tu
     if turn.untells { steps.push(:untell(:p)) }
   }
 
+  with_tool(() => expect_the_model_to_hold(rows, rows, steps))
+}
+
+test "and if its notice is settled again and again" (turns: [(Step, mailing.Finding); 5])
+    with scenarios {
+  set_time_limit(120s)
+  var steps: List<Step> = [:send(true)]
+  for (first, finding) in turns { steps.extend([first, :settle(:p, finding)]) }
+
+  rows = Rows { stake: :covered, mailbox: :home }
   with_tool(() => expect_the_model_to_hold(rows, rows, steps))
 }
 
