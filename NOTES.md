@@ -5,7 +5,8 @@ None.
 
 ## Rules that must always hold
 1. No account gets two notices for one trading day, however often the tool is rerun.
-2. An account is in the sent log only if the relay accepted its notice.
+2. An account is in the sent log only if the relay accepted its notice, and nothing then makes that
+   notice owed again.
 3. Every assigned account gets its notice, by mail or from the clerk, or else the clerk is told that
    it didn't. A rerun mails the accounts that were missed, unless they've been told.
 4. A notice lists all of its account's assignments, and nobody else's.
@@ -20,7 +21,7 @@ None.
     say, and `send` exits with 0 only if nobody is pending.
 11. Once `told` has succeeded, that account is never mailed that day while any telling of it stands,
     even after a crash or with a mended address.
-12. Neither being told nor `untell` ever puts an account in the sent log.
+12. `told`, `untell` and `settle` never put an account in the sent log.
 13. Once `untell` has succeeded, the telling that it took back counts for nothing, even after a crash.
     It changes nothing for another account or day.
 
@@ -47,6 +48,8 @@ The owner has decided these:
   `untell`. Any earlier telling that wasn't taken back then stands, and can no longer be taken back.
   With none, an account that mail didn't reach is owed its notice again. One that was mailed, or may
   have been, goes back to what the mail left it as. The logs keep both entries.
+- `settle` replaces the clerk's own finding with the other one, as often as needed and in old logs too.
+  It's then as if the latest had been given at first. The logs keep every finding.
 
 The rest:
 - The trading day is the file's `trade_date`, and never the clock's. A file with two dates is refused.

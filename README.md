@@ -112,6 +112,19 @@ relay's records, and settle it as `found`, or as `lost` to have the next `send` 
 
 Telling the account closes the question too, and `settle` refuses it while that telling stands.
 
+### If you settled a notice the wrong way
+Settle it again, with the other finding. It's then as if you had given that one at first. You can do
+this as often as you need to, and the logs keep every finding:
+
+    $ out/notices settle 2027-01-06 B200 --as found --log sent-log
+    B200: settled as found
+    $ out/notices settle 2027-01-06 B200 --as lost --log sent-log
+    B200: settled as lost
+
+**Correct a wrong `lost` before the next `send`,** which would mail a second notice. `settle` says that
+the account "has no unconfirmed notice", and records nothing, if the finding is the one that stands, a
+telling stands, or the relay accepted or refused the account's latest attempt.
+
 ### If an account "was assigned BRKB, but holds BRK.B"
 Two symbols look alike if they're equal once case, and everything but letters and digits, is ignored.
 An account that has no row for an assigned symbol, but has one for a look-alike, is held, and the
@@ -150,8 +163,10 @@ later `untold` line has its id and the time when it was taken back.
 **At most one notice, and a true sent log**
 - Proved: a notice is only completed at the relay if the logs say that it's owed, and only after
   they've saved the attempt. Once it has gone, or may have, only the relay's 4xx or 5xx or the clerk's
-  `lost` makes it owed again. Nothing makes a sent notice owed again. Only the `settle` command
-  settles a notice, for the account and with the finding that the clerk gave.
+  `lost` makes it owed again. Nothing makes a notice in the sent log owed again.
+- Proved: only the `settle` command settles a notice, for the account and with the finding that the
+  clerk gave. It tries to exactly when no telling stands, and the latest attempt is unconfirmed or
+  stands settled the other way. The latest finding counts as if it had been the only one.
 - Proved: an acceptance is only logged after the relay has accepted that account's notice.
   Acceptances, and no other entries, are added to the sent log. A saved entry has been synced, and
   counts at once.

@@ -1,6 +1,6 @@
 // A relay that accepts everything, and logs that are kept in memory.
 import smtp
-import ./history { Entry, Event, History, Status }
+import ./history { Entry, Event, History, Mail, Status }
 import ./logs { Logs }
 import ./relay { Relay }
 import ./stock { Code }
@@ -20,6 +20,7 @@ pub shared type FakeLogs { pub known: History = History.new() }
 
 pub FakeLogs is Logs {
   fn status(self, account: Code) -> Status { @known.status(account) }
+  fn mail(self, account: Code) -> Mail { @known.past(account).mail }
   fn revocable_telling(self, account: Code) -> Text? { @known.past(account).revocable }
   fn accounts(self) -> List<Code> { @known.accounts() }
 

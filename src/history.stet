@@ -24,12 +24,14 @@ pub data DamagedLine { line: Int }
 // No line that this program writes is shorter: its id takes 35 bytes, and its time at least 24.
 pub const shortest_line = 68
 
-type Mail = untried | unsent | unconfirmed(Text) | sent(Text)
+// What became of the latest attempt, and on whose word. The clerk's can be corrected, and the
+// relay's can't. The Text is the notice's id.
+pub type Mail = untried | unconfirmed(Text) | accepted(Text) | refused | found(Text) | lost(Text)
 
 // What the logs say of one account. Its mail is kept apart from its tellings, so that what became
 // of the notice is still known if they're taken back. Each Text is an id.
 pub type Past {
-  mail: Mail = :untried,
+  pub readonly mail: Mail = :untried,
   pub readonly revocable: Text? = none,  // The latest telling, unless one was taken back since.
   lasting: Text? = none,                 // The last of the other tellings that stand.
 }
@@ -40,9 +42,9 @@ pub fn Past.new() -> Past { Past {} }
 pub fn Past.status(self) -> Status {
   if (@revocable else @lasting) is some(id) { return :told(id) }
   match @mail {
-    :untried | :unsent => :owed
+    :untried | :refused | :lost(_) => :owed
     :unconfirmed(id) => :unconfirmed(id)
-    :sent(id) => :sent(id)
+    :accepted(id) | :found(id) => :sent(id)
   }
 }
 
@@ -66,11 +68,14 @@ pub fn History.tried_accounts(self) -> List<Code> {
 }
 
 pub spec fn Past.after(self, event: Event, notice_id: Text) -> Past {
-  if @mail is :sent(_) and event is not :phoned | :posted | :untold { return self }
+  if @mail is :accepted(_) and event is not :phoned | :posted | :untold { return self }
+  if @mail is :found(_) and event is :started | :refused { return self }
   match event {
     :started => Past { ..self, mail: :unconfirmed(notice_id) }
-    :accepted | :found => Past { ..self, mail: :sent(notice_id) }
-    :refused | :lost => Past { ..self, mail: :unsent }
+    :accepted => Past { ..self, mail: :accepted(notice_id) }
+    :refused => Past { ..self, mail: :refused }
+    :found => Past { ..self, mail: :found(notice_id) }
+    :lost => Past { ..self, mail: :lost(notice_id) }
     :phoned | :posted => Past { ..self, revocable: notice_id, lasting: @revocable else @lasting }
     :untold => Past { ..self, revocable: none }
   }
@@ -141,11 +146,17 @@ pub fn History.apply(edit self, entry: Entry) {
 
   claim @past(entry.account) == was.after(entry.event, entry.notice_id)
 
-  // Nothing makes a sent notice owed again, and only a sure "no" does that to one that may have
-  // gone. A telling hides neither for good.
-  claim if was.mail is :sent(_) { @past(entry.account).mail == was.mail }
+  // Nothing makes an accepted notice owed again. Only the clerk's correction does that to a found
+  // one, and only a sure "no" to one that may have gone. A telling hides none of them for good.
+  claim if entry.event is :accepted { @past(entry.account).mail is :accepted(_) }
+  claim if was.mail is :accepted(_) { @past(entry.account).mail == was.mail }
+  claim if was.mail is :found(_) and entry.event is not :lost {
+    @past(entry.account).mail is :found(_) | :accepted(_)
+  }
+
   claim if @status(entry.account) is :owed {
-    entry.event is :refused | :lost or (entry.event is :untold and was.mail is :untried | :unsent)
+    entry.event is :refused | :lost
+      or (entry.event is :untold and was.mail is :untried | :refused | :lost(_))
   }
 
   claim if entry.event is :phoned | :posted | :untold { @past(entry.account).mail == was.mail }
@@ -165,10 +176,13 @@ pub fn History.apply(edit self, entry: Entry) {
       past.revocable = entry.notice_id
     }
     :untold => past.revocable = none
-    _ if past.mail is :sent(_) => {}
+    _ if past.mail is :accepted(_) => {}
+    :started | :refused if past.mail is :found(_) => {}
     :started => past.mail = :unconfirmed(entry.notice_id)
-    :accepted | :found => past.mail = :sent(entry.notice_id)
-    :refused | :lost => past.mail = :unsent
+    :accepted => past.mail = :accepted(entry.notice_id)
+    :refused => past.mail = :refused
+    :found => past.mail = :found(entry.notice_id)
+    :lost => past.mail = :lost(entry.notice_id)
   }
 }
 

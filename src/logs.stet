@@ -3,11 +3,14 @@
 // that went just before a crash, or from one that the clerk has given by phone or post.
 import io
 import time
-import ./history { Event, History, Past, Status }
+import ./history { Event, History, Mail, Past, Status }
 import ./stock { Code }
 
 pub port Logs {
   status(account: Code) readonly -> Status
+
+  // What became of the account's mail, whether or not a telling stands.
+  mail(account: Code) readonly -> Mail
 
   // The id of the account's latest telling, unless one has been taken back since.
   revocable_telling(account: Code) readonly -> Text?
@@ -117,6 +120,12 @@ pub LogFiles is Logs {
     claim result == @history.status(account)
 
     @history.status(account)
+  }
+
+  fn mail(self, account: Code) -> Mail {
+    claim result == @history.past(account).mail
+
+    @history.past(account).mail
   }
 
   fn revocable_telling(self, account: Code) -> Text? {

@@ -199,18 +199,36 @@ pub fn deliver(notice: Notice, sender: smtp.Address, has_stopped: Bool) -> Outco
 pub type Finding = found | lost
 pub type NotSettled = not_unconfirmed | log_failed(reason: Text)
 
-// Records what the clerk learned at the relay. Even a found notice stays out of the sent log, which
-// holds only what this program saw the relay accept.
+// Records what the clerk learned at the relay, which may replace the clerk's own earlier finding.
+// Even a found notice stays out of the sent log, which holds only what this program saw the relay
+// accept.
 pub fn settle(account: stock.Code, finding: Finding) {
   claim succeeds == (Logs.record returned :saved)
-  claim Logs.status(account) returned :owed | :sent(_) | :told(_) or Logs.record called
+
+  // It's tried unless a telling stands, the relay has had the last word, or nothing would change.
+  claim Logs.status(account) returned :told(_)
+    or Logs.mail(account) returned :untried | :accepted(_) | :refused
+    or (finding is :found and Logs.mail(account) returned :found(_))
+    or (finding is :lost and Logs.mail(account) returned :lost(_))
+    or Logs.record called
+
   claim before Logs.record(settled, event, settled_id) {
     settled == account
-      and Logs.status(account) returned :unconfirmed(settled_id)
+      and Logs.status(account) returned :owed | :unconfirmed(_) | :sent(_)
+      and (Logs.mail(account) returned :unconfirmed(settled_id)
+        or (finding is :found and Logs.mail(account) returned :lost(settled_id))
+        or (finding is :lost and Logs.mail(account) returned :found(settled_id)))
       and event == if finding is :found { history.Event.found } else { :lost }
   }
 
-  :unconfirmed(id) = Logs.status(account) else fail NotSettled.not_unconfirmed
+  if Logs.status(account) is :told(_) { fail NotSettled.not_unconfirmed }
+  id = match Logs.mail(account) {
+    :unconfirmed(id) => id
+    :found(id) if finding is :lost => id
+    :lost(id) if finding is :found => id
+    else => fail NotSettled.not_unconfirmed
+  }
+
   event: history.Event = match finding {
     :found => :found
     :lost => :lost

@@ -27,7 +27,7 @@ type Command =
   | told(assignments: cli.File, positions: cli.File, account: Text, Counts, Told)
   // take back an account's latest telling, which was recorded by mistake
   | untell(day: time.Date, account: Text, Untell)
-  // say what became of an unconfirmed notice
+  // say what became of an unconfirmed notice, or correct what you said
   | settle(day: time.Date, account: Text, Settle)
 
 data Counts {

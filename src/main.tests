@@ -1771,7 +1771,33 @@ test "a wrong finding can be corrected, either way" with scenarios {
   })
 }
 
-test "but not to the same finding, under a telling, or once the relay has answered" with scenarios {
+test "whatever fails, an account is mailed exactly if its finding was corrected to lost"
+    with scenarios {
+  set_time_limit(120s)
+  with_tool(() => {
+    write_day_with(["A1 started", "A1 found", "B2 started"], ["B2 accepted"])
+    correction = simulate(() => run_settle("A1", "lost"))
+    if correction.exit_code == 0 { scenarios.power_loss() }
+    is_pending = pending_headings().has("A1: not mailed")
+    if correction.exit_code == 0 { expect is_pending }
+    scenarios.power_loss()
+    expect run_send().exit_code == 0 and mail_counts()[0] == Int(is_pending)
+  })
+}
+
+test "if one clerk corrects a finding to found while another sends, only one of them has their way"
+    with scenarios {
+  set_time_limit(120s)
+  with_tool(() => {
+    write_day_with(["A1 started", "A1 lost"])
+    (_, correction) = simulate(only: [], () => tasks.all(run_send, () => run_settle("A1", "found")))
+    expect run_send().exit_code == 0
+    expect mail_counts()[0] == if correction.exit_code == 0 { 0 } else { 1 }
+  })
+}
+
+test "settle refuses the same finding again, a told account, and an attempt that the relay answered"
+    with scenarios {
   with_tool(() => {
     retried: List<Str> = ["A1 started", "A1 found", "A1 lost", "A1 started"]
     (attempts, sent, findings): (List<Str>, List<Str>, List<Str>) = each(
