@@ -1821,3 +1821,71 @@ test "settle refuses the same finding again, a told account, and an attempt that
     expect files_on_disk() == files
   })
 }
+
+test "a mistyped last line stays in the log, and stops the run" with scenarios {
+  with_tool(() => {
+    write_day_with(["B2 started"], ["B2 accepted"])
+    typed = "A1\tphoned\tunknown\t2027-01-07 08:15".replace("\t", each("\t", " "))
+    write_file("log/2027-01-06.attempts", attempts_log() + typed)
+    files = files_on_disk()
+    expect run_send() == CommandResult {
+      exit_code: 2,
+      stderr: "notices: log/2027-01-06.attempts: line 2 is damaged\n",
+    }
+
+    expect recipients().is_empty() and files_on_disk() == files
+  })
+}
+
+const dropped_warning =
+  "notices: log/2027-01-06.attempts: line 2 was half-written, and has been dropped\n"
+
+test "a half-written last line is dropped with a warning, which changes no exit code"
+    with scenarios {
+  with_tool(() => {
+    write_day_with(["A1 started"], ["A1 accepted"])
+    whole = attempts_log()
+    write_file("log/2027-01-06.attempts", "{whole}B2\tstarted\t2027-01-06-468")
+    listed = run_pending()
+    expect listed == CommandResult {
+      exit_code: 1,
+      stdout: """
+        B2: not mailed
+        NEWLY UNCOVERED SHORT STOCK
+          XYZ: now -80 (short)
+
+        Account B2 was assigned these options on trading day 2027-01-06.
+
+        XYZ
+          Assigned: XYZ 2027-01-15 50 call, 2 contracts of 100 shares
+          Prior position: 120
+          Shares delivered: 200
+          Resulting position: -80 (short)
+
+        2027-01-06: 1 mailed, 0 told, 1 pending
+
+        """,
+      stderr: dropped_warning,
+    }
+
+    expect attempts_log() == whole and run_pending() == CommandResult { ..listed, stderr: "" }
+
+    write_file("log/2027-01-06.attempts", "{whole}B2\tsta\u{0}\u{0}Z\n")
+    expect run_send() == CommandResult {
+      stdout: "B2: sent\n2027-01-06: 1 sent, 1 sent earlier\n",
+      stderr: dropped_warning,
+    }
+  })
+}
+
+test "the warning is given even if the other log then stops the run" with scenarios {
+  with_tool(() => {
+    write_day_with(["A1 started"])
+    write_file("log/2027-01-06.attempts", "{attempts_log()}B2\tsta")
+    write_file("log/2027-01-06.sent", "junk\n")
+    expect run_send() == CommandResult {
+      exit_code: 2,
+      stderr: "{dropped_warning}notices: log/2027-01-06.sent: line 1 is damaged\n",
+    }
+  })
+}
