@@ -1,3 +1,5 @@
+import ./mailing
+
 fn entry(account: Code, event: Event) -> Entry {
   Entry { account, event, notice_id: "id", at: Moment.from_ms(1_799_000_000_123) }
 }
@@ -49,13 +51,108 @@ test "a log reads back as it was written" (events: List<Event>) {
   expect read_log(log.replace("\n", "\r\n")).entries == entries
 }
 
-test "a last line that a crash cut short is left out" {
-  (first, second) = (entry("A", :started), entry("A12", :started).line())
-  torn = second.first_bytes(each(0..second.size - 1))
-  expect read_log(first.line() + torn) == Contents { entries: [first], size: first.line().size }
+type Day = Int where 0 <= it <= 2_900_000  // Days since 1970, up to nearly the year 10,000.
+type Micros = Int where 0 <= it < 86_400_000_000
+
+// What a line of the program's own is made from.
+data Written { event: Event, day: Day, time: Micros, text: Text }
+
+fn Written.line(self, account: Code) -> Text {
+  at = Moment.epoch() + 24h * @day + 1us * @time
+  Entry { account, event: @event, notice_id: mailing.text_id(time.date(at), @text), at }.line()
 }
 
-test "so is one that has zeros in it" {
+fn expect_every_start_to_be_left_out(line: Str) {
+  first = entry("A", :started)
+  for size in 0..line.size - 1 {
+    expect read_log(concat([first.line(), line.bytes[..size]]))
+      == Contents { entries: [first], size: first.line().size }
+  }
+}
+
+test "a last line that a crash cut short is left out" (written: Written) {
+  expect_every_start_to_be_left_out(written.line(each("A12", "1 2,\"3  ~")))
+}
+
+test "so it is on any day of the year" {
+  for day in 21_184..21_550 {  // This is 2028, a leap year.
+    expect_every_start_to_be_left_out(Written { event: :started, day, time: 0, text: "" }.line("A"))
+  }
+}
+
+// `settle` and `untell` copy the id of an earlier entry, which the clerk may have typed.
+test "and whatever id was copied into it" {
+  notice_id: Text = each("unknown", "", "Zoë's call", "x".repeat(shortest_line - 1))
+  expect_every_start_to_be_left_out(
+    Entry { ..entry("A", each(:found, :lost, :untold)), notice_id }.line()
+  )
+}
+
+fn expect_damage(last_line: [u8]) {
+  expect read_log(concat([entry("A", :started).line(), last_line])) fails DamagedLine { line: 2 }
+}
+
+test "a last line with a byte that the program never writes there isn't taken for half-written" (
+  written: Written,
+  slip: u8,
+) {
+  line = written.line("A12")
+  [_, event, id, _] = line.split('\t').list() else panic("it has four fields")
+  id_start = 4 + event.size + 1
+  for at in 0..line.size - 2 {
+    could_be_written = if slip is 0 | '\t' | '\n' {
+      true
+    } else if at <= 3 {
+      slip is ' '..='~' and slip is not 'a'..='z' and (at > 0 or slip != ' ')
+    } else if at < id_start {
+      slip is 'a'..='z'
+    } else if at <= id_start + id.size {
+      written.event is :found | :lost | :untold or slip is '0'..='9' | 'a'..='f' | '-'
+    } else {
+      slip is '0'..='9' | '-' | 'T' | ':' | '.' | 'Z'
+    }
+
+    if could_be_written { continue }
+    var typed = copy line.bytes[..line.size - 2]
+    typed[at] = slip
+    for size in [at + 1, typed.size] {
+      // A slip may end the time in a way that reads, as a small z does. That line counts.
+      if read_entry(typed[..size]) is none { expect_damage(typed[..size]) }
+    }
+  }
+}
+
+test "nor is one whose fields the program never writes" {
+  id = "2027-01-06-8af208b34eb80cecc55c270d"
+  expect_damage(
+    each(
+      "A1 \tphoned",
+      "\tphoned",
+      "A1\tcalled",
+      "A1\tphone\t",
+      "A1\t\t",
+      "A1\tphoned\tunknown",
+      "A1\tposted\tunknown\t2027-01-07T08:15:00",
+      "A1\tstarted\t2027-01-06\t",
+      "A1\tstarted\t2027-02-3",
+      "A1\tstarted\t{id}0",
+      "A1\tlost\t{"x".repeat(shortest_line)}",
+      "A1\tlost\t{id}\t2027-13",
+      "A1\tlost\t{id}\t2027-04-31",
+      "A1\tlost\t{id}\t2027-01-07T8:15",
+      "A1\tlost\t{id}\t2027-01-07T08:15Z",
+      "A1\tlost\t{id}\t2027-01-07T25:00:00.000Z",
+      "A1\tlost\t{id}\t2027-01-07T08:15:00.1234567",
+      "A1\tlost\t{id}\t2027-01-07T08:15:00.123Z\tby Jo",
+    )
+  )
+}
+
+test "nor is the start of a line that has a line break, or is as long as two" {
+  expect_damage(each("A1\tpho\n", "A".repeat(2 * shortest_line), "\u{0}".repeat(2 * shortest_line)))
+}
+
+test "a last line that has zeros in it is left out" {
   first = entry("A", :started)
   expect read_log(first.line() + "\u{0}\u{0}Z\n").entries == [first]
 }

@@ -4,6 +4,7 @@
 import io
 import time
 import ./history { Event, History, Mail, Past, Status }
+import ./report
 import ./stock { Code }
 
 pub port Logs {
@@ -94,6 +95,13 @@ fn replay(take log: io.Appender, edit known: History) -> io.Appender {
   }
 
   claim if succeeds { result.synced_size == result.size }
+
+  // Nothing is erased without a word, and nothing that was read as an entry.
+  claim before io.Appender.cut_to(_, size) {
+    any history.read_log(bytes) returned contents {
+      size == contents.size and (size == bytes.size or report.warn called)
+    }
+  }
 
   bytes = log.file.read_all()
   contents = history.read_log(bytes)
