@@ -24,6 +24,8 @@ None.
 12. `told`, `untell` and `settle` never put an account in the sent log.
 13. Once `untell` has succeeded, the telling that it took back counts for nothing, even after a crash.
     It changes nothing for another account or day.
+14. No line is erased from a log without a warning, or unless a crash could have left it. A line that
+    a crash cut short or left zeros in needs no mending by hand, if it's under 136 bytes.
 
 ## Other rules
 The owner has decided these:
@@ -91,8 +93,11 @@ The rest:
   hang-up or silence after that, and before the notice's last line, holds up only that account.
 - A notice that the clerk settles as found counts as sent, but isn't added to the sent log.
 - A half-written last line of a log is dropped, unless it's long enough to be two lines (136 bytes,
-  which one line only reaches with an account of over 60 characters). That, or any other unreadable
-  line, stops that day's runs until it's mended.
+  which one line only reaches with an account of about 60 characters, or a long id that was typed).
+  The warning is given even if the run is then refused.
+- A line "as the program writes them" has an account in capitals, an id of a date and 24 hex digits,
+  and a time in UTC with three or six decimals. A `found`, `lost` or `untold` line may have any id,
+  since it's copied from an entry that the clerk may have typed.
 - A day's runs also stop if its sent log has an account that its log of attempts doesn't, or has only
   as told or untold.
 - Each run replaces a day's logs with fresh copies before it adds to them, so it has to be able to

@@ -138,10 +138,22 @@ starts from zero.
 ### If a log is damaged, or its entries are missing
 Nothing is sent for that day until it's mended. **Don't delete the logs, or everyone is mailed again.**
 Put the lines back from the relay's records: each has an account, an event, the start of the
-Message-ID and a time, with tabs between them. A notice that went needs `started` in `DATE.attempts`
-and `accepted` in `DATE.sent`. An account that was told needs `phoned` or `posted` in `DATE.attempts`.
-If its id is lost, write `unknown`: it's then pending, but not mailed, until you run `told` again. A
-telling that was taken back needs an `untold` line after it, and before the account's next telling.
+Message-ID and a time. Here's a whole one to copy. Keep its tabs, give the time's seconds and zone, and
+**end it with a line break:**
+
+    B200	phoned	unknown	2027-01-07T08:15:00Z
+
+A notice that went needs `started` in `DATE.attempts` and `accepted` in `DATE.sent`. An account that
+was told needs `phoned` or `posted` in `DATE.attempts`. If its id is lost, write `unknown`: it's then
+pending, but not mailed, until you run `told` again. A telling that was taken back needs an `untold`
+line after it, and before the account's next telling.
+
+A line that can't be read stays in the log, and stops the run with `line N is damaged`. The exception
+is a last line that a crash could have left: it's under 136 bytes, and either has a zero byte, or has
+no line break and is the start of a line as the tool writes them. That's erased, with the warning
+`line N was half-written, and has been dropped`, and the run goes on. **The tool can't tell who wrote
+it,** so an unfinished line of yours, such as `B200<tab>phoned` or one with no tabs or small letters, is
+dropped too if you leave out its line break. So is a whole last entry that a bad disk has put a zero in.
 
 ## The files
 Both are UTF-8 CSV with a header, as in sample/. Columns may be in any order, and others are ignored,
@@ -172,8 +184,8 @@ later `untold` line has its id and the time when it was taken back.
   counts at once.
 - Proved: an entry's line reads back as the same account, event and id. A run uses every line that it
   reads from the two logs, or else stops. The one exception is a short, unreadable last line that has
-  no line break, or has a zero byte. That's taken for half-written and erased without a warning,
-  **even if you typed it.**
+  a zero byte, or has no line break and is taken for the start of one of the tool's lines. Nothing
+  else is cut from a log, and that only after a warning. Telling such a start from a slip is only tested.
 - Only tested: that the logs keep their entries from one run to the next. That takes in their file
   names and locks, the fresh copy that each run makes of them, and erasing a half-written line. **So
   every rule here about the logs is proved within one run, and only tested across runs,** with simulated

@@ -244,6 +244,54 @@ pub proof fn an_entry_reads_back(entry: Entry) {
   prove time.parse(at) is not none
 }
 
+// Whether the program writes a line that begins with these bytes, and goes on past them.
+fn starts_a_line(start: [u8]) -> Bool {
+  // The account may have been cut after a space, which no whole one ends in.
+  (account, some(rest)) = start.cut('\t') else return is_account(concat([start, "A"]))
+  is_account(account) and Event.all.any(event => match rest.split('\t').list() {
+    [name] => event.name.starts_with(name)
+    [name, id] => name == event.name.bytes and starts_an_id(event, id)
+    [name, id, at] => name == event.name.bytes and is_id(event, id) and starts_a_time(at)
+    else => false
+  })
+}
+
+fn is_account(field: [u8]) -> Bool { field.utf8() is some(text) and Code.of(text) is not none }
+
+// `settle` and `untell` copy an earlier entry's id, which the clerk may have typed. Any other is
+// made by `mailing.notice_id` or `mailing.text_id`.
+fn Event.copies_an_id(self) -> Bool { self is :found | :lost | :untold }
+
+fn is_id(event: Event, field: [u8]) -> Bool {
+  if event.copies_an_id() {
+    return field.size < shortest_line and field.utf8() is not none
+  }
+
+  (date, some(hash)) = field.cut_last('-') else return false
+  time.Date.parse(date) is not none
+    and hash.size == 24
+    and hash.all(digit => digit is '0'..='9' | 'a'..='f')
+}
+
+fn starts_an_id(event: Event, start: [u8]) -> Bool {
+  if event.copies_an_id() { return is_id(event, start.trim_partial_char()) }
+  completions(start, "-000000000000000000000000").any(id => is_id(event, id))
+}
+
+fn starts_a_time(start: [u8]) -> Bool {
+  completions(start, "T00:00:00.000001Z")
+    .any(whole => time.parse(whole) is some(at) and time.format(at).bytes == whole)
+}
+
+// Fills out the start of a field that's a date and then something like `ending`. It takes two
+// dates, since a day that's cut after a 0 can't end in 0, and one after a 3 may not end in 1.
+fn completions(start: [u8], ending: Str) -> List<List<u8>> {
+  ["2000-01-01", "2000-01-10"].filter_map(date => {
+    model = concat([date, ending])
+    concat([start, try model.slice(start.size, model.size)])
+  })
+}
+
 // A crash can leave the last line cut short, or with zeros in it. Nothing was done on the strength
 // of that line, so it's left out. Any other damage could hide a notice that went, so it fails.
 pub fn read_log(log: [u8]) -> Contents {
@@ -255,11 +303,13 @@ pub fn read_log(log: [u8]) -> Contents {
       and every at, entry in result.entries { read_entry(lines[at]) == entry }
   }
 
-  // Only an unreadable last line is left out, and only if it has no line break or has a zero.
+  // Only an unreadable last line is left out, and only if it's cut short or has a zero.
   claim if succeeds {
     match lines[result.entries.size..] {
       [] => result.size == log.size
-      [torn] => read_entry(torn) is none and result.size == log.size - torn.size
+      [torn] => read_entry(torn) is none
+        and (torn.size == 0 or torn.has(0) or starts_a_line(torn))
+        and result.size == log.size - torn.size
       [torn, empty] => read_entry(torn) is none
         and torn.has(0)
         and empty.size == 0
@@ -287,8 +337,14 @@ pub fn read_log(log: [u8]) -> Contents {
 
     (line, after) = rest.cut('\n')
     entry = read_entry(line) else {
-      looks_torn = if after is some(more) { more.is_empty() and line.has(0) } else { true }
-      if looks_torn and rest.size < 2 * shortest_line { break }
+      is_torn = rest.size < 2 * shortest_line
+        and if after is some(more) {
+          more.is_empty() and line.has(0)
+        } else {
+          line.has(0) or starts_a_line(line)
+        }
+
+      if is_torn { break }
       fail DamagedLine { line: entries.size + 1 }
     }
 

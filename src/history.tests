@@ -122,7 +122,11 @@ test "a last line with a byte that the program never writes there isn't taken fo
   }
 }
 
-test "nor is one whose fields the program never writes" {
+test "half a character is only taken for a cut in an id that's copied" {
+  expect_damage(concat([each("ZO", "A1\tphoned\t2027-01-06-8af208b34eb80cecc55c270d"), [0xc2]]))
+}
+
+test "a last line with a field that the program never writes is damaged" {
   id = "2027-01-06-8af208b34eb80cecc55c270d"
   expect_damage(
     each(
@@ -148,7 +152,7 @@ test "nor is one whose fields the program never writes" {
   )
 }
 
-test "nor is the start of a line that has a line break, or is as long as two" {
+test "so is the start of a line if it has a line break, or is as long as two" {
   expect_damage(each("A1\tpho\n", "A".repeat(2 * shortest_line), "\u{0}".repeat(2 * shortest_line)))
 }
 

@@ -113,6 +113,12 @@ fn replay(take log: io.Appender, edit known: History) -> io.Appender {
     known.apply(entry)
   }
 
+  // The warning comes first, so that a run that's cut short can't erase the line without one.
+  if contents.size < bytes.size {
+    line = contents.entries.size + 1
+    report.warn("{log.file.name}: line {line} was half-written, and has been dropped")
+  }
+
   log.cut_to(contents.size)
   if contents.size > 0 and bytes[contents.size - 1] != '\n' { log.add("\n") }
   log.sync()

@@ -803,11 +803,13 @@ test "whatever fails while a notice is settled, it isn't sent twice" with scenar
     lines = (read_file("log/2027-01-06.sent") else "").lines().map(line => "{line}\n")
     write_file("log/2027-01-06.sent", lines[..2].join(""))
     settled = simulate(() => run_settle("C300", "found"))
+    log = read_file_bytes("log/2027-01-06.attempts") else panic("the run wrote it")
+    warning = if history.read_log(log).size < log.size { dropped_warning(4) } else { "" }
     rerun = run_send()
     expect mail_counts() == [1, 1, 1] and sent_log() == ["A100", "B200"]
     if settled.exit_code == 0 { expect rerun.exit_code == 0 }
     if rerun.exit_code != 0 {
-      expect rerun.stderr.starts_with("notices: C300: may have been sent")
+      expect rerun.stderr.starts_with("{warning}notices: C300: may have been sent")
     }
   })
 }
@@ -1837,8 +1839,9 @@ test "a mistyped last line stays in the log, and stops the run" with scenarios {
   })
 }
 
-const dropped_warning =
-  "notices: log/2027-01-06.attempts: line 2 was half-written, and has been dropped\n"
+fn dropped_warning(line: Int) -> Text {
+  "notices: log/2027-01-06.attempts: line {line} was half-written, and has been dropped\n"
+}
 
 test "a half-written last line is dropped with a warning, which changes no exit code"
     with scenarios {
@@ -1865,7 +1868,7 @@ test "a half-written last line is dropped with a warning, which changes no exit 
         2027-01-06: 1 mailed, 0 told, 1 pending
 
         """,
-      stderr: dropped_warning,
+      stderr: dropped_warning(2),
     }
 
     expect attempts_log() == whole and run_pending() == CommandResult { ..listed, stderr: "" }
@@ -1873,7 +1876,7 @@ test "a half-written last line is dropped with a warning, which changes no exit 
     write_file("log/2027-01-06.attempts", "{whole}B2\tsta\u{0}\u{0}Z\n")
     expect run_send() == CommandResult {
       stdout: "B2: sent\n2027-01-06: 1 sent, 1 sent earlier\n",
-      stderr: dropped_warning,
+      stderr: dropped_warning(2),
     }
   })
 }
@@ -1885,7 +1888,7 @@ test "the warning is given even if the other log then stops the run" with scenar
     write_file("log/2027-01-06.sent", "junk\n")
     expect run_send() == CommandResult {
       exit_code: 2,
-      stderr: "{dropped_warning}notices: log/2027-01-06.sent: line 1 is damaged\n",
+      stderr: "{dropped_warning(2)}notices: log/2027-01-06.sent: line 1 is damaged\n",
     }
   })
 }
