@@ -1892,3 +1892,28 @@ test "the warning is given even if the other log then stops the run" with scenar
     }
   })
 }
+
+test "an older copy of the log of attempts doesn't get an account mailed twice" with scenarios {
+  with_tool(() => {
+    // The lines that were lost are A1's second attempt, and B2's, which is unconfirmed.
+    kept: List<Str> = each(
+      ["A1 started", "A1 refused"],
+      ["A1 started", "A1 lost"],
+      ["A1 started", "A1 found", "A1 lost"],
+      ["A1 started", "A1 refused", "A1 phoned"],
+    )
+    write_day_with(kept, ["A1 accepted"])
+    files = files_on_disk()
+    refusal = CommandResult {
+      exit_code: 2,
+      stderr: "notices: log/2027-01-06.attempts: entries are missing, such as A1's\n",
+    }
+
+    expect run_send() == refusal and run_pending() == refusal and run_told("B2") == refusal
+    expect run_untell("A1") == refusal and run_settle("A1", "found") == refusal
+    expect recipients().is_empty() and files_on_disk() == files
+
+    write_day_with(kept + ["A1 started", "B2 started"], ["A1 accepted"])
+    expect run_send().exit_code == 1 and recipients().is_empty()
+  })
+}
