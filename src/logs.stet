@@ -49,6 +49,16 @@ pub fn open(folder: Path, date: time.Date) -> LogFiles {
       }
   }
 
+  // No run starts from a log of attempts that couldn't have led to every acceptance.
+  claim if succeeds {
+    history.read_log.calls[0].result is some(first) and every account: Code {
+      result.history.past(account).mail is not :accepted(_)
+        or Past.new().after_all(account, first.entries).mail is :unconfirmed(_)
+          | :found(_)
+          | :accepted(_)
+    }
+  }
+
   var known = History.new()
   attempts = open_log(attempts_path(folder, date), edit known)
   attempted = Set.of(known.tried_accounts())

@@ -149,3 +149,47 @@ test "a telling doesn't stand in for the lost attempt of an account that was mai
     message: "log/2027-01-06.attempts: entries are missing, such as A's",
   }
 }
+
+// How an attempt ends, and whether its notice is then owed again.
+table Ending          | events: [Event]              | is_owed: Bool {
+  accepted            | [:accepted]                  | false
+  refused             | [:refused]                   | true
+  unanswered          | []                           | false
+  found               | [:found]                     | false
+  lost                | [:lost]                      | true
+  found_after_all     | [:lost, :found]              | false
+  lost_after_all      | [:found, :lost]              | true
+  refused_and_mistold | [:refused, :phoned, :untold] | true
+}
+
+type Name = a | b | c
+
+test "an older log of attempts is refused exactly if it has an accepted notice as still owed" (
+  attempts: [(Name, Ending); 6],
+) {
+  var owed: Set<Name> = Set.of(Name.all), accepted = List<Name>()
+
+  // The log as it was after each step, and whose notices were owed then.
+  var copies: List<(Text, Set<Name>)> = [("", owed)]
+  for (name, ending) in attempts {
+    if not owed.has(name) { continue }
+    account = stock.read_code(name.name) else panic("it's a letter")
+    record_in_new_run(account, :started)
+    _ = owed.swap_remove(name)
+    copies.push((io.read_text(attempts_path("log", date)), owed))
+
+    for event in ending.events { record_in_new_run(account, event) }
+    if ending.is_owed { owed.add(name) }
+    if ending is :accepted { accepted.push(name) }
+    copies.push((io.read_text(attempts_path("log", date)), owed))
+  }
+
+  for (log, owed_then) in copies {
+    io.save(attempts_path("log", date), log)
+    if accepted.any(name => owed_then.has(name)) {
+      expect open("log", date) fails CannotOpen { .. }
+    } else {
+      _ = open("log", date)
+    }
+  }
+}
