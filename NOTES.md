@@ -37,8 +37,8 @@ The owner has decided these:
 - A position beyond about nine trillion shares is an unreadable row.
 - A relay that stalls on recipients is tried for every account, for five minutes each.
 - Keeping the log folder safe is the clerk's job. An empty one looks like a day's first run, so
-  everyone is mailed again. If the last lines of the log of attempts are lost, with none of their
-  accounts in the sent log, those notices are owed again.
+  everyone is mailed again. A day's runs stop if an account is in the sent log, but its latest attempt
+  is missing, was refused or stands settled as lost. Any other loss of lines goes unnoticed.
 - An account's text is its notice without address or subject, and a bad address doesn't prevent one.
   One that was mailed or told, or may have been mailed, and has left the assignments file has a line
   that says so. Any other held account has no text, and can't be told.
@@ -98,8 +98,8 @@ The rest:
 - A line "as the program writes them" has an account in capitals, an id of a date and 24 hex digits,
   and a time in UTC with three or six decimals. A `found`, `lost` or `untold` line may have any id,
   since it's copied from an entry that the clerk may have typed.
-- A day's runs also stop if its sent log has an account that its log of attempts doesn't, or has only
-  as told or untold.
+- A telling doesn't stand in for an attempt, or hide a refused or lost one, when the sent log is checked
+  against the log of attempts.
 - Each run replaces a day's logs with fresh copies before it adds to them, so it has to be able to
   write in the log folder, even to settle a notice or take back a telling. `pending` opens them in the
   same way, and may create empty ones, but adds no entry. It lets go of them before it prints, so a

@@ -143,10 +143,17 @@ Message-ID and a time. Here's a whole one to copy. Keep its tabs, give the time'
 
     B200	phoned	unknown	2027-01-07T08:15:00Z
 
-A notice that went needs `started` in `DATE.attempts` and `accepted` in `DATE.sent`. An account that
-was told needs `phoned` or `posted` in `DATE.attempts`. If its id is lost, write `unknown`: it's then
-pending, but not mailed, until you run `told` again. A telling that was taken back needs an `untold`
-line after it, and before the account's next telling.
+A notice that went needs `started` in `DATE.attempts`, after any `refused` or `lost` of its account,
+and `accepted` in `DATE.sent`. An account that was told needs `phoned` or `posted` in `DATE.attempts`.
+If its id is lost, write `unknown`: it's then pending, but not mailed, until you run `told` again. A
+telling that was taken back needs an `untold` line after it, and before the account's next telling.
+
+A run stops with `entries are missing` if an account is in the sent log, but has no attempt, or its
+latest was refused or stands settled as `lost`. It names one account, so put back the others' lines too.
+**Other losses don't show in the logs:** if both are put back from an earlier copy, or the lost lines
+leave every account in the sent log with an attempt that may have gone, there's no warning. A lost
+`started`, `found` or telling can then get an account mailed that has already heard, and a lost `lost` or
+`untold` can keep one off the list that hasn't.
 
 A line that can't be read stays in the log, and stops the run with `line N is damaged`. The exception
 is a last line that a crash could have left: it's under 136 bytes, and either has a zero byte, or has
@@ -186,6 +193,8 @@ later `untold` line has its id and the time when it was taken back.
   reads from the two logs, or else stops. The one exception is a short, unreadable last line that has
   a zero byte, or has no line break and is taken for the start of one of the tool's lines. Nothing
   else is cut from a log, and that only after a warning. Telling such a start from a slip is only tested.
+- Proved: no run goes on if an account has an acceptance, but its latest attempt is missing, was refused
+  or stands settled as `lost`. That whole logs do open is only tested.
 - Only tested: that the logs keep their entries from one run to the next. That takes in their file
   names and locks, the fresh copy that each run makes of them, and erasing a half-written line. **So
   every rule here about the logs is proved within one run, and only tested across runs,** with simulated

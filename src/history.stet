@@ -64,7 +64,22 @@ pub fn History.accounts(self) -> List<Code> {
 
 // The accounts that have any entry about their mail.
 pub fn History.tried_accounts(self) -> List<Code> {
+  claim every account: Code { result.has(account) == (@past(account).mail is not :untried) }
+
   @pasts.filter_map((account, past) => if past.mail is :untried { none } else { account })
+}
+
+// The accounts whose latest attempt was refused, or stands settled as lost.
+pub fn History.unsent_accounts(self) -> List<Code> {
+  claim every account: Code {
+    result.has(account) == (@past(account).mail is :refused | :lost(_))
+  }
+
+  @pasts.filter_map((account, past) => if past.mail is :refused | :lost(_) {
+    account
+  } else {
+    none
+  })
 }
 
 pub spec fn Past.after(self, event: Event, notice_id: Text) -> Past {
