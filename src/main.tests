@@ -1917,3 +1917,46 @@ test "an older copy of the log of attempts doesn't get an account mailed twice" 
     expect run_send().exit_code == 1 and recipients().is_empty()
   })
 }
+
+// Each of these changes A1's standing, which is unconfirmed, or told for `untell`.
+type Recording = told | untell | settle
+
+fn Recording.prepare(self) {
+  write_day_with(if self is :untell { ["A1 started", "A1 phoned"] } else { ["A1 started"] })
+}
+
+fn Recording.run(self) -> CommandResult {
+  match self {
+    :told => run_told("a1")
+    :untell => run_untell("a1")
+    :settle => run_settle("a1", "found")
+  }
+}
+
+fn in_doubt(account: Str) -> Text {
+  "notices: {account}: may or may not have been recorded. Run pending to see\n"
+}
+
+// The disk makes this many changes, and then fails every one until the command has ended.
+fn Recording.run_on_failing_disk(self, changes: Int) -> CommandResult {
+  failing: List<Int> = [changes] + List.filled(20, 0)
+  scenarios.main_host().edit_disk(disk => { disk.failing_changes = failing })
+  result = @run()
+  scenarios.main_host().edit_disk(disk => { disk.failing_changes = [] })
+  result
+}
+
+test "if the disk turns read-only as an entry is saved, the clerk hears that it may stand"
+    with scenarios {
+  with_tool(() => {
+    command = each(Recording.all)
+    command.prepare()
+    earlier = run_pending()
+    troubled = command.run_on_failing_disk(11)  // The next change is the entry's sync.
+    expect run_pending() != earlier
+    expect troubled == CommandResult {
+      exit_code: 1,
+      stderr: "notices: log/2027-01-06.attempts: the system reported an error\n{in_doubt("A1")}",
+    }
+  })
+}
