@@ -261,6 +261,7 @@ spec fn has_reached_everyone(day: Day) -> Bool {
 fn send(batch: Batch, log_folder: Path, route: Route) -> u8 {
   claim before logs.open(folder, date) { folder == log_folder and date == batch.day.date }
   claim if fails { mailing.deliver never called } else { send_all called }
+  claim if fails { logs.LogFiles.record never called }
   claim if succeeds {
     result == 1 or (result == 0 and has_reached_everyone(batch.day))
   }
@@ -309,6 +310,7 @@ fn pending(batch: Batch, log_folder: Path) -> u8 {
 fn told(batch: Batch, log_folder: Path, name: Str, channel: follow_up.Channel) -> u8 {
   claim before logs.open(folder, date) { folder == log_folder and date == batch.day.date }
   claim succeeds == (follow_up.tell returned _)
+  claim if fails { logs.LogFiles.record never called }
   claim if succeeds { result == 0 }
 
   account = read_account(name)
@@ -330,6 +332,7 @@ fn told(batch: Batch, log_folder: Path, name: Str, channel: follow_up.Channel) -
 
 fn untell(log_folder: Path, date: time.Date, name: Str) -> u8 {
   claim succeeds == (follow_up.untell returned _)
+  claim if fails { logs.LogFiles.record never called }
   claim if succeeds { result == 0 }
 
   account = read_account(name)
@@ -350,6 +353,7 @@ fn untell(log_folder: Path, date: time.Date, name: Str) -> u8 {
 
 fn settle(log_folder: Path, date: time.Date, name: Str, finding: mailing.Finding) -> u8 {
   claim if succeeds { result == 0 and mailing.settle returned _ }
+  claim if fails { logs.LogFiles.record never called }
 
   account = read_account(name)
   with Logs = open_logs(log_folder, date) {
@@ -473,6 +477,9 @@ fn main() -> u8 {
   // Nothing is mailed by another command, or by a run that says that it couldn't start.
   claim if result == 2 { mailing.deliver never called }
   claim before mailing.deliver(_, _, _) { cli.read<Command> returned :send(_, _, _, _) }
+
+  // Nor does such a run try to add an entry, since one that fails to be saved may still count.
+  claim if result == 2 { logs.LogFiles.record never called }
 
   // Only the clerk settles a notice, and the logs are those in the folder that the clerk named.
   claim before mailing.settle(account, finding) {

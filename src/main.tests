@@ -1960,3 +1960,24 @@ test "if the disk turns read-only as an entry is saved, the clerk hears that it 
     }
   })
 }
+
+test "wherever the disk fails, exit code 2 means that nobody's standing has changed"
+    with scenarios {
+  set_time_limit(120s)
+  with_tool(() => {
+    command = each(Recording.all)
+    command.prepare()
+    earlier = run_pending().stdout
+
+    // These go past the last change that a run makes.
+    changes = each(0..=14)
+    troubled = command.run_on_failing_disk(changes)
+    has_changed = run_pending().stdout != earlier
+    if changes == 14 { expect troubled.exit_code == 0 }
+    match troubled.exit_code {
+      0 => expect has_changed
+      2 => expect not has_changed
+      else => expect troubled.exit_code == 1 and troubled.stderr.ends_with(in_doubt("A1"))
+    }
+  })
+}
