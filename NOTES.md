@@ -26,6 +26,7 @@ None.
     It changes nothing for another account or day.
 14. No line is erased from a log without a warning, or unless a crash could have left it. A line that
     a crash cut short or left zeros in needs no mending by hand, if it's under 136 bytes.
+15. A run that exits with 2 changes no account's standing.
 
 ## Other rules
 The owner has decided these:
@@ -103,4 +104,5 @@ The rest:
 - Each run replaces a day's logs with fresh copies before it adds to them, so it has to be able to
   write in the log folder, even to settle a notice or take back a telling. `pending` opens them in the
   same way, and may create empty ones, but adds no entry. It lets go of them before it prints, so a
-  pager holds up no other run.
+  pager holds up no other run. A disk that fails while the logs are opened gives exit code 2, since no
+  entry has been tried.

@@ -29,7 +29,7 @@ Without `--tls`, the relay has to offer STARTTLS. Use `--tls implicit` for port 
 | Exit code | Meaning |
 |-|-|
 | 0 | It's done. From `send` or `pending`, that means that nobody is pending. |
-| 1 | Some accounts need attention. Standard error says why, or `pending`'s list does. |
+| 1 | Some accounts need attention. Standard error says why, or `pending`'s list does. From `told`, `untell` or `settle`, it means that the disk failed as the entry was saved, so it may or may not count. Run `pending` to see. |
 | 2 | Nothing was done, because of a bad option, file or log, another run on the same day, an account that can't be told or settled, or no telling to take back. |
 
 Any other code means that the run was cut short or its output was lost. It's safe to run it again.
@@ -205,8 +205,9 @@ later `untold` line has its id and the time when it was taken back.
 **Every account hears, or the clerk does**
 - Proved: `send` only exits with 0 if, by the logs, every assigned account was last mailed or told what
   the files now say. A notice that the clerk settled as `found` counts as mailed. Any other account
-  that heard something, or may have, must have last been told that it has no assignments. A run that
-  exits with 2 has mailed nothing.
+  that heard something, or may have, must have last been told that it has no assignments.
+- Proved: a run that exits with 2 has mailed nothing, and hasn't tried to add an entry to a log. That
+  opening the logs changes nobody's standing is only tested, with the disk failing at each step.
 - Proved: once the files and the logs have been read, every account is reported on, and each notice
   that's owed and can be written is offered to the relay, unless the relay or a log fails. The first
   such failure stops the mailing, but not the report. Each account that hasn't had its notice, by mail

@@ -307,11 +307,19 @@ fn pending(batch: Batch, log_folder: Path) -> u8 {
   if overview.pending.is_empty() { all_done } else { needs_attention }
 }
 
+// An entry that couldn't be saved may be in the log all the same, where the next run will find it.
+fn may_be_recorded(account: Code, reason: Str) -> u8 {
+  report.warn(reason)
+  report.warn("{account}: may or may not have been recorded. Run pending to see")
+  needs_attention
+}
+
 fn told(batch: Batch, log_folder: Path, name: Str, channel: follow_up.Channel) -> u8 {
   claim before logs.open(folder, date) { folder == log_folder and date == batch.day.date }
-  claim succeeds == (follow_up.tell returned _)
   claim if fails { logs.LogFiles.record never called }
-  claim if succeeds { result == 0 }
+  claim if succeeds {
+    result == if follow_up.tell returned _ { 0 } else { 1 }
+  }
 
   account = read_account(name)
   with Logs = open_logs(log_folder, batch.day.date) {
@@ -319,7 +327,7 @@ fn told(batch: Batch, log_folder: Path, name: Str, channel: follow_up.Channel) -
       message = match failure {
         :not_pending => "{account} isn't pending for {batch.day.date}"
         :no_figures(problem) => "{account} has no figures: {problem.message()}"
-        :log_failed(reason) => reason
+        :log_failed(reason) => return may_be_recorded(account, reason)
       }
 
       fail Refused { message }
@@ -331,16 +339,17 @@ fn told(batch: Batch, log_folder: Path, name: Str, channel: follow_up.Channel) -
 }
 
 fn untell(log_folder: Path, date: time.Date, name: Str) -> u8 {
-  claim succeeds == (follow_up.untell returned _)
   claim if fails { logs.LogFiles.record never called }
-  claim if succeeds { result == 0 }
+  claim if succeeds {
+    result == if follow_up.untell returned _ { 0 } else { 1 }
+  }
 
   account = read_account(name)
   with Logs = open_logs(log_folder, date) {
     follow_up.untell(account) catch failure {
       message = match failure {
         :no_telling => "{account} has no telling to take back for {date}"
-        :log_failed(reason) => reason
+        :log_failed(reason) => return may_be_recorded(account, reason)
       }
 
       fail Refused { message }
@@ -352,15 +361,17 @@ fn untell(log_folder: Path, date: time.Date, name: Str) -> u8 {
 }
 
 fn settle(log_folder: Path, date: time.Date, name: Str, finding: mailing.Finding) -> u8 {
-  claim if succeeds { result == 0 and mailing.settle returned _ }
   claim if fails { logs.LogFiles.record never called }
+  claim if succeeds {
+    result == if mailing.settle returned _ { 0 } else { 1 }
+  }
 
   account = read_account(name)
   with Logs = open_logs(log_folder, date) {
     mailing.settle(account, finding) catch failure {
       message = match failure {
         :not_unconfirmed => "{account} has no unconfirmed notice for {date}"
-        :log_failed(reason) => reason
+        :log_failed(reason) => return may_be_recorded(account, reason)
       }
 
       fail Refused { message }

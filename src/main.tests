@@ -1452,7 +1452,12 @@ test "whatever fails, an account that was told isn't mailed once its address is 
 test "a telling that can't be saved isn't reported as told" with scenarios {
   with_tool(() => {
     scenarios.set_disk_fault(:full)
-    expect_not_told("B200", "log/2027-01-06.attempts: the disk is full")
+    expect run_told("B200") == CommandResult {
+      exit_code: 1,
+      stderr: "notices: log/2027-01-06.attempts: the disk is full\n{in_doubt("B200")}",
+    }
+
+    expect attempts_log() == "" and sent_log().is_empty()
     scenarios.set_disk_fault(:ok)
     expect pending_headings().has("B200: not mailed")
   })
