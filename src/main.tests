@@ -1986,3 +1986,17 @@ test "wherever the disk fails, exit code 2 means that nobody's standing has chan
     }
   })
 }
+
+test "a mistyped date leaves no logs behind" with scenarios {
+  with_tool(() => {
+    write_day_with(["A1 started", "B2 phoned"])
+    files = files_on_disk()
+    (command, reason) = each(
+      ("settle 2027-01-16 A1 --as lost", "A1 has no unconfirmed notice for 2027-01-16"),
+      ("untell 2027-01-16 B2", "B2 has no telling to take back for 2027-01-16"),
+    )
+    expect run_command("{command} --log log")
+      == CommandResult { exit_code: 2, stderr: "notices: {reason}\n" }
+    expect files_on_disk() == files
+  })
+}
