@@ -2000,3 +2000,55 @@ test "a mistyped date leaves no logs behind" with scenarios {
     expect files_on_disk() == files
   })
 }
+
+type LogState = missing | empty | damaged | with_an_entry
+
+test "whatever logs a day has, settle and untell give the right refusal, and start no new day"
+    with scenarios {
+  with_tool(() => {
+    (attempts, sent) = (each(LogState.all), each(LogState.all))
+    for (name, state, entry) in [
+      ("attempts", attempts, "B2 started"),
+      ("sent", sent, "B2 accepted"),
+    ] {
+      contents: Text = match state {
+        :missing => continue
+        :empty => ""
+        :damaged => "junk\n"
+        :with_an_entry => log_of([entry])
+      }
+
+      write_file("log/2027-01-06.{name}", contents)
+    }
+
+    files = files_on_disk()
+    (refused, usual) = if each(true, false) {
+      (run_settle("A1", "lost"), "A1 has no unconfirmed notice for 2027-01-06")
+    } else {
+      (run_untell("A1"), "A1 has no telling to take back for 2027-01-06")
+    }
+
+    reason = match (attempts, sent) {
+      (:damaged, _) => "log/2027-01-06.attempts: line 1 is damaged"
+      (_, :damaged) => "log/2027-01-06.sent: line 1 is damaged"
+      (:missing | :empty, :with_an_entry) =>
+        "log/2027-01-06.attempts: entries are missing, such as B2's"
+      else => usual
+    }
+
+    expect refused == CommandResult { exit_code: 2, stderr: "notices: {reason}\n" }
+
+    // A day that has just one log is given the other, as by any command.
+    if (attempts is :missing) == (sent is :missing) { expect files_on_disk() == files }
+  })
+}
+
+test "a mistyped folder isn't taken for a day with no logs" with scenarios {
+  with_tool(() => {
+    command = each("settle 2027-01-06 A1 --as lost", "untell 2027-01-06 A1")
+    (folder, reason) =
+      each(("lgo", "no such file or folder"), ("positions.csv", "it isn't a folder"))
+    expect run_command("{command} --log {folder}")
+      == CommandResult { exit_code: 2, stderr: "notices: {folder}/2027-01-06.attempts: {reason}\n" }
+  })
+}
