@@ -106,3 +106,5 @@ The rest:
   same way, and may create empty ones, but adds no entry. It lets go of them before it prints, so a
   pager holds up no other run. A disk that fails while the logs are opened gives exit code 2, since no
   entry has been tried.
+- `settle` and `untell` create nothing for a day that has neither log. If it has one, they open both,
+  as the other commands do. A folder that's missing is still reported as that.

@@ -31,6 +31,13 @@ pub unique type LogFiles { attempts: io.Appender, sent: io.Appender, history: Hi
 fn attempts_path(folder: Path, date: time.Date) -> Path { "{folder}/{date}.attempts" }
 fn sent_path(folder: Path, date: time.Date) -> Path { "{folder}/{date}.sent" }
 
+// Whether the folder is there, and has neither of the day's logs, which `open` would create.
+pub fn has_none(folder: Path, date: time.Date) -> Bool {
+  not io.exists(attempts_path(folder, date))
+    and not io.exists(sent_path(folder, date))
+    and io.stat(folder)?.kind == :folder
+}
+
 // The folder is never created, since a mistyped name would then send every notice again.
 pub fn open(folder: Path, date: time.Date) -> LogFiles {
   claim if succeeds {

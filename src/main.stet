@@ -250,6 +250,13 @@ fn open_logs(folder: Path, date: time.Date) -> logs.LogFiles {
   logs.open(folder, date) catch e { fail Refused { message: e.message } }
 }
 
+// A date that the clerk typed may be a slip, so it mustn't leave empty logs behind.
+fn open_existing_logs(folder: Path, date: time.Date, refusal: Str) -> logs.LogFiles {
+  has_none = logs.has_none(folder, date) catch e { fail Refused { message: "{e.unquoted()}" } }
+  if has_none { fail Refused { message: refusal } }
+  open_logs(folder, date)
+}
+
 // `send_all`'s claims say what this means for each account.
 spec fn has_reached_everyone(day: Day) -> Bool {
   any send_all(batch, _) returned progress {
@@ -345,14 +352,13 @@ fn untell(log_folder: Path, date: time.Date, name: Str) -> u8 {
   }
 
   account = read_account(name)
-  with Logs = open_logs(log_folder, date) {
+  refusal = "{account} has no telling to take back for {date}"
+  with Logs = open_existing_logs(log_folder, date, refusal) {
     follow_up.untell(account) catch failure {
-      message = match failure {
-        :no_telling => "{account} has no telling to take back for {date}"
+      match failure {
+        :no_telling => fail Refused { message: refusal }
         :log_failed(reason) => return may_be_recorded(account, reason)
       }
-
-      fail Refused { message }
     }
   }
 
@@ -367,14 +373,13 @@ fn settle(log_folder: Path, date: time.Date, name: Str, finding: mailing.Finding
   }
 
   account = read_account(name)
-  with Logs = open_logs(log_folder, date) {
+  refusal = "{account} has no unconfirmed notice for {date}"
+  with Logs = open_existing_logs(log_folder, date, refusal) {
     mailing.settle(account, finding) catch failure {
-      message = match failure {
-        :not_unconfirmed => "{account} has no unconfirmed notice for {date}"
+      match failure {
+        :not_unconfirmed => fail Refused { message: refusal }
         :log_failed(reason) => return may_be_recorded(account, reason)
       }
-
-      fail Refused { message }
     }
   }
 
