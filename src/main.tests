@@ -2052,3 +2052,12 @@ test "a mistyped folder isn't taken for a day with no logs" with scenarios {
       == CommandResult { exit_code: 2, stderr: "notices: {folder}/2027-01-06.attempts: {reason}\n" }
   })
 }
+
+test "a huge number is refused as too large, with its file, column and line" with scenarios {
+  with_tool(() => {
+    write_inputs(one_call, "A1,ann@example.com,XYZ,150\nB2,bob@example.com,XYZ,99999999999999\n")
+    expect_refusal("positions.csv: shares: too large, on line 3")
+    write_inputs(one_call.replace(",1,", ",-99999999999999999999,"), "")
+    expect_refusal("assignments.csv: contracts: too large, on line 2")
+  })
+}
