@@ -110,3 +110,50 @@ test "damaged input is read or refused, and never panics" (position: u16, new_by
   if new_byte is some(byte) { input[index] = byte } else { input.truncate(index) }
   _ = assignments_problem(input.utf8_lossy())
 }
+
+table Column    | largest: Str           | just_too_large: Str    | just_too_low: Str {
+  shares        | "9223372036854.775807" | "9223372036854.775808" | "-9223372036854.775809"
+  strike        | "9223372036854775.807" | "9223372036854775.808" | "-9223372036854775.809"
+  contracts     | "9223372036854775807"  | "9223372036854775808"  | "-9223372036854775809"
+  contract_size | "9223372036854775807"  | "9223372036854775808"  | "-9223372036854775809"
+}
+
+fn Column.problem_with(self, cell: Str) -> Text {
+  match self {
+    :shares => positions_problem("A1,a@x.test,XYZ,{cell}\n")
+    :strike => assignments_problem(header + good_row.replace(",50,", ",{cell},"))
+    :contracts => assignments_problem(header + good_row.replace(",2,", ",{cell},"))
+    :contract_size => assignments_problem(header + good_row.replace(",100", ",{cell}"))
+  }
+}
+
+test "a number is too large from just beyond either end of its column's range" {
+  column = each(Column.all)
+  expect column.problem_with(column.largest) == "accepted"
+  expect column.problem_with("-{column.just_too_large}")
+    == if column is :shares { "accepted" } else { "{column.name}: must be above zero, on line 2" }
+  expect column.problem_with(each(column.just_too_large, column.just_too_low))
+    == "{column.name}: too large, on line 2"
+}
+
+// The reader itself says what's well-formed, by what it makes of the same spelling of a small
+// number.
+test "however a huge number is spelled, it's too large exactly if that spelling is well-formed" {
+  column = each(Column.all)
+  for start in ["", "+", "-", " ", "\t-00", "--", "+-", "-+", "$", "1 "] {
+    for fraction in ["", ".", ".0", ".5", ".125", ".1234", ".1234560", ".1234567", ".5.5", ".x"] {
+      for end in ["", " ", "x", "e3", "e+3", "e-", "e-0", "E-2", "e-002", "e-0002", "e--2"] {
+        small = column.problem_with("{start}10{fraction}{end}")
+        is_well_formed = small == "accepted" or small.contains("must be above zero")
+        expect column.problem_with("{start}{"9".repeat(40)}10{fraction}{end}")
+          == if is_well_formed { "{column.name}: too large, on line 2" } else { small }
+      }
+    }
+  }
+}
+
+test "a huge number isn't blamed for a fault of another kind" {
+  huge = "9".repeat(40)
+  expect not assignments_problem(header + good_row.replace(each("2027-01-15", "call"), huge))
+    .contains("too large")
+}
