@@ -35,7 +35,8 @@ The owner has decided these:
 - The files are CSV, with the columns in README.md. Nothing in them shows that the positions are from
   before the assignments, so the clerk has to see to that.
 - Every assignment row counts and is listed, even one that repeats another.
-- A position beyond about nine trillion shares is an unreadable row.
+- A position beyond about nine trillion shares is an unreadable row. It's refused as "too large", as is
+  any well-formed number of either sign that its column can't hold.
 - A relay that stalls on recipients is tried for every account, for five minutes each.
 - Keeping the log folder safe is the clerk's job. An empty one looks like a day's first run, so
   everyone is mailed again. A day's runs stop if an account is in the sent log, but its latest attempt
@@ -71,6 +72,9 @@ The rest:
   first such row, in capitals. It comes after a problem with the email address, and before a repeated
   position or a count that's too large. If the account's notice went earlier, or may have, the clerk
   is told that instead, as for any held account.
+- A strike has to be below about 9 × 10^15, and a count below about 9 × 10^18. One that fits but is zero
+  or less "must be above zero". A huge number that also has too many decimal places, or is spelled in a
+  way that's refused of small ones too, such as 1e30, isn't well-formed, and is refused for that.
 - Accounts and symbols are printable ASCII. Their case and the spaces around them don't matter.
 - The flag looks at the whole day, so a put can cover a call. A short position that grows isn't
   flagged. A flagged notice's subject begins "Uncovered short stock".

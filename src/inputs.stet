@@ -43,6 +43,7 @@ data PositionRow { account: Text, email: Text?, symbol: Text?, shares: Shares? }
 PositionRow is csv.Csv
 
 const trimmed = csv.RecordOptions { trim_cells: true }
+const blank = ascii_set(" \t")  // That's what is trimmed.
 
 // Checks the header here, since a file with no rows would otherwise pass with any first line.
 fn open_rows<T: csv.Csv>(text: Str) -> csv.Reader {
@@ -55,6 +56,45 @@ fn open_rows<T: csv.Csv>(text: Str) -> csv.Reader {
   }
 
   rows
+}
+
+// The CSV reader gives a number that doesn't fit the same reason as one that's malformed.
+fn with_right_reason(take problem: csv.RecordError, rows: csv.Reader) -> csv.RecordError {
+  places = match problem.column {
+    "shares" => 6
+    "strike" => 3
+    "contracts" | "contract_size" => 0
+    else => return problem
+  }
+
+  if rows.get(problem.column) is some(cell) and is_too_large(cell.trim_chars(blank), places) {
+    csv.RecordError { column: problem.column, line: problem.line, message: "too large" }
+  } else {
+    problem
+  }
+}
+
+// Whether the reader would take this for a number with that many decimal places, but for its size.
+// It takes a decimal such as 1., 1e-2 or 1E-2, and a whole number such as 1.0 or 1e+2.
+fn is_too_large(cell: Str, places: Int) -> Bool {
+  if places == 0 and cell.ends_with(".") { return false }
+  text = cell.replace("E-", "e-")
+  (number, exponent) = text.cut_text(if places == 0 { "e+" } else { "e-" })
+  written = exponent else "0"
+  if written.size > 3 { return false }
+  power = written.parse_digits(10) else return false
+  shift = if places == 0 { power } else { places - power }
+
+  // It's kept as an Int that counts its last decimal place, so only zeros may follow that place.
+  (whole, fraction) = number.cut('.')
+  size = Size.of(whole.size + shift) else return false
+  digits = (whole + (fraction else "")).pad_end(size, '0').into_bytes()
+  units = digits[..size].utf8() else return false
+  _ = units.parse_int() catch reason {
+    return reason is :too_large and digits[size..].all(digit => digit == '0')
+  }
+
+  false
 }
 
 fn code_in(cell: Str, column: Str, line: Int) -> Code {
@@ -139,7 +179,7 @@ pub fn read_assignments(text: Str, expected_rows: RowCount? = none) -> Day? {
         and date == earlier.trade_date
     }
 
-    row = rows.decode<AssignmentRow>(trimmed)
+    row = rows.decode<AssignmentRow>(trimmed) catch e { fail with_right_reason(e, rows) }
     count += 1
     if date is some(first) and row.trade_date != first {
       fail BadRow { line: rows.line, problem: "trade_date isn't {first}, as on the earlier lines" }
@@ -215,7 +255,7 @@ pub fn read_positions(text: Str, expected_rows: RowCount? = none) -> Map<Code, L
   while rows.next() {
     invariant every account: Code { (by_account.get(account) else []) == held_by(account) }
 
-    row = rows.decode<PositionRow>(trimmed)
+    row = rows.decode<PositionRow>(trimmed) catch e { fail with_right_reason(e, rows) }
     count += 1
     account = code_in(row.account, "account", rows.line)
     holding: Holding? = match (row.symbol, row.shares) {

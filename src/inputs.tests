@@ -152,6 +152,8 @@ test "however a huge number is spelled, it's too large exactly if that spelling 
   }
 }
 
+expect Column.contracts.problem_with("1e+30") == "contracts: too large, on line 2"
+
 test "a huge number isn't blamed for a fault of another kind" {
   huge = "9".repeat(40)
   expect not assignments_problem(header + good_row.replace(each("2027-01-15", "call"), huge))
