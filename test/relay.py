@@ -201,5 +201,16 @@ class Sending(unittest.TestCase):
         self.assertIn("A0: sent earlier", self.stderr)
         self.assertEqual(len(self.relay.messages), accounts)
 
+    def test_a_finding_is_corrected_on_a_busy_day(self):
+        accounts = int(os.environ.get("ACCOUNTS", 1000))
+        self.prepare("off", accounts)
+        with open(f"{self.log}/2027-01-06.attempts", "w") as file:
+            for event in ["started", "lost", "found"]:
+                file.writelines(f"A{n}\t{event}\tunknown\t2027-01-07T08:15:00Z\n" for n in range(accounts))
+        settle = [os.environ["PROGRAM"], "settle", "2027-01-06", "A7", "--as", "lost", "--log", self.log]
+        self.assertEqual(subprocess.check_output(settle, text=True), "A7: settled as lost\n")
+        self.assertEqual(self.send(), 1)
+        self.assertEqual((self.recipients(), self.sent_log()), (["a7@example.com"], ["A7"]))
+
 
 unittest.main()
