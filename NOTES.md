@@ -24,8 +24,8 @@ None.
 12. `told`, `untell` and `settle` never put an account in the sent log.
 13. Once `untell` has succeeded, the telling that it took back counts for nothing, even after a crash.
     It changes nothing for another account or day.
-14. No line is erased from a log without a warning, or unless a crash could have left it. A line that
-    a crash cut short or left zeros in needs no mending by hand, if it's under 136 bytes.
+14. A line is only erased from a log if a crash could have left it, and never without a warning. One
+    that a crash cut short or left zeros in needs no mending by hand, if it's under 136 bytes.
 15. A run that exits with 2 changes no account's standing.
 
 ## Other rules

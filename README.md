@@ -184,15 +184,17 @@ later `untold` line has its id and the time when it was taken back.
   they've saved the attempt. Once it has gone, or may have, only the relay's 4xx or 5xx or the clerk's
   `lost` makes it owed again. Nothing makes a notice in the sent log owed again.
 - Proved: only the `settle` command settles a notice, for the account and with the finding that the
-  clerk gave. It tries to exactly when no telling stands, and the latest attempt is unconfirmed or
-  stands settled the other way. The latest finding counts as if it had been the only one.
+  clerk gave. Once the logs are open, it tries to exactly when no telling stands, and the latest attempt
+  is unconfirmed or stands settled the other way. The latest finding counts as if it had been the only
+  one. That `settle` and `untell` open a day's logs if it has any, and else create none, is only tested.
 - Proved: an acceptance is only logged after the relay has accepted that account's notice.
   Acceptances, and no other entries, are added to the sent log. A saved entry has been synced, and
   counts at once.
 - Proved: an entry's line reads back as the same account, event and id. A run uses every line that it
   reads from the two logs, or else stops. The one exception is a short, unreadable last line that has
-  a zero byte, or has no line break and is taken for the start of one of the tool's lines. Nothing
-  else is cut from a log, and that only after a warning. Telling such a start from a slip is only tested.
+  a zero byte, or has no line break and is taken for the start of one of the tool's lines. Opening a
+  log cuts nothing else from it, and that only after a warning. Telling such a start from a slip, and
+  the warning's words, are only tested.
 - Proved: no run goes on if an account has an acceptance, but its latest attempt is missing, was refused
   or stands settled as `lost`. That whole logs do open is only tested.
 - Only tested: that the logs keep their entries from one run to the next. That takes in their file
@@ -231,8 +233,8 @@ later `untold` line has its id and the time when it was taken back.
   log. While any telling of it stands, no entry in either log makes that account owed mail, or lets it
   be settled.
 - Proved: `untell` only exits with 0 once it has saved one entry, for the account and in the day's logs
-  that the clerk named. It tries to exactly when that account has been told since its last `untell`.
-  It mails nothing, adds nothing to the sent log, and changes nothing for another account.
+  that the clerk named. Once they're open, it tries to exactly when that account has been told since its
+  last `untell`. It mails nothing, adds nothing to the sent log, and changes nothing for another account.
 - Proved: once a telling is taken back, the account is as if it had never been recorded, except that
   an earlier telling can't be taken back as well. So a notice that went, or may have, doesn't become
   owed. That other days' files are left alone is only tested.
@@ -270,7 +272,7 @@ later `untold` line has its id and the time when it was taken back.
   put, and that a repeated row gets a line of its own. So are the rest of the wording, that the text
   has nothing extra, and `preview`.
 - Only tested: opening the two files, splitting them into rows and cells, and reading their dates and
-  numbers.
+  numbers, with the reason for refusing one, such as `too large`.
 
 SMTP, TLS and signing in are tested against a real server in test/relay.py, which needs Python and
 OpenSSL. The proofs rely on the claims of Stet's own libraries, and take the relay and the clerk at

@@ -60,6 +60,7 @@ fn open_rows<T: csv.Csv>(text: Str) -> csv.Reader {
 
 // The CSV reader gives a number that doesn't fit the same reason as one that's malformed.
 fn with_right_reason(take problem: csv.RecordError, rows: csv.Reader) -> csv.RecordError {
+  // These are the decimal places of the columns' types.
   places = match problem.column {
     "shares" => 6
     "strike" => 3
