@@ -29,86 +29,66 @@ None.
 15. A run that exits with 2 changes no account's standing.
 
 ## Other rules
-The owner has decided these:
-- When the relay's answer is lost, "at most one" wins. The notice is held, and named on every run,
-  until the clerk has looked it up at the relay and settled it, or has told the account.
-- The files are CSV, with the columns in README.md. Nothing in them shows that the positions are from
-  before the assignments, so the clerk has to see to that.
-- Every assignment row counts and is listed, even one that repeats another.
-- A position beyond about nine trillion shares is an unreadable row. It's refused as "too large", as is
-  any well-formed number of either sign that its column can't hold.
-- A relay that stalls on recipients is tried for every account, for five minutes each.
-- Keeping the log folder safe is the clerk's job. An empty one looks like a day's first run, so
-  everyone is mailed again. A day's runs stop if an account is in the sent log, but its latest attempt
-  is missing, was refused or stands settled as lost. Any other loss of lines goes unnoticed.
-- An account's text is its notice without address or subject, and a bad address doesn't prevent one.
-  One that was mailed or told, or may have been mailed, and has left the assignments file has a line
-  that says so. Any other held account has no text, and can't be told.
-- Each of those accounts, and every assigned one, is pending unless the last thing that it heard is
-  still right. A mailed notice, even a found one, is right if its words and address are unchanged.
-  What the clerk told it is right if its text is unchanged, whatever its address.
-- An account that was mailed and then told counts as told, unless it's pending.
-- `untell` takes back an account's latest telling, and only if it has been told since its last
-  `untell`. Any earlier telling that wasn't taken back then stands, and can no longer be taken back.
-  With none, an account that mail didn't reach is owed its notice again. One that was mailed, or may
-  have been, goes back to what the mail left it as. The logs keep both entries.
-- `settle` replaces the clerk's own finding with the other one, as often as needed and in old logs too.
-  It's then as if the latest had been given at first. The logs keep every finding.
-
-The rest:
+**The files**
 - The trading day is the file's `trade_date`, and never the clock's. A file with two dates is refused.
-- One unreadable row in either file stops the run before anything is sent.
-- A file that doesn't end in LF or CRLF is refused for that, before its encoding or its rows are
-  looked at. A file of no bytes is refused for its missing header.
-- An unreadable row is reported ahead of its file's count, and any fault of the assignments file
-  ahead of the positions file's. Both files are checked even if there are no assignments.
-- Repeated rows, and rows with no stock, count toward a file's row count.
-- An account is held, and the others are mailed, if it isn't in the positions file, hasn't exactly
-  one valid ASCII email address, has two rows for an assigned stock, or has assignments that take a
-  share count beyond about nine trillion.
-- A stock that has no row in an account's positions starts from zero, unless a look-alike row holds
-  the account. Shares may have six decimal places, and strikes three.
-- The warning of a look-alike names the first such assigned symbol in the notice's order, and its
-  first such row, in capitals. It comes after a problem with the email address, and before a repeated
-  position or a count that's too large. If the account's notice went earlier, or may have, the clerk
-  is told that instead, as for any held account.
-- A strike has to be below about 9 × 10^15, and a count below about 9 × 10^18. One that fits but is zero
-  or less "must be above zero". A huge number that also has too many decimal places, or is spelled in a
-  way that's refused of small ones too, such as 1e30, isn't well-formed, and is refused for that.
 - Accounts and symbols are printable ASCII. Their case and the spaces around them don't matter.
-- The flag looks at the whole day, so a put can cover a call. A short position that grows isn't
-  flagged. A flagged notice's subject begins "Uncovered short stock".
-- If a rerun's files would change a sent notice or its address, the clerk is told, with exit code 1,
-  and no correction is mailed. The same goes for an account whose notice went, or may have, and that's
-  no longer in the assignments file. That lasts until the account is told. A file with no rows names
-  no day, so it's compared with nothing.
-- Only the last thing that an account heard counts. If it's told of a correction, and the files then
-  go back to what it was mailed, it's pending again.
-- Being absent from the positions file prevents a text, and isn't listed as a fault of the address.
-- `told` checks the files, then that there are assignments, the account's spelling, the logs, that
-  it's pending, and that it has a text. Each refusal goes to standard error.
-- `untell` checks the account's spelling, then the logs, then that there's a telling to take back.
-- What the clerk told an account is kept in the log of attempts, so it's lost if that line is. The
-  same goes for taking it back.
+- Every row counts toward its file's row count, even one that has no stock or repeats another. A
+  repeated assignment is listed and added up like any other.
+- Nothing in the files shows that the positions are from before the assignments. The clerk sees to that.
+- One unreadable row in either file stops the run before anything is sent, even on a day with no
+  assignments. The assignments file is checked first. A file is checked for its last line break, then
+  its encoding, its rows and its count. One of no bytes is refused for its missing header.
+- Shares may have six decimal places, and strikes three. A well-formed number of either sign is "too
+  large" beyond about 9 × 10^12 shares, 9 × 10^15 for a strike or 9 × 10^18 for a count. It's
+  well-formed if a small number could be spelled that way, so 1e30 shares is refused for its spelling.
+  A strike or a count that fits, but is zero or less, "must be above zero".
+
+**Notices**
+- A stock that has no row in an account's positions starts from zero, unless the account has a
+  look-alike row.
+- The flag looks at the whole day, so a put can cover a call. A flagged notice's subject begins
+  "Uncovered short stock".
 - An address is used as the account's first row spells it, and a change of case counts as a change.
+- An account is held, and the others are mailed, if it isn't in the positions file, hasn't exactly one
+  valid ASCII email address, has a look-alike row, has two rows for an assigned stock, or has
+  assignments that take a share count beyond about nine trillion. The warning gives the first of these.
+  Of several look-alikes, it names the first assigned symbol in the notice's order, and its first such
+  row, in capitals. If the account's notice went earlier, or may have, the clerk is told that instead.
+
+**Mailing**
 - A notice that the relay refuses, even with a 5xx, is tried again by the next run.
 - The mailing stops if the relay can't be used, leaves a notice unconfirmed, or a log can't be written.
   The later accounts are still reported on. Those whose notices are owed are counted as "not reached".
 - The relay "can't be used" if a new connection fails before it has accepted the sender. A refusal,
-  hang-up or silence after that, and before the notice's last line, holds up only that account.
-- A notice that the clerk settles as found counts as sent, but isn't added to the sent log.
-- A half-written last line of a log is dropped, unless it's long enough to be two lines (136 bytes,
-  which one line only reaches with an account of about 60 characters, or a long id that was typed).
-  The warning is given even if the run is then refused.
-- A line "as the program writes them" has an account in capitals, an id of a date and 24 hex digits,
-  and a time in UTC with three or six decimals. A `found`, `lost` or `untold` line may have any id,
-  since it's copied from an entry that the clerk may have typed.
+  hang-up or silence after that, and before the notice's last line, holds up only that account. So a
+  relay that stalls on recipients is tried for every account.
+- Each wait for the relay may last five minutes, or ten after a notice's last line. An account takes
+  several waits, and has no limit of its own.
+- No correction is ever mailed. `send` names each pending account that has heard something, or may have,
+  on every run, even if it has left the assignments file.
+
+**Following up**
+- An account's text is its notice without the address or the subject, so a bad address doesn't prevent
+  one. Any other fault does, such as being absent from the positions file, which isn't listed as a
+  fault of the address.
+- Only the last thing that an account heard counts. A mailed notice is right while its words and address
+  are unchanged, and a telling while its text is, whatever the address. So an account that was mailed and
+  then told counts as told, and is pending again if the files go back to what it was mailed.
+- A notice that's settled as found counts as mailed.
+- `told` checks the files, then that there are assignments, the account's spelling, the logs, that it's
+  pending, and that it has a text. `untell` checks the spelling, the logs, and that there's a telling to
+  take back. Each refusal goes to standard error.
+
+**The logs**
+- Each run replaces a day's logs with fresh copies before it adds to them, so every command but `preview`
+  has to be able to write in the log folder. A disk that fails at that stage gives exit code 2.
+- A run creates whichever of a day's logs is missing, except that `settle` and `untell` create nothing for
+  a day that has neither. A folder that's missing is reported as that.
+- `pending` lets go of the logs before it prints, so a pager holds up no other run.
 - A telling doesn't stand in for an attempt, or hide a refused or lost one, when the sent log is checked
   against the log of attempts.
-- Each run replaces a day's logs with fresh copies before it adds to them, so it has to be able to
-  write in the log folder, even to settle a notice or take back a telling. `pending` opens them in the
-  same way, and may create empty ones, but adds no entry. It lets go of them before it prints, so a
-  pager holds up no other run. A disk that fails while the logs are opened gives exit code 2, since no
-  entry has been tried.
-- `settle` and `untell` create nothing for a day that has neither log. If it has one, they open both,
-  as the other commands do. A folder that's missing is still reported as that.
+- An unreadable last line is dropped as half-written if it's too short to be two lines (under 136 bytes),
+  and either has a zero byte, or has no line break and is the start of a line as the program writes them.
+  Those have an account in capitals, an id of a date and 24 hex digits, and a time in UTC with three or
+  six decimals. A `found`, `lost` or `untold` line may have any id, since it's copied from an entry that
+  the clerk may have typed. The warning is given even if the run is then refused.
