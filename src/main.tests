@@ -169,8 +169,42 @@ fn mail_counts() -> List<Int> {
   ["ann", "bo", "cy"].map(name => Checkpoint {}.outgoing_calls("MAIL {name}@example.com").size)
 }
 
+const attempts_path = "log/2027-01-06.attempts"
+const sent_path = "log/2027-01-06.sent"
+
+fn batch_of(assignments: [u8], positions: [u8]) -> Batch {
+  day = inputs.read_assignments(assignments.utf8_lossy()) else panic("it has rows")
+  Batch { day, positions: inputs.read_positions(positions.utf8_lossy()) }
+}
+
+// The id that the program would give this entry, from the two files as they are now.
+fn id_from_files(account: Str, event: Str) -> Text {
+  batch = batch_of(read_file("assignments.csv") else "", read_file("positions.csv") else "")
+  code = stock.read_code(account) else panic("it's an account")
+  id = if event is "phoned" | "posted" { batch.text_id(code) } else { batch.notice_id(code) }
+  id else panic("the files have something to say to it")
+}
+
+// Each entry is an account, an event and an id, as in "A1 started the-id". Without the id, it's
+// about what the two files now say.
+fn log_of(entries: [Text]) -> Text {
+  lines = entries.map(entry => {
+    [account, event, ..] = entry.words().list() else panic("it has an account and an event")
+    id: Text = entry.words().get(2) else id_from_files(account, event)
+    "{account}\t{event}\t{id}\t2027-01-07T06:00:00.100000Z\n"
+  })
+
+  lines.join("")
+}
+
+fn write_attempts(entries: [Text]) { write_file(attempts_path, log_of(entries)) }
+fn write_sent(entries: [Text]) { write_file(sent_path, log_of(entries)) }
+
+fn attempts_log() -> Text { read_file(attempts_path) else "" }
+
+// The accounts in the sent log.
 fn sent_log() -> List<Text> {
-  (read_file("log/2027-01-06.sent") else "").lines().map(line => copy line.cut('\t').0)
+  (read_file(sent_path) else "").lines().map(line => copy line.cut('\t').0)
 }
 
 test "each assigned account gets its notice, and a rerun sends nothing" with scenarios {
@@ -246,7 +280,7 @@ test "a relay that's down stops the run, and the next one catches up" with scena
 
 test "a run that stops still tells the clerk what earlier runs did" with scenarios {
   with_tool(() => {
-    write_file("log/2027-01-06.attempts", "B200\tstarted\tthe-id\t2027-01-07T08:00:00Z\n")
+    write_attempts(["B200 started the-id"])
     write_file("positions.csv", sample_positions.replace("ann@", "ann "))
     _ = run_send()
 
@@ -574,7 +608,7 @@ fn run_settle(account: Str, finding: Str) -> CommandResult {
 
 test "an unconfirmed notice is held until the clerk settles it" with scenarios {
   with_tool(() => {
-    write_file("log/2027-01-06.attempts", "B200\tstarted\tthe-id\t2027-01-07T08:00:00Z\n")
+    write_attempts(["B200 started the-id"])
     expect run_send() == CommandResult {
       exit_code: 1,
       stdout: "A100: sent\nC300: sent\n2027-01-06: 2 sent, 0 sent earlier, 1 to look into\n",
@@ -592,7 +626,7 @@ test "an unconfirmed notice is held until the clerk settles it" with scenarios {
 
 test "it's still named if its account's rows have since gone bad" with scenarios {
   with_tool(() => {
-    write_file("log/2027-01-06.attempts", "B200\tstarted\tthe-id\t2027-01-07T08:00:00Z\n")
+    write_attempts(["B200 started the-id"])
     write_file("positions.csv", sample_positions.replace("bo@", "bo "))
     expect run_send() == CommandResult {
       exit_code: 1,
@@ -605,7 +639,7 @@ test "it's still named if its account's rows have since gone bad" with scenarios
 
 test "a finding that can't be saved isn't reported as settled" with scenarios {
   with_tool(() => {
-    write_file("log/2027-01-06.attempts", "B200\tstarted\tthe-id\t2027-01-07T08:00:00Z\n")
+    write_attempts(["B200 started the-id"])
     scenarios.set_disk_fault(:full)
     expect run_settle("B200", "lost") == CommandResult {
       exit_code: 2,
@@ -624,10 +658,7 @@ test "a notice that went, or may have, is named if its account has left the file
       ("found", "sent earlier, from files that said something else. It won't be resent"),
       ("started", "may have been sent by an earlier run. {how_to_settle}"),
     )
-    write_file(
-      "log/2027-01-06.attempts",
-      "D400\t{event}\tthe-id\t2027-01-07T08:00:00Z\nE500\trefused\tid\t2027-01-07T08:00:01Z\n",
-    )
+    write_attempts(["D400 {event} the-id", "E500 refused id"])
     expect run_send() == CommandResult {
       exit_code: 1,
       stdout: "A100: sent\nB200: sent\nC300: sent\n"
@@ -667,10 +698,10 @@ test "logs that have lost their line breaks aren't taken for empty ones" with sc
   with_tool(() => {
     _ = run_send()
     is_zeroed = each(true, false)
-    for name in ["attempts", "sent"] {
-      log = read_file("log/2027-01-06.{name}") else panic("the run wrote it")
+    for path in [attempts_path, sent_path] {
+      log = read_file(path) else panic("the run wrote it")
       damaged = if is_zeroed { "\u{0}".repeat(log.size) } else { log.replace("\n", "\r") }
-      write_file("log/2027-01-06.{name}", damaged)
+      write_file(path, damaged)
     }
 
     rerun = run_send()
@@ -687,10 +718,10 @@ test "zeros that run from one id to another don't hide the lines between" with s
     _ = run_send()
 
     // The relay's answer about B200 was lost, so only its attempt stands in the way of a resend.
-    sent = read_file("log/2027-01-06.sent") else panic("the run wrote it")
+    sent = read_file(sent_path) else panic("the run wrote it")
     others = sent.lines().filter(line => not line.starts_with("B200")).map(line => "{line}\n")
-    write_file("log/2027-01-06.sent", others.join(""))
-    attempts = read_file("log/2027-01-06.attempts") else panic("the run wrote it")
+    write_file(sent_path, others.join(""))
+    attempts = read_file(attempts_path) else panic("the run wrote it")
     zeros = "\u{0}".repeat(attempts.size - 70)
     write_file(
       "log/2027-01-06.attempts",
@@ -707,11 +738,11 @@ test "zeros that run from one id to another don't hide the lines between" with s
 
 test "a sent log without its attempts isn't taken for the whole story" with scenarios {
   with_tool(() => {
-    write_file("log/2027-01-06.attempts", "B200\tstarted\tthe-id\t2027-01-07T08:00:00Z\n")
+    write_attempts(["B200 started the-id"])
     expect run_settle("B200", "found").exit_code == 0
     _ = run_send()
 
-    write_file("moved/2027-01-06.sent", read_file("log/2027-01-06.sent") else "")
+    write_file("moved/2027-01-06.sent", read_file(sent_path) else "")
     rerun = run_command(send_command().replace("--log log", "--log moved"))
     expect mail_counts() == [1, 0, 1]
     expect rerun == CommandResult {
@@ -780,7 +811,7 @@ test "a notice that's on its way can't be settled" with scenarios {
   with_tool(() => {
     set_peer("smtp", :slow(2s))
     (sending, settling) = tasks.all(run_send, () => {
-      expect scenarios.becomes_true(1m, () => (read_file("log/2027-01-06.attempts") else "") != "")
+      expect scenarios.becomes_true(1m, () => attempts_log() != "")
       expect sent_log().is_empty()
       run_settle("A100", "lost")
     })
@@ -800,10 +831,10 @@ test "whatever fails while a notice is settled, it isn't sent twice" with scenar
     _ = run_send()
 
     // This is what a crash leaves, just after the relay has taken the last notice.
-    lines = (read_file("log/2027-01-06.sent") else "").lines().map(line => "{line}\n")
-    write_file("log/2027-01-06.sent", lines[..2].join(""))
+    lines = (read_file(sent_path) else "").lines().map(line => "{line}\n")
+    write_file(sent_path, lines[..2].join(""))
     settled = simulate(() => run_settle("C300", "found"))
-    log = read_file_bytes("log/2027-01-06.attempts") else panic("the run wrote it")
+    log = read_file_bytes(attempts_path) else panic("the run wrote it")
     warning = if history.read_log(log).size < log.size { dropped_warning(4) } else { "" }
     rerun = run_send()
     expect mail_counts() == [1, 1, 1] and sent_log() == ["A100", "B200"]
@@ -832,11 +863,6 @@ test "a login needs a password and TLS" with scenarios {
   })
 }
 
-fn sample_batch() -> Batch {
-  day = inputs.read_assignments(sample_assignments.utf8_lossy()) else panic("it has rows")
-  Batch { day, positions: inputs.read_positions(sample_positions.utf8_lossy()) }
-}
-
 // What can go wrong with the first account's notice.
 type Mishap =
   | bad_recipient
@@ -860,7 +886,7 @@ fn Mishap.arrange(self) {
 
 test "a refusal holds up one account, any other failure stops the run, and the clerk is told which"
     with Relay = FakeRelay {}, Logs = FakeLogs {}, Log = FakeLog.new() {
-  batch = sample_batch()
+  batch = batch_of(sample_assignments, sample_positions)
   id = mailing.notice_id(batch.notice_for("A100"))
   how_to_settle = "Look for message {id} at the relay, then use settle"
   (mishap, goes_on, warning): (Mishap, Bool, Text) = each(
@@ -885,19 +911,9 @@ test "a refusal holds up one account, any other failure stops the run, and the c
     }
 }
 
-// Starts the logs with the clerk's phone call to each of these accounts, from the sample's files.
-fn log_calls(accounts: [stock.Code]) {
-  lines = accounts.map(account => {
-    id = sample_batch().text_id(account) else panic("it has a text")
-    "{account}\tphoned\t{id}\t2027-01-07T08:00:00Z\n"
-  })
-
-  write_file("log/2027-01-06.attempts", lines.join(""))
-}
-
 test "a told account is passed over in silence, whatever its address" with scenarios {
   with_tool(() => {
-    log_calls(["B200", "D400"])
+    write_attempts(["B200 phoned", "D400 phoned"])
     write_file("positions.csv", sample_positions.replace("bo@", each("bo@", "bob@", "bo ")))
     expect run_send() == CommandResult {
       stdout: "A100: sent\nC300: sent\n2027-01-06: 2 sent, 0 sent earlier, 2 told\n",
@@ -909,7 +925,7 @@ test "a told account is passed over in silence, whatever its address" with scena
 
 test "if its text has changed, or it has none, it's one to look into" with scenarios {
   with_tool(() => {
-    log_calls(["A100", "B200", "C300"])
+    write_attempts(["A100 phoned", "B200 phoned", "C300 phoned"])
     (was, now) = each(
       ("XYZ,100", "XYZ,99"),
       ("bo@example.com,XYZ,100", ",XYZ,99"),
@@ -930,7 +946,7 @@ test "if its text has changed, or it has none, it's one to look into" with scena
 
 test "a told account still counts as told after the mailing has stopped" with scenarios {
   with_tool(() => {
-    log_calls(["C300"])
+    write_attempts(["C300 phoned"])
     set_peer("smtp", :down)
     expect run_send().stdout
       == "2027-01-06: 0 sent, 0 sent earlier, 1 told, 1 to look into, 1 not reached\n"
@@ -969,25 +985,14 @@ fn write_troubled_day() {
 
       """,
   )
-  write_file(
-    "log/2027-01-06.attempts",
-    """
-      G7\tstarted\t2027-01-06-7fb22fad3a5a8956930921e4\t2027-01-07T06:00:00.100000Z
-      A1\tstarted\t2027-01-06-5d074b23e05eaf128976d8f7\t2027-01-07T06:00:01.100000Z
-      D4\tstarted\t2027-01-06-0ce70028b2afe84abb645b5b\t2027-01-07T06:00:02.100000Z
-      F6\tstarted\t2027-01-06-b299514f26e96b4db0617d10\t2027-01-07T06:00:03.100000Z
-
-      """,
+  (g7, a1, d4, f6) = (
+    "2027-01-06-7fb22fad3a5a8956930921e4",
+    "2027-01-06-5d074b23e05eaf128976d8f7",
+    "2027-01-06-0ce70028b2afe84abb645b5b",
+    "2027-01-06-b299514f26e96b4db0617d10",
   )
-  write_file(
-    "log/2027-01-06.sent",
-    """
-      G7\taccepted\t2027-01-06-7fb22fad3a5a8956930921e4\t2027-01-07T06:00:00.200000Z
-      A1\taccepted\t2027-01-06-5d074b23e05eaf128976d8f7\t2027-01-07T06:00:01.200000Z
-      D4\taccepted\t2027-01-06-0ce70028b2afe84abb645b5b\t2027-01-07T06:00:02.200000Z
-
-      """,
-  )
+  write_attempts(["G7 started {g7}", "A1 started {a1}", "D4 started {d4}", "F6 started {f6}"])
+  write_sent(["G7 accepted {g7}", "A1 accepted {a1}", "D4 accepted {d4}"])
 }
 
 test "pending gives each account's heading and text, the uncovered first" with scenarios {
@@ -1056,7 +1061,7 @@ test "pending gives each account's heading and text, the uncovered first" with s
 
 test "nobody is pending once everyone is mailed or told" with scenarios {
   with_tool(() => {
-    log_calls(["B200"])
+    write_attempts(["B200 phoned"])
     expect pending_headings()
       == ["A100: not mailed", "C300: not mailed", "2027-01-06: 0 mailed, 1 told, 2 pending"]
     expect run_send().exit_code == 0
@@ -1091,9 +1096,8 @@ test "an account that isn't in the positions file has no figures" with scenarios
 test "those that have left the file come last, in ASCII order, if they may have heard"
     with scenarios {
   with_tool(() => {
-    events = ["Z\tstarted", "A9\tfound", "A2\tlost", "A10\tposted", "_\tstarted", "9\tphoned"]
-    lines = events.map(event => "{event}\tthe-id\t2027-01-07T08:00:00Z\n")
-    write_file("log/2027-01-06.attempts", lines.join(""))
+    entries = ["Z started", "A9 found", "A2 lost", "A10 posted", "_ started", "9 phoned"]
+    write_attempts(entries.map(entry => "{entry} the-id"))
     write_inputs(one_call.replace("A1", "ZZ"), "ZZ,zed@example.com,XYZ,150\n")
     expect pending_headings() == [
       "ZZ: not mailed",
@@ -1110,8 +1114,6 @@ test "those that have left the file come last, in ASCII order, if they may have 
 fn run_told(account: Str, options: Str = "--by phone") -> CommandResult {
   run_command("told assignments.csv positions.csv {account} --log log {options}")
 }
-
-fn attempts_log() -> Text { read_file("log/2027-01-06.attempts") else "" }
 
 fn expect_not_told(account: Str, reason: Str) {
   earlier = (attempts_log(), sent_log())
@@ -1138,14 +1140,8 @@ test "a told account is done with until its text changes, and can then be told a
   with_tool(() => {
     assignments = one_call + "2027-01-06,B2,ABC,2027-01-15,put,12.5,1,100\n"
     write_inputs(assignments, "A1,ann@example.com,XYZ,150\nB2,,ABC,10\n")
-    write_file(
-      "log/2027-01-06.attempts",
-      "A1\tstarted\t2027-01-06-aa58c4450c89f39462987a54\t2027-01-07T06:00:00.100000Z\n",
-    )
-    write_file(
-      "log/2027-01-06.sent",
-      "A1\taccepted\t2027-01-06-aa58c4450c89f39462987a54\t2027-01-07T06:00:00.200000Z\n",
-    )
+    write_attempts(["A1 started 2027-01-06-aa58c4450c89f39462987a54"])
+    write_sent(["A1 accepted 2027-01-06-aa58c4450c89f39462987a54"])
     expect run_told("a1") == CommandResult { stdout: "A1: told by phone\n" }
     expect run_told("B2", "--by post") == CommandResult { stdout: "B2: told by post\n" }
 
@@ -1219,7 +1215,7 @@ test "files that go back to what was mailed don't undo what was told" with scena
 
 test "telling an unconfirmed account leaves nothing to settle" with scenarios {
   with_tool(() => {
-    write_file("log/2027-01-06.attempts", "B200\tstarted\tthe-id\t2027-01-07T08:00:00Z\n")
+    write_attempts(["B200 started the-id"])
     expect run_told("B200").exit_code == 0
     expect run_settle("B200", each("lost", "found")) == CommandResult {
       exit_code: 2,
@@ -1232,16 +1228,16 @@ test "telling an unconfirmed account leaves nothing to settle" with scenarios {
 
 test "pending, told and untell refuse the logs that send does" with scenarios {
   with_tool(() => {
-    (folder, sent, reason) = each(
+    (folder, sent, reason): (Text, Text, Text) = each(
       ("lgo", "", "lgo/2027-01-06.attempts: no such file or folder"),
       ("log", "junk\n", "log/2027-01-06.sent: line 1 is damaged"),
       (
         "log",
-        "A100\taccepted\tthe-id\t2027-01-07T08:00:00Z\n",
+        log_of(["A100 accepted"]),
         "log/2027-01-06.attempts: entries are missing, such as A100's",
       ),
     )
-    write_file("log/2027-01-06.sent", sent)
+    write_file(sent_path, sent)
     refusal = CommandResult { exit_code: 2, stderr: "notices: {reason}\n" }
     rest = "assignments.csv positions.csv --log {folder}"
     expect run_command("pending {rest}") == refusal
@@ -1315,7 +1311,7 @@ fn model_headings(customers: [Customer]) -> List<Text> {
 }
 
 fn send_to_customers(edit customers: List<Customer>, loses_acceptances: Bool) {
-  earlier = read_file("log/2027-01-06.sent") else ""
+  earlier = read_file(sent_path) else ""
   exit_code = run_send().exit_code
   var mailed = List<Int>()
   for at, edit one in customers {
@@ -1328,7 +1324,7 @@ fn send_to_customers(edit customers: List<Customer>, loses_acceptances: Bool) {
 
   expect exit_code == if customers.all(one => one.heading() is none) { 0 } else { 1 }
   if loses_acceptances {
-    write_file("log/2027-01-06.sent", earlier)
+    write_file(sent_path, earlier)
     for at in mailed { customers[at].heard = :maybe_mail(customers[at].rows) }
   }
 }
@@ -1466,7 +1462,7 @@ test "a telling that can't be saved isn't reported as told" with scenarios {
 test "if one clerk tells an account while another sends, it hears from just one" with scenarios {
   set_time_limit(120s)
   with_tool(() => {
-    if each(true, false) { log_calls(["C300"]) }
+    if each(true, false) { write_attempts(["C300 phoned"]) }
     (_, telling, _) =
       simulate(only: [], () => tasks.all(run_send, () => run_told("B200"), () => run_pending()))
     expect run_send().exit_code == 0
@@ -1512,15 +1508,11 @@ test "an account that was told by mistake is owed its notice again" with scenari
       + "2027-01-06,B3,ABC,2027-01-15,put,12.5,1,100\n2027-01-06,B2,XYZ,2027-01-15,call,50,2,100\n"
     positions = "A1,ann@example.com,XYZ,150\nB2,,XYZ,120\nB3,,ABC,10\n"
     write_inputs(assignments, positions)
-    write_file(
-      "log/2027-01-06.attempts",
-      "A1\tstarted\t2027-01-06-5d074b23e05eaf128976d8f7\t2027-01-07T06:00:00.100000Z\n"
-        + "B2\tphoned\t2027-01-06-cce4752654019a9bb3af52d8\t2027-01-07T08:15:00.100000Z\n",
-    )
-    write_file(
-      "log/2027-01-06.sent",
-      "A1\taccepted\t2027-01-06-5d074b23e05eaf128976d8f7\t2027-01-07T06:00:01.100000Z\n",
-    )
+    write_attempts([
+      "A1 started 2027-01-06-5d074b23e05eaf128976d8f7",
+      "B2 phoned 2027-01-06-cce4752654019a9bb3af52d8",
+    ])
+    write_sent(["A1 accepted 2027-01-06-5d074b23e05eaf128976d8f7"])
     expect run_untell("' b2 '") == CommandResult { stdout: "B2: telling taken back\n" }
     expect run_pending() == CommandResult {
       exit_code: 1,
@@ -1569,11 +1561,10 @@ test "an account that was told by mistake is owed its notice again" with scenari
 test "an earlier telling stands instead, and a second untell leaves it alone" with scenarios {
   with_tool(() => {
     write_inputs("2027-01-06,C3,XYZ,2027-01-15,put,50,1,100\n", "C3,,XYZ,400\n")
-    write_file(
-      "log/2027-01-06.attempts",
-      "C3\tphoned\t2027-01-06-c178a8bcea1bd82bdca524ad\t2027-01-07T08:15:00.100000Z\n"
-        + "C3\tposted\t2027-01-06-816deddf9e50bdb3ee68ddd8\t2027-01-07T10:30:00.100000Z\n",
-    )
+    write_attempts([
+      "C3 phoned 2027-01-06-c178a8bcea1bd82bdca524ad",
+      "C3 posted 2027-01-06-816deddf9e50bdb3ee68ddd8",
+    ])
 
     // It can be told again, and that can be taken back too.
     for _ in 0..2 {
@@ -1620,7 +1611,7 @@ test "taking back a telling can't bring about a second copy of a sent notice" wi
 
 test "nor of one that may have gone, which has to be settled after all" with scenarios {
   with_tool(() => {
-    write_file("log/2027-01-06.attempts", "B200\tstarted\tthe-id\t2027-01-07T08:00:00Z\n")
+    write_attempts(["B200 started the-id"])
     expect run_told("B200").exit_code == 0 and run_untell("B200").exit_code == 0
     expect run_send().exit_code == 1 and mail_counts() == [1, 0, 1]
     expect pending_headings()[0] == "B200: may have been mailed"
@@ -1632,7 +1623,7 @@ test "nor of one that may have gone, which has to be settled after all" with sce
 test "untell adds one entry, with its time and the telling's id, and changes nothing else"
     with scenarios {
   with_tool(() => {
-    log_calls(["B200", "C300"])
+    write_attempts(["B200 phoned", "C300 phoned"])
     _ = run_send()
     earlier = attempts_log()
     write_file("log/2027-01-05.attempts", earlier)
@@ -1643,8 +1634,9 @@ test "untell adds one entry, with its time and the telling's id, and changes not
     added = attempts_log().strip_prefix(earlier) else panic("the old entries are kept")
     [entry] = history.read_log(added).entries else panic("there's one")
     expect (entry.account, entry.event.name) == ("B200", "untold")
-    expect sample_batch().text_id("B200") == entry.notice_id and asked_at <= entry.at <= Clock.now()
-    files["log/2027-01-06.attempts"] = attempts_log().into_bytes()
+    expect entry.notice_id == id_from_files("B200", "phoned")
+      and asked_at <= entry.at <= Clock.now()
+    files[attempts_path] = attempts_log().into_bytes()
     expect files_on_disk() == files and mail_counts() == [1, 0, 0]
     expect pending_headings() == ["B200: not mailed", "2027-01-06: 1 mailed, 1 told, 1 pending"]
   })
@@ -1652,7 +1644,7 @@ test "untell adds one entry, with its time and the telling's id, and changes not
 
 test "untell needs an account, and the day on which it was told" with scenarios {
   with_tool(() => {
-    log_calls(["B200"])
+    write_attempts(["B200 phoned"])
     (operands, reason) = each(
       ("2027-01-06 Zoë", "that isn't an account"),
       ("2027-01-07 b200", "B200 has no telling to take back for 2027-01-07"),
@@ -1666,7 +1658,7 @@ test "untell needs an account, and the day on which it was told" with scenarios 
 test "whatever fails, an account is mailed exactly if its telling was taken back" with scenarios {
   set_time_limit(120s)
   with_tool(() => {
-    log_calls(["B200", "C300"])
+    write_attempts(["B200 phoned", "C300 phoned"])
     _ = run_send()
     untelling = simulate(() => run_untell("B200"))
     if untelling.exit_code == 0 { scenarios.power_loss() }
@@ -1683,7 +1675,7 @@ test "whatever fails, an account is mailed exactly if its telling was taken back
 test "whatever fails, running untell again takes back just the one telling" with scenarios {
   set_time_limit(120s)
   with_tool(() => {
-    log_calls(["B200"])
+    write_attempts(["B200 phoned"])
     write_file("positions.csv", sample_positions.replace("XYZ,100", "XYZ,99"))
     expect run_told("B200").exit_code == 0
     _ = simulate(() => run_untell("B200"))
@@ -1696,7 +1688,7 @@ test "whatever fails, running untell again takes back just the one telling" with
 
 test "a telling isn't reported as taken back if that can't be saved" with scenarios {
   with_tool(() => {
-    log_calls(["B200"])
+    write_attempts(["B200 phoned"])
     scenarios.set_disk_fault(:full)
     expect run_untell("B200") == CommandResult {
       exit_code: 2,
@@ -1712,7 +1704,7 @@ test "if two clerks take a telling back while another sends, it's done once at m
     with scenarios {
   set_time_limit(120s)
   with_tool(() => {
-    log_calls(["B200"])
+    write_attempts(["B200 phoned"])
     (first, _, second) = simulate(
       only: [],
       () => tasks.all(() => run_untell("B200"), run_send, () => run_untell("B200")),
@@ -1723,26 +1715,14 @@ test "if two clerks take a telling back while another sends, it's done once at m
   })
 }
 
-const anns_id = "2027-01-06-5d074b23e05eaf128976d8f7"
-const bobs_id = "2027-01-06-468ca9d986c89654767a943d"
-
-// Both A1 and B2 can be mailed. Each entry is an account and an event, as in "A1 started".
-fn write_day_with(attempts: [Str], sent: [Str] = []) {
+// Both A1 and B2 can be mailed, and the day's logs are empty.
+fn write_two_accounts() {
   write_inputs(
     one_call + "2027-01-06,B2,XYZ,2027-01-15,call,50,2,100\n",
     "A1,ann@example.com,XYZ,150\nB2,bob@example.com,XYZ,120\n",
   )
-  write_file("log/2027-01-06.attempts", log_of(attempts))
-  write_file("log/2027-01-06.sent", log_of(sent))
-}
-
-fn log_of(entries: [Str]) -> Text {
-  lines = entries.map(entry => {
-    id = if entry.starts_with("A1") { anns_id } else { bobs_id }
-    "{entry.replace(" ", "\t")}\t{id}\t2027-01-07T06:00:00.100000Z\n"
-  })
-
-  lines.join("")
+  write_attempts([])
+  write_sent([])
 }
 
 fn recipients() -> List<Text> {
@@ -1751,7 +1731,9 @@ fn recipients() -> List<Text> {
 
 test "a wrong finding can be corrected, either way" with scenarios {
   with_tool(() => {
-    write_day_with(["A1 started", "B2 started", "A1 found", "B2 lost"])
+    write_two_accounts()
+    (a1, b2) = ("2027-01-06-5d074b23e05eaf128976d8f7", "2027-01-06-468ca9d986c89654767a943d")
+    write_attempts(["A1 started {a1}", "B2 started {b2}", "A1 found {a1}", "B2 lost {b2}"])
     earlier = attempts_log()
     expect run_settle("A1", "lost") == CommandResult { stdout: "A1: settled as lost\n" }
     expect run_settle("b2", "found") == CommandResult { stdout: "B2: settled as found\n" }
@@ -1782,7 +1764,9 @@ test "whatever fails, an account is mailed exactly if its finding was corrected 
     with scenarios {
   set_time_limit(120s)
   with_tool(() => {
-    write_day_with(["A1 started", "A1 found", "B2 started"], ["B2 accepted"])
+    write_two_accounts()
+    write_attempts(["A1 started", "A1 found", "B2 started"])
+    write_sent(["B2 accepted"])
     correction = simulate(() => run_settle("A1", "lost"))
     if correction.exit_code == 0 { scenarios.power_loss() }
     is_pending = pending_headings().has("A1: not mailed")
@@ -1796,7 +1780,8 @@ test "if one clerk corrects a finding to found while another sends, only one of 
     with scenarios {
   set_time_limit(120s)
   with_tool(() => {
-    write_day_with(["A1 started", "A1 lost"])
+    write_two_accounts()
+    write_attempts(["A1 started", "A1 lost"])
     (_, correction) = simulate(only: [], () => tasks.all(run_send, () => run_settle("A1", "found")))
     expect run_send().exit_code == 0
     expect mail_counts()[0] == if correction.exit_code == 0 { 0 } else { 1 }
@@ -1806,8 +1791,8 @@ test "if one clerk corrects a finding to found while another sends, only one of 
 test "settle refuses the same finding again, a told account, and an attempt that the relay answered"
     with scenarios {
   with_tool(() => {
-    retried: List<Str> = ["A1 started", "A1 found", "A1 lost", "A1 started"]
-    (attempts, sent, findings): (List<Str>, List<Str>, List<Str>) = each(
+    retried: List<Text> = ["A1 started", "A1 found", "A1 lost", "A1 started"]
+    (attempts, sent, findings): (List<Text>, List<Text>, List<Text>) = each(
       (["A1 started", "A1 found"], [], ["found"]),
       (["A1 started", "A1 lost"], [], ["lost"]),
       (["A1 started", "A1 found", "A1 phoned"], [], ["found", "lost"]),
@@ -1816,7 +1801,9 @@ test "settle refuses the same finding again, a told account, and an attempt that
       (retried, ["A1 accepted"], ["found", "lost"]),
       (["A1 started", "A1 found"], ["A1 accepted"], ["found", "lost"]),
     )
-    write_day_with(attempts, sent)
+    write_two_accounts()
+    write_attempts(attempts)
+    write_sent(sent)
     files = files_on_disk()
     for finding in findings {
       expect run_settle("A1", finding) == CommandResult {
@@ -1831,9 +1818,11 @@ test "settle refuses the same finding again, a told account, and an attempt that
 
 test "a mistyped last line stays in the log, and stops the run" with scenarios {
   with_tool(() => {
-    write_day_with(["B2 started"], ["B2 accepted"])
+    write_two_accounts()
+    write_attempts(["B2 started"])
+    write_sent(["B2 accepted"])
     typed = "A1\tphoned\tunknown\t2027-01-07 08:15".replace("\t", each("\t", " "))
-    write_file("log/2027-01-06.attempts", attempts_log() + typed)
+    write_file(attempts_path, attempts_log() + typed)
     files = files_on_disk()
     expect run_send() == CommandResult {
       exit_code: 2,
@@ -1851,9 +1840,11 @@ fn dropped_warning(line: Int) -> Text {
 test "a half-written last line is dropped with a warning, which changes no exit code"
     with scenarios {
   with_tool(() => {
-    write_day_with(["A1 started"], ["A1 accepted"])
+    write_two_accounts()
+    write_attempts(["A1 started"])
+    write_sent(["A1 accepted"])
     whole = attempts_log()
-    write_file("log/2027-01-06.attempts", "{whole}B2\tstarted\t2027-01-06-468")
+    write_file(attempts_path, "{whole}B2\tstarted\t2027-01-06-468")
     listed = run_pending()
     expect listed == CommandResult {
       exit_code: 1,
@@ -1878,7 +1869,7 @@ test "a half-written last line is dropped with a warning, which changes no exit 
 
     expect attempts_log() == whole and run_pending() == CommandResult { ..listed, stderr: "" }
 
-    write_file("log/2027-01-06.attempts", "{whole}B2\tsta\u{0}\u{0}Z\n")
+    write_file(attempts_path, "{whole}B2\tsta\u{0}\u{0}Z\n")
     expect run_send() == CommandResult {
       stdout: "B2: sent\n2027-01-06: 1 sent, 1 sent earlier\n",
       stderr: dropped_warning(2),
@@ -1888,9 +1879,10 @@ test "a half-written last line is dropped with a warning, which changes no exit 
 
 test "the warning is given even if the other log then stops the run" with scenarios {
   with_tool(() => {
-    write_day_with(["A1 started"])
-    write_file("log/2027-01-06.attempts", "{attempts_log()}B2\tsta")
-    write_file("log/2027-01-06.sent", "junk\n")
+    write_two_accounts()
+    write_attempts(["A1 started"])
+    write_file(attempts_path, "{attempts_log()}B2\tsta")
+    write_file(sent_path, "junk\n")
     expect run_send() == CommandResult {
       exit_code: 2,
       stderr: "{dropped_warning(2)}notices: log/2027-01-06.sent: line 1 is damaged\n",
@@ -1901,13 +1893,15 @@ test "the warning is given even if the other log then stops the run" with scenar
 test "an older copy of the log of attempts doesn't get an account mailed twice" with scenarios {
   with_tool(() => {
     // The lines that were lost are A1's second attempt, and B2's, which is unconfirmed.
-    kept: List<Str> = each(
+    kept: List<Text> = each(
       ["A1 started", "A1 refused"],
       ["A1 started", "A1 lost"],
       ["A1 started", "A1 found", "A1 lost"],
       ["A1 started", "A1 refused", "A1 phoned"],
     )
-    write_day_with(kept, ["A1 accepted"])
+    write_two_accounts()
+    write_attempts(kept)
+    write_sent(["A1 accepted"])
     files = files_on_disk()
     refusal = CommandResult {
       exit_code: 2,
@@ -1918,7 +1912,7 @@ test "an older copy of the log of attempts doesn't get an account mailed twice" 
     expect run_untell("A1") == refusal and run_settle("A1", "found") == refusal
     expect recipients().is_empty() and files_on_disk() == files
 
-    write_day_with(kept + ["A1 started", "B2 started"], ["A1 accepted"])
+    write_attempts(kept + ["A1 started", "B2 started"])
     expect run_send().exit_code == 1 and recipients().is_empty()
   })
 }
@@ -1927,7 +1921,8 @@ test "an older copy of the log of attempts doesn't get an account mailed twice" 
 type Recording = told | untell | settle
 
 fn Recording.prepare(self) {
-  write_day_with(if self is :untell { ["A1 started", "A1 phoned"] } else { ["A1 started"] })
+  write_two_accounts()
+  write_attempts(if self is :untell { ["A1 started", "A1 phoned"] } else { ["A1 started"] })
 }
 
 fn Recording.run(self) -> CommandResult {
@@ -1989,7 +1984,8 @@ test "wherever the disk fails, exit code 2 means that nobody's standing has chan
 
 test "a mistyped date leaves no logs behind" with scenarios {
   with_tool(() => {
-    write_day_with(["A1 started", "B2 phoned"])
+    write_two_accounts()
+    write_attempts(["A1 started", "B2 phoned"])
     files = files_on_disk()
     (command, reason) = each(
       ("settle 2027-01-16 A1 --as lost", "A1 has no unconfirmed notice for 2027-01-16"),
@@ -2007,9 +2003,9 @@ test "whatever logs a day has, settle and untell give the right refusal, and sta
     with scenarios {
   with_tool(() => {
     (attempts, sent) = (each(LogState.all), each(LogState.all))
-    for (name, state, entry) in [
-      ("attempts", attempts, "B2 started"),
-      ("sent", sent, "B2 accepted"),
+    for (path, state, entry) in [
+      (attempts_path, attempts, "B2 started the-id"),
+      (sent_path, sent, "B2 accepted the-id"),
     ] {
       contents: Text = match state {
         :missing => continue
@@ -2018,7 +2014,7 @@ test "whatever logs a day has, settle and untell give the right refusal, and sta
         :with_an_entry => log_of([entry])
       }
 
-      write_file("log/2027-01-06.{name}", contents)
+      write_file(path, contents)
     }
 
     files = files_on_disk()
