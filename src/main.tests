@@ -164,9 +164,22 @@ fn send_command() -> Text {
 
 fn run_send() -> CommandResult { run_command(send_command()) }
 
-// How many notices the relay has for A100, B200 and C300.
-fn mail_counts() -> List<Int> {
-  ["ann", "bo", "cy"].map(name => Checkpoint {}.outgoing_calls("MAIL {name}@example.com").size)
+// The addresses of A100, B200 and C300 in the sample.
+const ann: Text = "ann@example.com"
+const bo: Text = "bo@example.com"
+const cy: Text = "cy@example.com"
+
+// The address of each notice that the relay has taken, in ASCII order.
+fn recipients() -> List<Text> {
+  addresses = Checkpoint {}.outgoing_calls("MAIL").map(mail => mail.header("to"))
+
+  // It's the envelope that decides where a mail goes, so that has to agree with the header.
+  for address in addresses {
+    expect Checkpoint {}.outgoing_calls("MAIL {address}").size
+      == addresses.count(other => other == address)
+  }
+
+  addresses.sorted()
 }
 
 const attempts_path = "log/2027-01-06.attempts"
@@ -214,12 +227,12 @@ test "each assigned account gets its notice, and a rerun sends nothing" with sce
     }
 
     expect run_send() == CommandResult { stdout: "2027-01-06: 0 sent, 3 sent earlier\n" }
-    expect mail_counts() == [1, 1, 1] and sent_log() == ["A100", "B200", "C300"]
-    [ann, bo, _] = Checkpoint {}.outgoing_calls("MAIL") else panic("there are three")
-    expect (ann.header("subject"), ann.body.replace("\r", "")) == (anns_subject, anns_body)
-    expect (bo.header("subject"), bo.body.replace("\r", "")) == (bos_subject, bos_body)
-    expect (bo.header("from"), bo.header("to")) == ("ops@broker.test", "bo@example.com")
-    expect bo.header("auto-submitted") == "auto-generated"
+    expect recipients() == [ann, bo, cy] and sent_log() == ["A100", "B200", "C300"]
+    [anns, bos, _] = Checkpoint {}.outgoing_calls("MAIL") else panic("there are three")
+    expect (anns.header("subject"), anns.body.replace("\r", "")) == (anns_subject, anns_body)
+    expect (bos.header("subject"), bos.body.replace("\r", "")) == (bos_subject, bos_body)
+    expect (bos.header("from"), bos.header("to")) == ("ops@broker.test", "bo@example.com")
+    expect bos.header("auto-submitted") == "auto-generated"
   })
 }
 
@@ -227,7 +240,7 @@ test "the next trading day gets its own notices" with scenarios {
   with_tool(() => {
     _ = run_send()
     write_file("assignments.csv", sample_assignments.replace("2027-01-06", "2027-01-07"))
-    expect run_send().exit_code == 0 and mail_counts() == [2, 2, 2]
+    expect run_send().exit_code == 0 and recipients() == [ann, ann, bo, bo, cy, cy]
   })
 }
 
@@ -241,7 +254,7 @@ test "a bad address holds up only its account, until it's mended" with scenarios
     }
 
     write_file("positions.csv", sample_positions)
-    expect run_send().exit_code == 0 and mail_counts() == [1, 1, 1]
+    expect run_send().exit_code == 0 and recipients() == [ann, bo, cy]
   })
 }
 
@@ -263,7 +276,7 @@ test "a corrected file doesn't resend, but the clerk is told" with scenarios {
       stderr: "notices: B200: sent earlier, from files that said something else. It won't be resent\n",
     }
 
-    expect mail_counts() == [1, 1, 1] and Checkpoint {}.outgoing_calls("MAIL").size == 3
+    expect recipients() == [ann, bo, cy]
   })
 }
 
@@ -274,7 +287,7 @@ test "a relay that's down stops the run, and the next one catches up" with scena
     expect stopped.exit_code == 1 and sent_log().is_empty()
     expect stopped.stdout == "2027-01-06: 0 sent, 0 sent earlier, 1 to look into, 2 not reached\n"
     set_peer("smtp", :ok)
-    expect run_send().exit_code == 0 and mail_counts() == [1, 1, 1]
+    expect run_send().exit_code == 0 and recipients() == [ann, bo, cy]
   })
 }
 
@@ -287,7 +300,7 @@ test "a run that stops still tells the clerk what earlier runs did" with scenari
     write_file("positions.csv", sample_positions)
     set_peer("smtp", :down)
     stopped = run_send()
-    expect stopped.exit_code == 1 and mail_counts() == [0, 0, 1]
+    expect stopped.exit_code == 1 and recipients() == [cy]
     expect stopped.stdout == "2027-01-06: 0 sent, 1 sent earlier, 2 to look into\n"
     expect stopped.stderr.contains("B200: may have been sent by an earlier run")
   })
@@ -299,7 +312,7 @@ test "nothing is sent with a bad row, a bad sender or a mistyped log folder" wit
     (right, wrong) =
       each(("assignments.csv", "bad.csv"), ("ops@", "ops"), ("--log log", "--log lgo"))
     expect run_command(send_command().replace(right, wrong)).exit_code == 2
-    expect mail_counts() == [0, 0, 0]
+    expect recipients().is_empty()
   })
 }
 
@@ -328,7 +341,7 @@ fn expect_refusal(reason: Str, options: Str = "") {
   expect run_send_with(options) == refusal
   expect run_pending(options) == refusal
   expect run_told("A1", "--by phone {options}") == refusal
-  expect Checkpoint {}.outgoing_calls("MAIL").is_empty() and files_on_disk() == files
+  expect recipients().is_empty() and files_on_disk() == files
 }
 
 test "150 shares that are cut to 15 don't make a covered account short" with scenarios {
@@ -410,7 +423,7 @@ test "given the true counts, no cut at any byte gets a wrong notice printed or m
       }
     }
 
-    expect run_send_with(counts).exit_code == 0 and mail_counts() == [1, 0, 0]
+    expect run_send_with(counts).exit_code == 0 and recipients() == [ann]
   })
 }
 
@@ -530,10 +543,10 @@ test "the others are mailed, and so is it once the clerk mends the row or adds o
       stderr: respelled_warning,
     }
 
-    expect mail_counts() == [0, 1, 0] and sent_log() == ["B2"]
+    expect recipients() == [bo] and sent_log() == ["B2"]
     (was, now, prior) = each(("brk.b", "BRKB", 100), ("B2,", "A1,,BRKB,0\nB2,", 0))
     write_inputs(brkb_calls, respelled_positions.replace(was, now))
-    expect run_send().exit_code == 0 and mail_counts() == [1, 1, 0]
+    expect run_send().exit_code == 0 and recipients() == [ann, bo]
     [mail] = Checkpoint {}.outgoing_calls("MAIL ann@example.com") else panic("there's one")
     expect mail.body.contains("Prior position: {prior}\n")
   })
@@ -619,7 +632,7 @@ test "an unconfirmed notice is held until the clerk settles it" with scenarios {
     (finding, copies) = each(("lost", 1), ("found", 0))
     expect run_settle("b200", finding) == CommandResult { stdout: "B200: settled as {finding}\n" }
     _ = run_send()
-    expect mail_counts() == [1, copies, 1]
+    expect recipients() == if finding == "lost" { [ann, bo, cy] } else { [ann, cy] }
     expect sent_log().count(account => account == "B200") == copies
   })
 }
@@ -647,7 +660,7 @@ test "a finding that can't be saved isn't reported as settled" with scenarios {
     }
 
     scenarios.set_disk_fault(:ok)
-    expect run_send().exit_code == 1 and mail_counts() == [1, 0, 1]
+    expect run_send().exit_code == 1 and recipients() == [ann, cy]
   })
 }
 
@@ -678,7 +691,7 @@ test "so the clerk hears of an assignment that has moved to another account" wit
       stderr: "notices: B200: sent earlier, from files that said something else. It won't be resent\n",
     }
 
-    expect mail_counts() == [1, 1, 1]
+    expect recipients() == [ann, bo, cy, "di@example.com"]
   })
 }
 
@@ -690,7 +703,7 @@ test "settling can't bring about a second copy of a sent notice" with scenarios 
       stderr: "notices: A100 has no unconfirmed notice for 2027-01-06\n",
     }
 
-    expect run_send().exit_code == 0 and mail_counts() == [1, 1, 1]
+    expect run_send().exit_code == 0 and recipients() == [ann, bo, cy]
   })
 }
 
@@ -705,7 +718,7 @@ test "logs that have lost their line breaks aren't taken for empty ones" with sc
     }
 
     rerun = run_send()
-    expect mail_counts() == [1, 1, 1]
+    expect recipients() == [ann, bo, cy]
     expect rerun == CommandResult {
       exit_code: 2,
       stderr: "notices: log/2027-01-06.attempts: line 1 is damaged\n",
@@ -728,7 +741,7 @@ test "zeros that run from one id to another don't hide the lines between" with s
       attempts.first_bytes(30) + zeros + attempts.last_bytes(40),
     )
     rerun = run_send()
-    expect mail_counts() == [1, 1, 1]
+    expect recipients() == [ann, bo, cy]
     expect rerun == CommandResult {
       exit_code: 2,
       stderr: "notices: log/2027-01-06.attempts: line 1 is damaged\n",
@@ -744,7 +757,7 @@ test "a sent log without its attempts isn't taken for the whole story" with scen
 
     write_file("moved/2027-01-06.sent", read_file(sent_path) else "")
     rerun = run_command(send_command().replace("--log log", "--log moved"))
-    expect mail_counts() == [1, 0, 1]
+    expect recipients() == [ann, cy]
     expect rerun == CommandResult {
       exit_code: 2,
       stderr: "notices: moved/2027-01-06.attempts: entries are missing, such as A100's\n",
@@ -755,8 +768,8 @@ test "a sent log without its attempts isn't taken for the whole story" with scen
 // Reruns the tool as a clerk would, and settles what it names by looking at the relay.
 fn catch_up() {
   rerun = run_send()
-  for at, account in ["A100", "B200", "C300"] {
-    copies = mail_counts()[at]
+  for (account, address) in [("A100", ann), ("B200", bo), ("C300", cy)] {
+    copies = recipients().count(to => to == address)
     expect copies <= 1
     expect copies == 1 or not sent_log().has(account)
     if rerun.stderr.contains("{account}: may have been sent") {
@@ -767,14 +780,14 @@ fn catch_up() {
     }
   }
 
-  expect run_send().exit_code == 0 and mail_counts() == [1, 1, 1]
+  expect run_send().exit_code == 0 and recipients() == [ann, bo, cy]
 }
 
 test "whatever fails, each account ends up with exactly one notice" with scenarios {
   set_time_limit(120s)
   with_tool(() => {
     troubled = simulate(run_send)
-    if troubled.exit_code == 0 { expect mail_counts() == [1, 1, 1] }
+    if troubled.exit_code == 0 { expect recipients() == [ann, bo, cy] }
     catch_up()
   })
 }
@@ -794,7 +807,7 @@ test "so it does if two clerks run the tool at once" with scenarios {
   with_tool(() => {
     runs = simulate(only: [], () => tasks.map_index(2, _ => run_send()))
     expect runs.any(one => one.exit_code == 0)
-    expect mail_counts() == [1, 1, 1] and sent_log() == ["A100", "B200", "C300"]
+    expect recipients() == [ann, bo, cy] and sent_log() == ["A100", "B200", "C300"]
   })
 }
 
@@ -821,7 +834,7 @@ test "a notice that's on its way can't be settled" with scenarios {
       stderr: "notices: another run is working on this trading day\n",
     }
 
-    expect sending.exit_code == 0 and mail_counts() == [1, 1, 1]
+    expect sending.exit_code == 0 and recipients() == [ann, bo, cy]
   })
 }
 
@@ -837,7 +850,7 @@ test "whatever fails while a notice is settled, it isn't sent twice" with scenar
     log = read_file_bytes(attempts_path) else panic("the run wrote it")
     warning = if history.read_log(log).size < log.size { dropped_warning(4) } else { "" }
     rerun = run_send()
-    expect mail_counts() == [1, 1, 1] and sent_log() == ["A100", "B200"]
+    expect recipients() == [ann, bo, cy] and sent_log() == ["A100", "B200"]
     if settled.exit_code == 0 { expect rerun.exit_code == 0 }
     if rerun.exit_code != 0 {
       expect rerun.stderr.starts_with("{warning}notices: C300: may have been sent")
@@ -919,7 +932,7 @@ test "a told account is passed over in silence, whatever its address" with scena
       stdout: "A100: sent\nC300: sent\n2027-01-06: 2 sent, 0 sent earlier, 2 told\n",
     }
 
-    expect Checkpoint {}.outgoing_calls("MAIL").size == 2 and sent_log() == ["A100", "C300"]
+    expect recipients() == [ann, cy] and sent_log() == ["A100", "C300"]
   })
 }
 
@@ -940,7 +953,7 @@ test "if its text has changed, or it has none, it's one to look into" with scena
       stderr: "notices: B200: told earlier, from files that said something else. It won't be mailed\n",
     }
 
-    expect mail_counts() == [0, 0, 0]
+    expect recipients().is_empty()
   })
 }
 
@@ -1055,7 +1068,7 @@ test "pending gives each account's heading and text, the uncovered first" with s
         """,
     }
 
-    expect Checkpoint {}.outgoing_calls("MAIL").is_empty() and files_on_disk() == files
+    expect recipients().is_empty() and files_on_disk() == files
   })
 }
 
@@ -1177,7 +1190,7 @@ test "a told account is done with until its text changes, and can then be told a
     }
 
     expect run_told("A1").exit_code == 0 and run_send().exit_code == 0
-    expect mail_counts() == [0, 0, 0] and sent_log() == ["A1"]
+    expect recipients().is_empty() and sent_log() == ["A1"]
   })
 }
 
@@ -1222,7 +1235,7 @@ test "telling an unconfirmed account leaves nothing to settle" with scenarios {
       stderr: "notices: B200 has no unconfirmed notice for 2027-01-06\n",
     }
 
-    expect run_send().exit_code == 0 and mail_counts() == [1, 0, 1]
+    expect run_send().exit_code == 0 and recipients() == [ann, cy]
   })
 }
 
@@ -1385,7 +1398,7 @@ fn expect_the_model_to_hold(first: Rows, second: Rows, steps: [Step]) {
     step.take_with(edit customers)
     write_customers(customers)
     expect pending_headings() == model_headings(customers)
-    mails = Checkpoint {}.outgoing_calls("MAIL").map(mail => mail.header("to"))
+    mails = recipients()
     for one in customers {
       expect mails.count(to => to.starts_with(one.name)) == one.mails
     }
@@ -1440,7 +1453,7 @@ test "whatever fails, an account that was told isn't mailed once its address is 
     // A run that was cut short may have got as far as the log. The list shows whether it did.
     scenarios.power_loss()
     expect run_send().exit_code == 0
-    expect mail_counts() == [1, if is_off_the_list { 0 } else { 1 }, 1]
+    expect recipients() == if is_off_the_list { [ann, cy] } else { [ann, bo, cy] }
     expect sent_log().has("B200") == not is_off_the_list
   })
 }
@@ -1466,7 +1479,7 @@ test "if one clerk tells an account while another sends, it hears from just one"
     (_, telling, _) =
       simulate(only: [], () => tasks.all(run_send, () => run_told("B200"), () => run_pending()))
     expect run_send().exit_code == 0
-    expect mail_counts()[1] == if telling.exit_code == 0 { 0 } else { 1 }
+    expect recipients().count(to => to == bo) == if telling.exit_code == 0 { 0 } else { 1 }
   })
 }
 
@@ -1484,7 +1497,7 @@ test "pending, told and untell are refused while a notice is on its way" with sc
     }
 
     expect others == [refusal, refusal, refusal]
-    expect sending.exit_code == 0 and mail_counts() == [1, 1, 1]
+    expect sending.exit_code == 0 and recipients() == [ann, bo, cy]
   })
 }
 
@@ -1554,7 +1567,7 @@ test "an account that was told by mistake is owed its notice again" with scenari
 
     write_inputs(assignments, positions.replace("B2,,", "B2,bo@example.com,"))
     for _ in 0..2 { expect run_send().exit_code == 1 }
-    expect mail_counts() == [0, 1, 0] and sent_log() == ["A1", "B2"]
+    expect recipients() == [bo] and sent_log() == ["A1", "B2"]
   })
 }
 
@@ -1592,7 +1605,7 @@ test "an earlier telling stands instead, and a second untell leaves it alone" wi
 
     write_file("positions.csv", "{positions_header}C3,cy@example.com,XYZ,400\n")
     expect run_untell("C3").exit_code == 0
-    expect run_send().exit_code == 1 and mail_counts() == [0, 0, 0]
+    expect run_send().exit_code == 1 and recipients().is_empty()
   })
 }
 
@@ -1605,7 +1618,7 @@ test "taking back a telling can't bring about a second copy of a sent notice" wi
     expect run_send().exit_code == 1
     write_file("positions.csv", sample_positions)
     expect run_send() == CommandResult { stdout: "2027-01-06: 0 sent, 3 sent earlier\n" }
-    expect mail_counts() == [1, 1, 1]
+    expect recipients() == [ann, bo, cy]
   })
 }
 
@@ -1613,10 +1626,10 @@ test "nor of one that may have gone, which has to be settled after all" with sce
   with_tool(() => {
     write_attempts(["B200 started the-id"])
     expect run_told("B200").exit_code == 0 and run_untell("B200").exit_code == 0
-    expect run_send().exit_code == 1 and mail_counts() == [1, 0, 1]
+    expect run_send().exit_code == 1 and recipients() == [ann, cy]
     expect pending_headings()[0] == "B200: may have been mailed"
     expect run_settle("B200", "lost").exit_code == 0
-    expect run_send().exit_code == 0 and mail_counts() == [1, 1, 1]
+    expect run_send().exit_code == 0 and recipients() == [ann, bo, cy]
   })
 }
 
@@ -1637,7 +1650,7 @@ test "untell adds one entry, with its time and the telling's id, and changes not
     expect entry.notice_id == id_from_files("B200", "phoned")
       and asked_at <= entry.at <= Clock.now()
     files[attempts_path] = attempts_log().into_bytes()
-    expect files_on_disk() == files and mail_counts() == [1, 0, 0]
+    expect files_on_disk() == files and recipients() == [ann]
     expect pending_headings() == ["B200: not mailed", "2027-01-06: 1 mailed, 1 told, 1 pending"]
   })
 }
@@ -1668,7 +1681,7 @@ test "whatever fails, an account is mailed exactly if its telling was taken back
     // A run that was cut short may have got as far as the log. The list shows whether it did.
     scenarios.power_loss()
     expect run_send().exit_code == 0
-    expect mail_counts() == [1, if is_pending { 1 } else { 0 }, 0]
+    expect recipients() == if is_pending { [ann, bo] } else { [ann] }
   })
 }
 
@@ -1682,7 +1695,7 @@ test "whatever fails, running untell again takes back just the one telling" with
     _ = run_untell("B200")
     scenarios.power_loss()
     write_file("positions.csv", sample_positions)
-    expect run_send().exit_code == 0 and mail_counts() == [1, 0, 1]
+    expect run_send().exit_code == 0 and recipients() == [ann, cy]
   })
 }
 
@@ -1696,7 +1709,7 @@ test "a telling isn't reported as taken back if that can't be saved" with scenar
     }
 
     scenarios.set_disk_fault(:ok)
-    expect run_send().exit_code == 0 and mail_counts() == [1, 0, 1]
+    expect run_send().exit_code == 0 and recipients() == [ann, cy]
   })
 }
 
@@ -1711,7 +1724,8 @@ test "if two clerks take a telling back while another sends, it's done once at m
     )
     successes = [first, second].count(one => one.exit_code == 0)
     expect successes <= 1 and attempts_log().count("untold") == successes
-    expect run_send().exit_code == 0 and mail_counts() == [1, successes, 1]
+    expect run_send().exit_code == 0
+    expect recipients() == if successes == 1 { [ann, bo, cy] } else { [ann, cy] }
   })
 }
 
@@ -1723,10 +1737,6 @@ fn write_two_accounts() {
   )
   write_attempts([])
   write_sent([])
-}
-
-fn recipients() -> List<Text> {
-  Checkpoint {}.outgoing_calls("MAIL").map(mail => mail.header("to"))
 }
 
 test "a wrong finding can be corrected, either way" with scenarios {
@@ -1756,7 +1766,7 @@ test "a wrong finding can be corrected, either way" with scenarios {
 
     expect attempts_log().starts_with(earlier) and attempts_log().lines().size == 6
     expect sent_log().is_empty()
-    expect run_send().exit_code == 0 and recipients() == ["ann@example.com"]
+    expect run_send().exit_code == 0 and recipients() == [ann]
   })
 }
 
@@ -1772,7 +1782,7 @@ test "whatever fails, an account is mailed exactly if its finding was corrected 
     is_pending = pending_headings().has("A1: not mailed")
     if correction.exit_code == 0 { expect is_pending }
     scenarios.power_loss()
-    expect run_send().exit_code == 0 and mail_counts()[0] == Int(is_pending)
+    expect run_send().exit_code == 0 and recipients().count(to => to == ann) == Int(is_pending)
   })
 }
 
@@ -1784,7 +1794,7 @@ test "if one clerk corrects a finding to found while another sends, only one of 
     write_attempts(["A1 started", "A1 lost"])
     (_, correction) = simulate(only: [], () => tasks.all(run_send, () => run_settle("A1", "found")))
     expect run_send().exit_code == 0
-    expect mail_counts()[0] == if correction.exit_code == 0 { 0 } else { 1 }
+    expect recipients().count(to => to == ann) == if correction.exit_code == 0 { 0 } else { 1 }
   })
 }
 
