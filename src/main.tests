@@ -9,11 +9,13 @@ import ./fakes { FakeLogs, FakeRelay }
 import ./history
 
 const sample_assignments: [u8] = embed "../sample/assignments.csv"
-const sample_positions: [u8] = embed "../sample/positions.csv"
-const assignments_header = "trade_date,account,symbol,expiry,type,strike,contracts,contract_size\n"
+pub const sample_positions: [u8] = embed "../sample/positions.csv"
 
-const anns_subject = "Uncovered short stock: Assignment notice for account A100, 2027-01-06"
-const anns_body = """
+pub const assignments_header =
+  "trade_date,account,symbol,expiry,type,strike,contracts,contract_size\n"
+
+pub const anns_subject = "Uncovered short stock: Assignment notice for account A100, 2027-01-06"
+pub const anns_body = """
   NEWLY UNCOVERED SHORT STOCK
     XYZ: now -50 (short)
 
@@ -33,8 +35,8 @@ const anns_body = """
 
   """
 
-const bos_subject = "Assignment notice for account B200, 2027-01-06"
-const bos_body = """
+pub const bos_subject = "Assignment notice for account B200, 2027-01-06"
+pub const bos_body = """
   Account B200 was assigned these options on trading day 2027-01-06.
 
   XYZ
@@ -45,7 +47,7 @@ const bos_body = """
 
   """
 
-fn with_tool(scene: fn()) {
+pub fn with_tool(scene: fn()) {
   files = [
     ("assignments.csv", sample_assignments),
     ("positions.csv", sample_positions),
@@ -55,29 +57,7 @@ fn with_tool(scene: fn()) {
   scenarios.run(main, autostart: false, files: files, scene)
 }
 
-fn run_preview() -> CommandResult { run_command("preview assignments.csv positions.csv") }
-
-test "a preview prints the notices, and names the accounts that can't have one" with scenarios {
-  with_tool(() => {
-    write_file("positions.csv", sample_positions.replace("C300", "C301"))
-    expect run_preview() == CommandResult {
-      exit_code: 1,
-      stdout: "To: ann@example.com\nSubject: {anns_subject}\n\n{anns_body}\n"
-        + "To: bo@example.com\nSubject: {bos_subject}\n\n{bos_body}\n",
-      stderr: "notices: C300: can't be sent: it isn't in the positions file\n",
-    }
-  })
-}
-
-test "it goes on past such an account" with scenarios {
-  with_tool(() => {
-    write_file("positions.csv", sample_positions.replace("A100", "A101"))
-    printed = run_preview()
-    expect printed.exit_code == 1
-    expect printed.stdout.lines().filter(line => line.starts_with("To:"))
-      == ["To: bo@example.com", "To: cy@example.com"]
-  })
-}
+pub fn run_preview() -> CommandResult { run_command("preview assignments.csv positions.csv") }
 
 test "a day may have no assignments" with scenarios {
   with_tool(() => {
@@ -100,77 +80,19 @@ test "a missing or bad file is refused" with scenarios {
   })
 }
 
-// The model's values are few, so that accounts share stocks and positions often land on zero.
-type Name = p | q
-type Lots = Int where 1 <= it <= 2
-type Held = Int where -2 <= it <= 3
-data Row { account: Name, symbol: Name, is_call: Bool, contracts: Lots, lots: Lots }
-
-// Follows SPEC.md a contract at a time, and returns the lines that carry the figures.
-fn model_lines(account: Name, rows: [Row], held: Held) -> List<Text> {
-  var flags = List<Text>(), results = List<Text>()
-  for symbol in Name.all {
-    own = rows.filter(row => row.account == account and row.symbol == symbol)
-    if own.is_empty() { continue }
-    prior = if account == symbol { held * 50 } else { 0 }
-    var now = prior
-    for row in own {
-      for _ in 0..row.contracts {
-        now += if row.is_call { -50 * row.lots } else { 50 * row.lots }
-      }
-    }
-
-    shown = now.with_commas() + if now < 0 { " (short)" } else { "" }
-    if prior >= 0 and now < 0 { flags.push("  {symbol.name.upper_ascii()}: now {shown}") }
-    results.push("  Resulting position: {shown}")
-  }
-
-  flags + results
-}
-
-test "the figures and the flags match a simple model" (rows: List<Row>, held: Held) with scenarios {
-  var text: Text = assignments_header, accounts = List<Name>()
-  for row in rows {
-    right = if row.is_call { "call" } else { "put" }
-    text.add("2027-01-06,{row.account.name},{row.symbol.name},2027-01-15,{right},5,")
-    text.add("{row.contracts},{50 * row.lots}\n")
-    accounts.push_unique(row.account)
-  }
-
-  with_tool(() => {
-    write_file("assignments.csv", text)
-    write_file(
-      "positions.csv",
-      "account,email,symbol,shares\np,p@x.test,p,{held * 50}\nq,q@x.test,q,{held * 50}\n",
-    )
-    printed = run_preview()
-    lines = printed.stdout.lines()
-    expect printed.exit_code == 0
-    expect lines.count(line => line.contains("Assigned:")) == rows.size
-    expect lines
-        .filter(
-          line => line.starts_with("To:") or line.contains(": now") or line.contains("Resulting")
-        )
-        .join("\n")
-      == accounts
-        .flat_map(one => ["To: {one.name}@x.test"] + model_lines(one, rows, held))
-        .join("\n")
-  })
-}
-
 fn send_command() -> Text {
   "send assignments.csv positions.csv --log log --from ops@broker.test --relay {mail_relay_address("smtp")}"
 }
 
-fn run_send() -> CommandResult { run_command(send_command()) }
+pub fn run_send() -> CommandResult { run_command(send_command()) }
 
 // The addresses of A100, B200 and C300 in the sample.
-const ann: Text = "ann@example.com"
-const bo: Text = "bo@example.com"
+pub const ann: Text = "ann@example.com"
+pub const bo: Text = "bo@example.com"
 const cy: Text = "cy@example.com"
 
 // The address of each notice that the relay has taken, in ASCII order.
-fn recipients() -> List<Text> {
+pub fn recipients() -> List<Text> {
   addresses = Checkpoint {}.outgoing_calls("MAIL").map(mail => mail.header("to"))
 
   // It's the envelope that decides where a mail goes, so that has to agree with the header.
@@ -216,7 +138,7 @@ fn write_sent(entries: [Text]) { write_file(sent_path, log_of(entries)) }
 fn attempts_log() -> Text { read_file(attempts_path) else "" }
 
 // The accounts in the sent log.
-fn sent_log() -> List<Text> {
+pub fn sent_log() -> List<Text> {
   (read_file(sent_path) else "").lines().map(line => copy line.cut('\t').0)
 }
 
@@ -317,10 +239,10 @@ test "nothing is sent with a bad row, a bad sender or a mistyped log folder" wit
 }
 
 const positions_header = "account,email,symbol,shares\n"
-const one_call = "2027-01-06,A1,XYZ,2027-01-15,call,50,1,100\n"
+pub const one_call = "2027-01-06,A1,XYZ,2027-01-15,call,50,1,100\n"
 const no_line_break = "the last line has no line break, so the file may be cut short"
 
-fn write_inputs(assignment_rows: Str, position_rows: Str) {
+pub fn write_inputs(assignment_rows: Str, position_rows: Str) {
   write_file("assignments.csv", assignments_header + assignment_rows)
   write_file("positions.csv", positions_header + position_rows)
 }
@@ -493,125 +415,6 @@ test "a count has to be a whole number, zero or more" with scenarios {
     for count in ["four", "4.0", "4e0", "0x4", "1,000", ""] {
       expect_refusal("{option} has to be an integer (see --help)", "{option}={count}")
     }
-  })
-}
-
-const brkb_calls = "2027-01-06,A1,BRKB,2027-01-15,call,450,1,100\n"
-  + "2027-01-06,B2,BRKB,2027-01-15,call,450,1,100\n"
-
-const respelled_positions = "A1,ann@example.com,brk.b,100\nB2,bo@example.com,BRK.A,1\n"
-const respelled_warning = "notices: A1: can't be sent: it was assigned BRKB, but holds BRK.B\n"
-
-// The preview of one of `brkb_calls`, for an account that starts from zero.
-fn uncovered_brkb(account: Str, address: Str) -> Text {
-  """
-    To: {address}
-    Subject: Uncovered short stock: Assignment notice for account {account}, 2027-01-06
-
-    NEWLY UNCOVERED SHORT STOCK
-      BRKB: now -100 (short)
-
-    Account {account} was assigned these options on trading day 2027-01-06.
-
-    BRKB
-      Assigned: BRKB 2027-01-15 450 call, 1 contract of 100 shares
-      Prior position: 0
-      Shares delivered: 100
-      Resulting position: -100 (short)
-
-
-    """
-}
-
-test "an account that holds BRK.B isn't told that it's short of BRKB" with scenarios {
-  with_tool(() => {
-    write_inputs(brkb_calls, respelled_positions)
-    expect run_preview() == CommandResult {
-      exit_code: 1,
-      stdout: uncovered_brkb("B2", "bo@example.com"),
-      stderr: respelled_warning,
-    }
-  })
-}
-
-test "the others are mailed, and so is it once the clerk mends the row or adds one" with scenarios {
-  with_tool(() => {
-    write_inputs(brkb_calls, respelled_positions)
-    expect run_send() == CommandResult {
-      exit_code: 1,
-      stdout: "B2: sent\n2027-01-06: 1 sent, 0 sent earlier, 1 to look into\n",
-      stderr: respelled_warning,
-    }
-
-    expect recipients() == [bo] and sent_log() == ["B2"]
-    (was, now, prior) = each(("brk.b", "BRKB", 100), ("B2,", "A1,,BRKB,0\nB2,", 0))
-    write_inputs(brkb_calls, respelled_positions.replace(was, now))
-    expect run_send().exit_code == 0 and recipients() == [ann, bo]
-    [mail] = Checkpoint {}.outgoing_calls("MAIL ann@example.com") else panic("there's one")
-    expect mail.body.contains("Prior position: {prior}\n")
-  })
-}
-
-test "a row for the assigned symbol itself decides, even with no shares" with scenarios {
-  with_tool(() => {
-    write_inputs(
-      brkb_calls,
-      "A1,ann@example.com,BRK B,100\nA1,ann@example.com,BRKB,0\n"
-        + "B2,bo@example.com,BRKB,100\nB2,bo@example.com,BRK/B,7\n",
-    )
-    covered = """
-      To: bo@example.com
-      Subject: Assignment notice for account B2, 2027-01-06
-
-      Account B2 was assigned these options on trading day 2027-01-06.
-
-      BRKB
-        Assigned: BRKB 2027-01-15 450 call, 1 contract of 100 shares
-        Prior position: 100
-        Shares delivered: 100
-        Resulting position: 0
-
-
-      """
-    expect run_preview()
-      == CommandResult { stdout: uncovered_brkb("A1", "ann@example.com") + covered }
-  })
-}
-
-// Symbols with the same number look alike. They're in the order in which a notice lists them.
-table Spelling | written: Str | stock: Int {
-  spaced       | "a b"        | 1
-  dotted       | "A.B"        | 1
-  numbered     | "A.B1"       | 2
-  plain        | "ab"         | 1
-  run_together | "AB1"        | 2
-}
-
-test "which account is held, and for which symbols, matches a simple model" (
-  assigned: List<Spelling>,
-  held: List<Spelling>,
-  held_by_another: Spelling,
-) with scenarios {
-  var own = List<Spelling>(), positions = "B2,bo@example.com,{held_by_another.written},5\n"
-  for one in held { own.push_unique(one) }
-  for one in own { positions.add("A1,,{one.written},100\n") }
-
-  var warning = ""
-  for symbol in Spelling.all {
-    if not assigned.has(symbol) or own.has(symbol) { continue }
-    alike = own.first_where(one => one.stock == symbol.stock) else continue
-    names = [symbol, alike].map(one => one.written.upper_ascii())
-    warning = "notices: A1: can't be sent: it was assigned {names[0]}, but holds {names[1]}\n"
-    break
-  }
-
-  with_tool(() => {
-    calls = assigned.map(one => one_call.replace("XYZ", one.written)).join("")
-    write_inputs(calls, "{positions}A1,ann@example.com,,\n")
-    printed = run_preview()
-    is_held = warning != ""
-    expect printed.stderr == warning and printed.exit_code == if is_held { 1 } else { 0 }
-    expect printed.stdout.count("Assigned:") == if is_held { 0 } else { assigned.size }
   })
 }
 
@@ -1260,6 +1063,7 @@ test "pending, told and untell refuse the logs that send does" with scenarios {
 }
 
 // A model of the follow-up, from the tickets' words. It keeps what each account heard, and no ids.
+type Name = p | q
 type Stake = covered | uncovered | look_alike | unassigned
 type Mailbox = home | work | blank
 data Rows { stake: Stake, mailbox: Mailbox }
