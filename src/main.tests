@@ -8,7 +8,7 @@ import system { FakeLog }
 import ./fakes { FakeLogs, FakeRelay }
 import ./history
 
-const sample_assignments: [u8] = embed "../sample/assignments.csv"
+pub const sample_assignments: [u8] = embed "../sample/assignments.csv"
 pub const sample_positions: [u8] = embed "../sample/positions.csv"
 
 pub const assignments_header =
@@ -68,7 +68,7 @@ pub fn run_send() -> CommandResult { run_command(send_command()) }
 // The addresses of A100, B200 and C300 in the sample.
 pub const ann: Text = "ann@example.com"
 pub const bo: Text = "bo@example.com"
-const cy: Text = "cy@example.com"
+pub const cy: Text = "cy@example.com"
 
 // The address of each notice that the relay has taken, in ASCII order.
 pub fn recipients() -> List<Text> {
@@ -111,7 +111,7 @@ fn log_of(entries: [Text]) -> Text {
   lines.join("")
 }
 
-fn write_attempts(entries: [Text]) { write_file(attempts_path, log_of(entries)) }
+pub fn write_attempts(entries: [Text]) { write_file(attempts_path, log_of(entries)) }
 fn write_sent(entries: [Text]) { write_file(sent_path, log_of(entries)) }
 
 fn attempts_log() -> Text { read_file(attempts_path) else "" }
@@ -119,102 +119,6 @@ fn attempts_log() -> Text { read_file(attempts_path) else "" }
 // The accounts in the sent log.
 pub fn sent_log() -> List<Text> {
   (read_file(sent_path) else "").lines().map(line => copy line.cut('\t').0)
-}
-
-test "each assigned account gets its notice, and a rerun sends nothing" with scenarios {
-  with_tool(() => {
-    expect run_send() == CommandResult {
-      stdout: "A100: sent\nB200: sent\nC300: sent\n2027-01-06: 3 sent, 0 sent earlier\n",
-    }
-
-    expect run_send() == CommandResult { stdout: "2027-01-06: 0 sent, 3 sent earlier\n" }
-    expect recipients() == [ann, bo, cy] and sent_log() == ["A100", "B200", "C300"]
-    [anns, bos, _] = Checkpoint {}.outgoing_calls("MAIL") else panic("there are three")
-    expect (anns.header("subject"), anns.body.replace("\r", "")) == (anns_subject, anns_body)
-    expect (bos.header("subject"), bos.body.replace("\r", "")) == (bos_subject, bos_body)
-    expect (bos.header("from"), bos.header("to")) == ("ops@broker.test", "bo@example.com")
-    expect bos.header("auto-submitted") == "auto-generated"
-  })
-}
-
-test "the next trading day gets its own notices" with scenarios {
-  with_tool(() => {
-    _ = run_send()
-    write_file("assignments.csv", sample_assignments.replace("2027-01-06", "2027-01-07"))
-    expect run_send().exit_code == 0 and recipients() == [ann, ann, bo, bo, cy, cy]
-  })
-}
-
-test "a bad address holds up only its account, until it's mended" with scenarios {
-  with_tool(() => {
-    write_file("positions.csv", sample_positions.replace("bo@", "bo "))
-    expect run_send() == CommandResult {
-      exit_code: 1,
-      stdout: "A100: sent\nC300: sent\n2027-01-06: 2 sent, 0 sent earlier, 1 to look into\n",
-      stderr: "notices: B200: can't be sent: its email address isn't valid\n",
-    }
-
-    write_file("positions.csv", sample_positions)
-    expect run_send().exit_code == 0 and recipients() == [ann, bo, cy]
-  })
-}
-
-test "a corrected file doesn't resend, but the clerk is told" with scenarios {
-  with_tool(() => {
-    _ = run_send()
-    (was, now) = each(
-      ("XYZ,100", "XYZ,99"),
-      ("XYZ,100", "XYZ,100\nB200,,XYZ,1"),
-      ("XYZ,100", "X.YZ,100"),
-      ("bo@", "bob@"),
-      ("47.5", "47.25"),
-    )
-    write_file("assignments.csv", sample_assignments.replace(was, now))
-    write_file("positions.csv", sample_positions.replace(was, now))
-    expect run_send() == CommandResult {
-      exit_code: 1,
-      stdout: "2027-01-06: 0 sent, 2 sent earlier, 1 to look into\n",
-      stderr: "notices: B200: sent earlier, from files that said something else. It won't be resent\n",
-    }
-
-    expect recipients() == [ann, bo, cy]
-  })
-}
-
-test "a relay that's down stops the run, and the next one catches up" with scenarios {
-  with_tool(() => {
-    set_peer("smtp", :down)
-    stopped = run_send()
-    expect stopped.exit_code == 1 and sent_log().is_empty()
-    expect stopped.stdout == "2027-01-06: 0 sent, 0 sent earlier, 1 to look into, 2 not reached\n"
-    set_peer("smtp", :ok)
-    expect run_send().exit_code == 0 and recipients() == [ann, bo, cy]
-  })
-}
-
-test "a run that stops still tells the clerk what earlier runs did" with scenarios {
-  with_tool(() => {
-    write_attempts(["B200 started the-id"])
-    write_file("positions.csv", sample_positions.replace("ann@", "ann "))
-    _ = run_send()
-
-    write_file("positions.csv", sample_positions)
-    set_peer("smtp", :down)
-    stopped = run_send()
-    expect stopped.exit_code == 1 and recipients() == [cy]
-    expect stopped.stdout == "2027-01-06: 0 sent, 1 sent earlier, 2 to look into\n"
-    expect stopped.stderr.contains("B200: may have been sent by an earlier run")
-  })
-}
-
-test "nothing is sent with a bad row, a bad sender or a mistyped log folder" with scenarios {
-  with_tool(() => {
-    write_file("bad.csv", concat([sample_assignments, "2027-01-06,C300\n"]))
-    (right, wrong) =
-      each(("assignments.csv", "bad.csv"), ("ops@", "ops"), ("--log log", "--log lgo"))
-    expect run_command(send_command().replace(right, wrong)).exit_code == 2
-    expect recipients().is_empty()
-  })
 }
 
 pub const positions_header = "account,email,symbol,shares\n"
@@ -229,7 +133,7 @@ pub fn files_on_disk() -> Map<Text, List<u8>> {
   scenarios.main_host().edit_disk(disk => disk.files)
 }
 
-fn run_settle(account: Str, finding: Str) -> CommandResult {
+pub fn run_settle(account: Str, finding: Str) -> CommandResult {
   run_command("settle 2027-01-06 {account} --as {finding} --log log")
 }
 
@@ -275,37 +179,6 @@ test "a finding that can't be saved isn't reported as settled" with scenarios {
 
     scenarios.set_disk_fault(:ok)
     expect run_send().exit_code == 1 and recipients() == [ann, cy]
-  })
-}
-
-test "a notice that went, or may have, is named if its account has left the file" with scenarios {
-  with_tool(() => {
-    how_to_settle = "Look for message the-id at the relay, then use settle"
-    (event, warning): (Text, Text) = each(
-      ("found", "sent earlier, from files that said something else. It won't be resent"),
-      ("started", "may have been sent by an earlier run. {how_to_settle}"),
-    )
-    write_attempts(["D400 {event} the-id", "E500 refused id"])
-    expect run_send() == CommandResult {
-      exit_code: 1,
-      stdout: "A100: sent\nB200: sent\nC300: sent\n"
-        + "2027-01-06: 3 sent, 0 sent earlier, 1 to look into\n",
-      stderr: "notices: D400: {warning}\n",
-    }
-  })
-}
-
-test "so the clerk hears of an assignment that has moved to another account" with scenarios {
-  with_tool(() => {
-    _ = run_send()
-    write_file("assignments.csv", sample_assignments.replace("B200", "D400"))
-    expect run_send() == CommandResult {
-      exit_code: 1,
-      stdout: "D400: sent\n2027-01-06: 1 sent, 2 sent earlier, 1 to look into\n",
-      stderr: "notices: B200: sent earlier, from files that said something else. It won't be resent\n",
-    }
-
-    expect recipients() == [ann, bo, cy, "di@example.com"]
   })
 }
 
@@ -379,61 +252,6 @@ test "a sent log without its attempts isn't taken for the whole story" with scen
   })
 }
 
-// Reruns the tool as a clerk would, and settles what it names by looking at the relay.
-fn catch_up() {
-  rerun = run_send()
-  for (account, address) in [("A100", ann), ("B200", bo), ("C300", cy)] {
-    copies = recipients().count(to => to == address)
-    expect copies <= 1
-    expect copies == 1 or not sent_log().has(account)
-    if rerun.stderr.contains("{account}: may have been sent") {
-      expect rerun.exit_code == 1
-      expect run_settle(account, if copies == 1 { "found" } else { "lost" }).exit_code == 0
-    } else {
-      expect sent_log().has(account)
-    }
-  }
-
-  expect run_send().exit_code == 0 and recipients() == [ann, bo, cy]
-}
-
-test "whatever fails, each account ends up with exactly one notice" with scenarios {
-  set_time_limit(120s)
-  with_tool(() => {
-    troubled = simulate(run_send)
-    if troubled.exit_code == 0 { expect recipients() == [ann, bo, cy] }
-    catch_up()
-  })
-}
-
-test "so it does if a sync fails, its entry can't be taken back, and later the power fails"
-    with scenarios {
-  with_tool(() => {
-    faults = "error(Disk.sync_yielding, 10, failed(other)), "
-      + "error(Disk.truncate_and_reopen, 1, failed(other)), late_power_loss(after_failed_sync, 1)"
-    expect simulate(replay: faults, run_send).stderr.contains("C300: sent, but the log")
-    catch_up()
-  })
-}
-
-test "so it does if two clerks run the tool at once" with scenarios {
-  set_time_limit(120s)
-  with_tool(() => {
-    runs = simulate(only: [], () => tasks.map_index(2, _ => run_send()))
-    expect runs.any(one => one.exit_code == 0)
-    expect recipients() == [ann, bo, cy] and sent_log() == ["A100", "B200", "C300"]
-  })
-}
-
-test "and if the relay loses its answers" with scenarios {
-  with_tool(() => {
-    set_peer("smtp", each(:drop, :stall, :slow(20m)))
-    for _ in 0..2 { _ = run_send() }
-    set_peer("smtp", :ok)
-    catch_up()
-  })
-}
-
 test "a notice that's on its way can't be settled" with scenarios {
   with_tool(() => {
     set_peer("smtp", :slow(2s))
@@ -469,24 +287,6 @@ test "whatever fails while a notice is settled, it isn't sent twice" with scenar
     if rerun.exit_code != 0 {
       expect rerun.stderr.starts_with("{warning}notices: C300: may have been sent")
     }
-  })
-}
-
-test "a sender that the relay can't be greeted with is a bad option" with scenarios {
-  with_tool(() => {
-    expect run_command(send_command().replace("broker.test", "back_office.test"))
-      == CommandResult { exit_code: 2, stderr: "notices: --from's domain isn't a host name\n" }
-  })
-}
-
-test "a login needs a password and TLS" with scenarios {
-  with_tool(() => {
-    (options, message) = each(
-      ("--user ops", "--user needs a password in RELAY_PASSWORD"),
-      ("--user ops --tls off", "--user needs TLS, to protect the password"),
-    )
-    expect run_command("{send_command()} {options}")
-      == CommandResult { exit_code: 2, stderr: "notices: {message}\n" }
   })
 }
 
@@ -536,48 +336,6 @@ test "a refusal holds up one account, any other failure stops the run, and the c
     } else {
       "0 sent, 0 sent earlier, 1 to look into, 2 not reached"
     }
-}
-
-test "a told account is passed over in silence, whatever its address" with scenarios {
-  with_tool(() => {
-    write_attempts(["B200 phoned", "D400 phoned"])
-    write_file("positions.csv", sample_positions.replace("bo@", each("bo@", "bob@", "bo ")))
-    expect run_send() == CommandResult {
-      stdout: "A100: sent\nC300: sent\n2027-01-06: 2 sent, 0 sent earlier, 2 told\n",
-    }
-
-    expect recipients() == [ann, cy] and sent_log() == ["A100", "C300"]
-  })
-}
-
-test "if its text has changed, or it has none, it's one to look into" with scenarios {
-  with_tool(() => {
-    write_attempts(["A100 phoned", "B200 phoned", "C300 phoned"])
-    (was, now) = each(
-      ("XYZ,100", "XYZ,99"),
-      ("bo@example.com,XYZ,100", ",XYZ,99"),
-      ("XYZ,100", "X.YZ,100"),
-      ("2027-01-06,B200,XYZ,2027-01-15,call,47.5,1,100\n", ""),
-    )
-    write_file("assignments.csv", sample_assignments.replace(was, now))
-    write_file("positions.csv", sample_positions.replace(was, now))
-    expect run_send() == CommandResult {
-      exit_code: 1,
-      stdout: "2027-01-06: 0 sent, 0 sent earlier, 2 told, 1 to look into\n",
-      stderr: "notices: B200: told earlier, from files that said something else. It won't be mailed\n",
-    }
-
-    expect recipients().is_empty()
-  })
-}
-
-test "a told account still counts as told after the mailing has stopped" with scenarios {
-  with_tool(() => {
-    write_attempts(["C300 phoned"])
-    set_peer("smtp", :down)
-    expect run_send().stdout
-      == "2027-01-06: 0 sent, 0 sent earlier, 1 told, 1 to look into, 1 not reached\n"
-  })
 }
 
 pub fn run_pending(options: Str = "") -> CommandResult {
