@@ -112,9 +112,9 @@ fn log_of(entries: [Text]) -> Text {
 }
 
 pub fn write_attempts(entries: [Text]) { write_file(attempts_path, log_of(entries)) }
-fn write_sent(entries: [Text]) { write_file(sent_path, log_of(entries)) }
+pub fn write_sent(entries: [Text]) { write_file(sent_path, log_of(entries)) }
 
-fn attempts_log() -> Text { read_file(attempts_path) else "" }
+pub fn attempts_log() -> Text { read_file(attempts_path) else "" }
 
 // The accounts in the sent log.
 pub fn sent_log() -> List<Text> {
@@ -343,12 +343,12 @@ pub fn run_pending(options: Str = "") -> CommandResult {
 }
 
 // The headings and the summary, without the texts.
-fn pending_headings() -> List<Text> {
+pub fn pending_headings() -> List<Text> {
   run_pending().stdout.lines().filter(line => line.cut(' ').0.ends_with(":")).map(line => copy line)
 }
 
 // A1's notice is right, D4's is out of date, F6's is unconfirmed, and G7 has left the file.
-fn write_troubled_day() {
+pub fn write_troubled_day() {
   write_inputs(
     """
       2027-01-06,F6,XYZ,2027-01-15,put,50,1,100
@@ -380,122 +380,6 @@ fn write_troubled_day() {
   write_sent(["G7 accepted {g7}", "A1 accepted {a1}", "D4 accepted {d4}"])
 }
 
-test "pending gives each account's heading and text, the uncovered first" with scenarios {
-  with_tool(() => {
-    write_troubled_day()
-    files = files_on_disk()
-    expect run_pending("--assignment-rows 6 --position-rows 7") == CommandResult {
-      exit_code: 1,
-      stdout: """
-        D4: heard something else
-        NEWLY UNCOVERED SHORT STOCK
-          XYZ: now -60 (short)
-
-        Account D4 was assigned these options on trading day 2027-01-06.
-
-        XYZ
-          Assigned: XYZ 2027-01-15 50 call, 1 contract of 100 shares
-          Prior position: 40
-          Shares delivered: 100
-          Resulting position: -60 (short)
-
-        C3: not mailed
-        NEWLY UNCOVERED SHORT STOCK
-          XYZ: now -100 (short)
-
-        Account C3 was assigned these options on trading day 2027-01-06.
-
-        XYZ
-          Assigned: XYZ 2027-01-15 50 call, 1 contract of 100 shares
-          Prior position: 0
-          Shares delivered: 100
-          Resulting position: -100 (short)
-
-        F6: may have been mailed
-        Account F6 was assigned these options on trading day 2027-01-06.
-
-        XYZ
-          Assigned: XYZ 2027-01-15 50 put, 1 contract of 100 shares
-          Prior position: -300 (short)
-          Shares received: 100
-          Resulting position: -200 (short)
-
-        B2: not mailed: it has no email address
-        Account B2 was assigned these options on trading day 2027-01-06.
-
-        ABC
-          Assigned: ABC 2027-01-15 12.5 put, 1 contract of 100 shares
-          Prior position: 10
-          Shares received: 100
-          Resulting position: 110
-
-        E5: not mailed: it has no email address
-        No figures: it was assigned BRKB, but holds BRK.B
-
-        G7: heard something else
-        Account G7 has no assignments on trading day 2027-01-06.
-
-        2027-01-06: 1 mailed, 0 told, 6 pending
-
-        """,
-    }
-
-    expect recipients().is_empty() and files_on_disk() == files
-  })
-}
-
-test "nobody is pending once everyone is mailed or told" with scenarios {
-  with_tool(() => {
-    write_attempts(["B200 phoned"])
-    expect pending_headings()
-      == ["A100: not mailed", "C300: not mailed", "2027-01-06: 0 mailed, 1 told, 2 pending"]
-    expect run_send().exit_code == 0
-    expect run_pending() == CommandResult { stdout: "2027-01-06: 2 mailed, 1 told, 0 pending\n" }
-  })
-}
-
-test "an address's fault is named only if the account has heard nothing" with scenarios {
-  with_tool(() => {
-    (rows, fault) = each(
-      ("A1,ann,XYZ,150\n", "its email address isn't valid"),
-      ("A1,ann@example.com,XYZ,150\nA1,bo@example.com,,\n", "it has more than one email address"),
-    )
-    write_inputs(one_call, rows)
-    expect pending_headings()[0] == "A1: not mailed: {fault}"
-    write_inputs(one_call, "A1,ann@example.com,XYZ,150\n")
-    expect run_send().exit_code == 0
-    write_inputs(one_call, rows)
-    expect pending_headings()[0] == "A1: heard something else"
-  })
-}
-
-test "an account that isn't in the positions file has no figures" with scenarios {
-  with_tool(() => {
-    write_inputs(one_call, "")
-    expect run_pending().stdout
-      == "A1: not mailed\nNo figures: it isn't in the positions file\n\n"
-        + "2027-01-06: 0 mailed, 0 told, 1 pending\n"
-  })
-}
-
-test "those that have left the file come last, in ASCII order, if they may have heard"
-    with scenarios {
-  with_tool(() => {
-    entries = ["Z started", "A9 found", "A2 lost", "A10 posted", "_ started", "9 phoned"]
-    write_attempts(entries.map(entry => "{entry} the-id"))
-    write_inputs(one_call.replace("A1", "ZZ"), "ZZ,zed@example.com,XYZ,150\n")
-    expect pending_headings() == [
-      "ZZ: not mailed",
-      "9: heard something else",
-      "A10: heard something else",
-      "A9: heard something else",
-      "Z: may have been mailed",
-      "_: may have been mailed",
-      "2027-01-06: 0 mailed, 0 told, 6 pending",
-    ]
-  })
-}
-
 pub fn run_told(account: Str, options: Str = "--by phone") -> CommandResult {
   run_command("told assignments.csv positions.csv {account} --log log {options}")
 }
@@ -504,98 +388,6 @@ pub fn expect_not_told(account: Str, reason: Str) {
   earlier = (attempts_log(), sent_log())
   expect run_told(account) == CommandResult { exit_code: 2, stderr: "notices: {reason}\n" }
   expect (attempts_log(), sent_log()) == earlier
-}
-
-test "only a pending account that has a text can be told" with scenarios {
-  with_tool(() => {
-    write_troubled_day()
-    expect_not_told("E5", "E5 has no figures: it was assigned BRKB, but holds BRK.B")
-    expect_not_told("A1", "A1 isn't pending for 2027-01-06")
-    expect_not_told("z9", "Z9 isn't pending for 2027-01-06")
-    expect_not_told("Zoë", "that isn't an account")
-    for account in ["D4", "C3", "F6", "B2", "G7"] { expect run_told(account).exit_code == 0 }
-
-    expect pending_headings()
-      == ["E5: not mailed: it has no email address", "2027-01-06: 1 mailed, 5 told, 1 pending"]
-  })
-}
-
-test "a told account is done with until its text changes, and can then be told again"
-    with scenarios {
-  with_tool(() => {
-    assignments = one_call + "2027-01-06,B2,ABC,2027-01-15,put,12.5,1,100\n"
-    write_inputs(assignments, "A1,ann@example.com,XYZ,150\nB2,,ABC,10\n")
-    write_attempts(["A1 started 2027-01-06-aa58c4450c89f39462987a54"])
-    write_sent(["A1 accepted 2027-01-06-aa58c4450c89f39462987a54"])
-    expect run_told("a1") == CommandResult { stdout: "A1: told by phone\n" }
-    expect run_told("B2", "--by post") == CommandResult { stdout: "B2: told by post\n" }
-
-    write_inputs(assignments, "A1,ann@example.com,XYZ,150\nB2,bo@example.com,ABC,10\n")
-    expect run_send() == CommandResult { stdout: "2027-01-06: 0 sent, 0 sent earlier, 2 told\n" }
-    expect_not_told("B2", "B2 isn't pending for 2027-01-06")
-
-    write_inputs(assignments, "A1,ann@example.com,XYZ,15\nB2,bo@example.com,ABC,10\n")
-    expect run_pending() == CommandResult {
-      exit_code: 1,
-      stdout: """
-        A1: heard something else
-        NEWLY UNCOVERED SHORT STOCK
-          XYZ: now -85 (short)
-
-        Account A1 was assigned these options on trading day 2027-01-06.
-
-        XYZ
-          Assigned: XYZ 2027-01-15 50 call, 1 contract of 100 shares
-          Prior position: 15
-          Shares delivered: 100
-          Resulting position: -85 (short)
-
-        2027-01-06: 0 mailed, 1 told, 1 pending
-
-        """,
-    }
-
-    expect run_send() == CommandResult {
-      exit_code: 1,
-      stdout: "2027-01-06: 0 sent, 0 sent earlier, 1 told, 1 to look into\n",
-      stderr: "notices: A1: told earlier, from files that said something else. It won't be mailed\n",
-    }
-
-    expect run_told("A1").exit_code == 0 and run_send().exit_code == 0
-    expect recipients().is_empty() and sent_log() == ["A1"]
-  })
-}
-
-test "the log says how and when an account was told, however its name was typed" with scenarios {
-  with_tool(() => {
-    (channel, event) = each(("phone", "phoned"), ("post", "posted"))
-    asked_at = Clock.now()
-    expect run_told("' b200 '", "--by {channel}")
-      == CommandResult { stdout: "B200: told by {channel}\n" }
-    [entry] = history.read_log(attempts_log()).entries else panic("there's one")
-    expect entry.account == "B200"
-      and entry.event.name == event
-      and asked_at <= entry.at <= Clock.now()
-    expect sent_log().is_empty()
-  })
-}
-
-test "told needs to know how" with scenarios {
-  with_tool(() => {
-    expect run_told("B200", each("", "--by fax")).exit_code == 2 and attempts_log() == ""
-  })
-}
-
-test "files that go back to what was mailed don't undo what was told" with scenarios {
-  with_tool(() => {
-    _ = run_send()
-    write_file("positions.csv", sample_positions.replace("XYZ,100", "XYZ,99"))
-    expect run_told("B200").exit_code == 0
-    write_file("positions.csv", sample_positions)
-    expect pending_headings()
-      == ["B200: heard something else", "2027-01-06: 2 mailed, 0 told, 1 pending"]
-    expect run_send().exit_code == 1
-  })
 }
 
 test "telling an unconfirmed account leaves nothing to settle" with scenarios {
@@ -812,25 +604,6 @@ test "and if its notice is settled again and again" (turns: [(Step, mailing.Find
   with_tool(() => expect_the_model_to_hold(rows, rows, steps))
 }
 
-test "whatever fails, an account that was told isn't mailed once its address is mended"
-    with scenarios {
-  set_time_limit(120s)
-  with_tool(() => {
-    write_file("positions.csv", sample_positions.replace("bo@", "bo "))
-    _ = run_send()
-    telling = simulate(() => run_told("B200"))
-    write_file("positions.csv", sample_positions)
-    is_off_the_list = run_pending().exit_code == 0
-    if telling.exit_code == 0 { expect is_off_the_list }
-
-    // A run that was cut short may have got as far as the log. The list shows whether it did.
-    scenarios.power_loss()
-    expect run_send().exit_code == 0
-    expect recipients() == if is_off_the_list { [ann, cy] } else { [ann, bo, cy] }
-    expect sent_log().has("B200") == not is_off_the_list
-  })
-}
-
 test "a telling that can't be saved isn't reported as told" with scenarios {
   with_tool(() => {
     scenarios.set_disk_fault(:full)
@@ -842,17 +615,6 @@ test "a telling that can't be saved isn't reported as told" with scenarios {
     expect attempts_log() == "" and sent_log().is_empty()
     scenarios.set_disk_fault(:ok)
     expect pending_headings().has("B200: not mailed")
-  })
-}
-
-test "if one clerk tells an account while another sends, it hears from just one" with scenarios {
-  set_time_limit(120s)
-  with_tool(() => {
-    if each(true, false) { write_attempts(["C300 phoned"]) }
-    (_, telling, _) =
-      simulate(only: [], () => tasks.all(run_send, () => run_told("B200"), () => run_pending()))
-    expect run_send().exit_code == 0
-    expect recipients().count(to => to == bo) == if telling.exit_code == 0 { 0 } else { 1 }
   })
 }
 
