@@ -6,7 +6,6 @@ import server/scenarios {
 }
 import system { FakeLog }
 import ./fakes { FakeLogs, FakeRelay }
-import ./history
 
 pub const sample_assignments: [u8] = embed "../sample/assignments.csv"
 pub const sample_positions: [u8] = embed "../sample/positions.csv"
@@ -84,7 +83,7 @@ pub fn recipients() -> List<Text> {
 }
 
 pub const attempts_path = "log/2027-01-06.attempts"
-const sent_path = "log/2027-01-06.sent"
+pub const sent_path = "log/2027-01-06.sent"
 
 fn batch_of(assignments: [u8], positions: [u8]) -> Batch {
   day = inputs.read_assignments(assignments.utf8_lossy()) else panic("it has rows")
@@ -137,37 +136,6 @@ pub fn run_settle(account: Str, finding: Str) -> CommandResult {
   run_command("settle 2027-01-06 {account} --as {finding} --log log")
 }
 
-test "an unconfirmed notice is held until the clerk settles it" with scenarios {
-  with_tool(() => {
-    write_attempts(["B200 started the-id"])
-    expect run_send() == CommandResult {
-      exit_code: 1,
-      stdout: "A100: sent\nC300: sent\n2027-01-06: 2 sent, 0 sent earlier, 1 to look into\n",
-      stderr: "notices: B200: may have been sent by an earlier run. "
-        + "Look for message the-id at the relay, then use settle\n",
-    }
-
-    (finding, copies) = each(("lost", 1), ("found", 0))
-    expect run_settle("b200", finding) == CommandResult { stdout: "B200: settled as {finding}\n" }
-    _ = run_send()
-    expect recipients() == if finding == "lost" { [ann, bo, cy] } else { [ann, cy] }
-    expect sent_log().count(account => account == "B200") == copies
-  })
-}
-
-test "it's still named if its account's rows have since gone bad" with scenarios {
-  with_tool(() => {
-    write_attempts(["B200 started the-id"])
-    write_file("positions.csv", sample_positions.replace("bo@", "bo "))
-    expect run_send() == CommandResult {
-      exit_code: 1,
-      stdout: "A100: sent\nC300: sent\n2027-01-06: 2 sent, 0 sent earlier, 1 to look into\n",
-      stderr: "notices: B200: may have been sent by an earlier run. "
-        + "Look for message the-id at the relay, then use settle\n",
-    }
-  })
-}
-
 test "a finding that can't be saved isn't reported as settled" with scenarios {
   with_tool(() => {
     write_attempts(["B200 started the-id"])
@@ -179,18 +147,6 @@ test "a finding that can't be saved isn't reported as settled" with scenarios {
 
     scenarios.set_disk_fault(:ok)
     expect run_send().exit_code == 1 and recipients() == [ann, cy]
-  })
-}
-
-test "settling can't bring about a second copy of a sent notice" with scenarios {
-  with_tool(() => {
-    _ = run_send()
-    expect run_settle("A100", "lost") == CommandResult {
-      exit_code: 2,
-      stderr: "notices: A100 has no unconfirmed notice for 2027-01-06\n",
-    }
-
-    expect run_send().exit_code == 0 and recipients() == [ann, bo, cy]
   })
 }
 
@@ -248,44 +204,6 @@ test "a sent log without its attempts isn't taken for the whole story" with scen
     expect rerun == CommandResult {
       exit_code: 2,
       stderr: "notices: moved/2027-01-06.attempts: entries are missing, such as A100's\n",
-    }
-  })
-}
-
-test "a notice that's on its way can't be settled" with scenarios {
-  with_tool(() => {
-    set_peer("smtp", :slow(2s))
-    (sending, settling) = tasks.all(run_send, () => {
-      expect scenarios.becomes_true(1m, () => attempts_log() != "")
-      expect sent_log().is_empty()
-      run_settle("A100", "lost")
-    })
-
-    expect settling == CommandResult {
-      exit_code: 2,
-      stderr: "notices: another run is working on this trading day\n",
-    }
-
-    expect sending.exit_code == 0 and recipients() == [ann, bo, cy]
-  })
-}
-
-test "whatever fails while a notice is settled, it isn't sent twice" with scenarios {
-  set_time_limit(120s)
-  with_tool(() => {
-    _ = run_send()
-
-    // This is what a crash leaves, just after the relay has taken the last notice.
-    lines = (read_file(sent_path) else "").lines().map(line => "{line}\n")
-    write_file(sent_path, lines[..2].join(""))
-    settled = simulate(() => run_settle("C300", "found"))
-    log = read_file_bytes(attempts_path) else panic("the run wrote it")
-    warning = if history.read_log(log).size < log.size { dropped_warning(4) } else { "" }
-    rerun = run_send()
-    expect recipients() == [ann, bo, cy] and sent_log() == ["A100", "B200"]
-    if settled.exit_code == 0 { expect rerun.exit_code == 0 }
-    if rerun.exit_code != 0 {
-      expect rerun.stderr.starts_with("{warning}notices: C300: may have been sent")
     }
   })
 }
@@ -388,19 +306,6 @@ pub fn expect_not_told(account: Str, reason: Str) {
   earlier = (attempts_log(), sent_log())
   expect run_told(account) == CommandResult { exit_code: 2, stderr: "notices: {reason}\n" }
   expect (attempts_log(), sent_log()) == earlier
-}
-
-test "telling an unconfirmed account leaves nothing to settle" with scenarios {
-  with_tool(() => {
-    write_attempts(["B200 started the-id"])
-    expect run_told("B200").exit_code == 0
-    expect run_settle("B200", each("lost", "found")) == CommandResult {
-      exit_code: 2,
-      stderr: "notices: B200 has no unconfirmed notice for 2027-01-06\n",
-    }
-
-    expect run_send().exit_code == 0 and recipients() == [ann, cy]
-  })
 }
 
 test "pending, told and untell refuse the logs that send does" with scenarios {
@@ -665,100 +570,13 @@ test "a telling isn't reported as taken back if that can't be saved" with scenar
 }
 
 // Both A1 and B2 can be mailed, and the day's logs are empty.
-fn write_two_accounts() {
+pub fn write_two_accounts() {
   write_inputs(
     one_call + "2027-01-06,B2,XYZ,2027-01-15,call,50,2,100\n",
     "A1,ann@example.com,XYZ,150\nB2,bob@example.com,XYZ,120\n",
   )
   write_attempts([])
   write_sent([])
-}
-
-test "a wrong finding can be corrected, either way" with scenarios {
-  with_tool(() => {
-    write_two_accounts()
-    (a1, b2) = ("2027-01-06-5d074b23e05eaf128976d8f7", "2027-01-06-468ca9d986c89654767a943d")
-    write_attempts(["A1 started {a1}", "B2 started {b2}", "A1 found {a1}", "B2 lost {b2}"])
-    earlier = attempts_log()
-    expect run_settle("A1", "lost") == CommandResult { stdout: "A1: settled as lost\n" }
-    expect run_settle("b2", "found") == CommandResult { stdout: "B2: settled as found\n" }
-    expect run_pending() == CommandResult {
-      exit_code: 1,
-      stdout: """
-        A1: not mailed
-        Account A1 was assigned these options on trading day 2027-01-06.
-
-        XYZ
-          Assigned: XYZ 2027-01-15 50 call, 1 contract of 100 shares
-          Prior position: 150
-          Shares delivered: 100
-          Resulting position: 50
-
-        2027-01-06: 1 mailed, 0 told, 1 pending
-
-        """,
-    }
-
-    expect attempts_log().starts_with(earlier) and attempts_log().lines().size == 6
-    expect sent_log().is_empty()
-    expect run_send().exit_code == 0 and recipients() == [ann]
-  })
-}
-
-test "whatever fails, an account is mailed exactly if its finding was corrected to lost"
-    with scenarios {
-  set_time_limit(120s)
-  with_tool(() => {
-    write_two_accounts()
-    write_attempts(["A1 started", "A1 found", "B2 started"])
-    write_sent(["B2 accepted"])
-    correction = simulate(() => run_settle("A1", "lost"))
-    if correction.exit_code == 0 { scenarios.power_loss() }
-    is_pending = pending_headings().has("A1: not mailed")
-    if correction.exit_code == 0 { expect is_pending }
-    scenarios.power_loss()
-    expect run_send().exit_code == 0 and recipients().count(to => to == ann) == Int(is_pending)
-  })
-}
-
-test "if one clerk corrects a finding to found while another sends, only one of them has their way"
-    with scenarios {
-  set_time_limit(120s)
-  with_tool(() => {
-    write_two_accounts()
-    write_attempts(["A1 started", "A1 lost"])
-    (_, correction) = simulate(only: [], () => tasks.all(run_send, () => run_settle("A1", "found")))
-    expect run_send().exit_code == 0
-    expect recipients().count(to => to == ann) == if correction.exit_code == 0 { 0 } else { 1 }
-  })
-}
-
-test "settle refuses the same finding again, a told account, and an attempt that the relay answered"
-    with scenarios {
-  with_tool(() => {
-    retried: List<Text> = ["A1 started", "A1 found", "A1 lost", "A1 started"]
-    (attempts, sent, findings): (List<Text>, List<Text>, List<Text>) = each(
-      (["A1 started", "A1 found"], [], ["found"]),
-      (["A1 started", "A1 lost"], [], ["lost"]),
-      (["A1 started", "A1 found", "A1 phoned"], [], ["found", "lost"]),
-      (["A1 started", "A1 lost", "A1 posted"], [], ["found", "lost"]),
-      (retried + ["A1 refused"], [], ["found", "lost"]),
-      (retried, ["A1 accepted"], ["found", "lost"]),
-      (["A1 started", "A1 found"], ["A1 accepted"], ["found", "lost"]),
-    )
-    write_two_accounts()
-    write_attempts(attempts)
-    write_sent(sent)
-    files = files_on_disk()
-    for finding in findings {
-      expect run_settle("A1", finding) == CommandResult {
-        exit_code: 2,
-        stderr: "notices: A1 has no unconfirmed notice for 2027-01-06\n",
-      }
-    }
-
-    expect files_on_disk() == files
-  })
 }
 
 test "a mistyped last line stays in the log, and stops the run" with scenarios {
@@ -778,7 +596,7 @@ test "a mistyped last line stays in the log, and stops the run" with scenarios {
   })
 }
 
-fn dropped_warning(line: Int) -> Text {
+pub fn dropped_warning(line: Int) -> Text {
   "notices: log/2027-01-06.attempts: line {line} was half-written, and has been dropped\n"
 }
 
