@@ -100,7 +100,7 @@ pub fn id_from_files(account: Str, event: Str) -> Text {
 
 // Each entry is an account, an event and an id, as in "A1 started the-id". Without the id, it's
 // about what the two files now say.
-fn log_of(entries: [Text]) -> Text {
+pub fn log_of(entries: [Text]) -> Text {
   lines = entries.map(entry => {
     [account, event, ..] = entry.words().list() else panic("it has an account and an event")
     id: Text = entry.words().get(2) else id_from_files(account, event)
@@ -147,64 +147,6 @@ test "a finding that can't be saved isn't reported as settled" with scenarios {
 
     scenarios.set_disk_fault(:ok)
     expect run_send().exit_code == 1 and recipients() == [ann, cy]
-  })
-}
-
-test "logs that have lost their line breaks aren't taken for empty ones" with scenarios {
-  with_tool(() => {
-    _ = run_send()
-    is_zeroed = each(true, false)
-    for path in [attempts_path, sent_path] {
-      log = read_file(path) else panic("the run wrote it")
-      damaged = if is_zeroed { "\u{0}".repeat(log.size) } else { log.replace("\n", "\r") }
-      write_file(path, damaged)
-    }
-
-    rerun = run_send()
-    expect recipients() == [ann, bo, cy]
-    expect rerun == CommandResult {
-      exit_code: 2,
-      stderr: "notices: log/2027-01-06.attempts: line 1 is damaged\n",
-    }
-  })
-}
-
-test "zeros that run from one id to another don't hide the lines between" with scenarios {
-  with_tool(() => {
-    _ = run_send()
-
-    // The relay's answer about B200 was lost, so only its attempt stands in the way of a resend.
-    sent = read_file(sent_path) else panic("the run wrote it")
-    others = sent.lines().filter(line => not line.starts_with("B200")).map(line => "{line}\n")
-    write_file(sent_path, others.join(""))
-    attempts = read_file(attempts_path) else panic("the run wrote it")
-    zeros = "\u{0}".repeat(attempts.size - 70)
-    write_file(
-      "log/2027-01-06.attempts",
-      attempts.first_bytes(30) + zeros + attempts.last_bytes(40),
-    )
-    rerun = run_send()
-    expect recipients() == [ann, bo, cy]
-    expect rerun == CommandResult {
-      exit_code: 2,
-      stderr: "notices: log/2027-01-06.attempts: line 1 is damaged\n",
-    }
-  })
-}
-
-test "a sent log without its attempts isn't taken for the whole story" with scenarios {
-  with_tool(() => {
-    write_attempts(["B200 started the-id"])
-    expect run_settle("B200", "found").exit_code == 0
-    _ = run_send()
-
-    write_file("moved/2027-01-06.sent", read_file(sent_path) else "")
-    rerun = run_command(send_command().replace("--log log", "--log moved"))
-    expect recipients() == [ann, cy]
-    expect rerun == CommandResult {
-      exit_code: 2,
-      stderr: "notices: moved/2027-01-06.attempts: entries are missing, such as A100's\n",
-    }
   })
 }
 
@@ -306,26 +248,6 @@ pub fn expect_not_told(account: Str, reason: Str) {
   earlier = (attempts_log(), sent_log())
   expect run_told(account) == CommandResult { exit_code: 2, stderr: "notices: {reason}\n" }
   expect (attempts_log(), sent_log()) == earlier
-}
-
-test "pending, told and untell refuse the logs that send does" with scenarios {
-  with_tool(() => {
-    (folder, sent, reason): (Text, Text, Text) = each(
-      ("lgo", "", "lgo/2027-01-06.attempts: no such file or folder"),
-      ("log", "junk\n", "log/2027-01-06.sent: line 1 is damaged"),
-      (
-        "log",
-        log_of(["A100 accepted"]),
-        "log/2027-01-06.attempts: entries are missing, such as A100's",
-      ),
-    )
-    write_file(sent_path, sent)
-    refusal = CommandResult { exit_code: 2, stderr: "notices: {reason}\n" }
-    rest = "assignments.csv positions.csv --log {folder}"
-    expect run_command("pending {rest}") == refusal
-    expect run_command("untell 2027-01-06 B200 --log {folder}") == refusal
-    expect run_command("told {rest} B200 --by post") == refusal and attempts_log() == ""
-  })
 }
 
 // A model of the follow-up, from the tickets' words. It keeps what each account heard, and no ids.
@@ -523,24 +445,6 @@ test "a telling that can't be saved isn't reported as told" with scenarios {
   })
 }
 
-test "pending, told and untell are refused while a notice is on its way" with scenarios {
-  with_tool(() => {
-    set_peer("smtp", :slow(2s))
-    (sending, others) = tasks.all(run_send, () => {
-      expect scenarios.becomes_true(1m, () => attempts_log() != "")
-      [run_pending(), run_told("C300"), run_untell("C300")]
-    })
-
-    refusal = CommandResult {
-      exit_code: 2,
-      stderr: "notices: another run is working on this trading day\n",
-    }
-
-    expect others == [refusal, refusal, refusal]
-    expect sending.exit_code == 0 and recipients() == [ann, bo, cy]
-  })
-}
-
 pub fn run_untell(account: Str) -> CommandResult {
   run_command("untell 2027-01-06 {account} --log log")
 }
@@ -579,105 +483,8 @@ pub fn write_two_accounts() {
   write_sent([])
 }
 
-test "a mistyped last line stays in the log, and stops the run" with scenarios {
-  with_tool(() => {
-    write_two_accounts()
-    write_attempts(["B2 started"])
-    write_sent(["B2 accepted"])
-    typed = "A1\tphoned\tunknown\t2027-01-07 08:15".replace("\t", each("\t", " "))
-    write_file(attempts_path, attempts_log() + typed)
-    files = files_on_disk()
-    expect run_send() == CommandResult {
-      exit_code: 2,
-      stderr: "notices: log/2027-01-06.attempts: line 2 is damaged\n",
-    }
-
-    expect recipients().is_empty() and files_on_disk() == files
-  })
-}
-
 pub fn dropped_warning(line: Int) -> Text {
   "notices: log/2027-01-06.attempts: line {line} was half-written, and has been dropped\n"
-}
-
-test "a half-written last line is dropped with a warning, which changes no exit code"
-    with scenarios {
-  with_tool(() => {
-    write_two_accounts()
-    write_attempts(["A1 started"])
-    write_sent(["A1 accepted"])
-    whole = attempts_log()
-    write_file(attempts_path, "{whole}B2\tstarted\t2027-01-06-468")
-    listed = run_pending()
-    expect listed == CommandResult {
-      exit_code: 1,
-      stdout: """
-        B2: not mailed
-        NEWLY UNCOVERED SHORT STOCK
-          XYZ: now -80 (short)
-
-        Account B2 was assigned these options on trading day 2027-01-06.
-
-        XYZ
-          Assigned: XYZ 2027-01-15 50 call, 2 contracts of 100 shares
-          Prior position: 120
-          Shares delivered: 200
-          Resulting position: -80 (short)
-
-        2027-01-06: 1 mailed, 0 told, 1 pending
-
-        """,
-      stderr: dropped_warning(2),
-    }
-
-    expect attempts_log() == whole and run_pending() == CommandResult { ..listed, stderr: "" }
-
-    write_file(attempts_path, "{whole}B2\tsta\u{0}\u{0}Z\n")
-    expect run_send() == CommandResult {
-      stdout: "B2: sent\n2027-01-06: 1 sent, 1 sent earlier\n",
-      stderr: dropped_warning(2),
-    }
-  })
-}
-
-test "the warning is given even if the other log then stops the run" with scenarios {
-  with_tool(() => {
-    write_two_accounts()
-    write_attempts(["A1 started"])
-    write_file(attempts_path, "{attempts_log()}B2\tsta")
-    write_file(sent_path, "junk\n")
-    expect run_send() == CommandResult {
-      exit_code: 2,
-      stderr: "{dropped_warning(2)}notices: log/2027-01-06.sent: line 1 is damaged\n",
-    }
-  })
-}
-
-test "an older copy of the log of attempts doesn't get an account mailed twice" with scenarios {
-  with_tool(() => {
-    // The lines that were lost are A1's second attempt, and B2's, which is unconfirmed.
-    kept: List<Text> = each(
-      ["A1 started", "A1 refused"],
-      ["A1 started", "A1 lost"],
-      ["A1 started", "A1 found", "A1 lost"],
-      ["A1 started", "A1 refused", "A1 phoned"],
-    )
-    write_two_accounts()
-    write_attempts(kept)
-    write_sent(["A1 accepted"])
-    files = files_on_disk()
-    refusal = CommandResult {
-      exit_code: 2,
-      stderr: "notices: log/2027-01-06.attempts: entries are missing, such as A1's\n",
-    }
-
-    expect run_send() == refusal and run_pending() == refusal and run_told("B2") == refusal
-    expect run_untell("A1") == refusal and run_settle("A1", "found") == refusal
-    expect recipients().is_empty() and files_on_disk() == files
-
-    write_attempts(kept + ["A1 started", "B2 started"])
-    expect run_send().exit_code == 1 and recipients().is_empty()
-  })
 }
 
 // Each of these changes A1's standing, which is unconfirmed, or told for `untell`.
@@ -742,72 +549,5 @@ test "wherever the disk fails, exit code 2 means that nobody's standing has chan
       2 => expect not has_changed
       else => expect troubled.exit_code == 1 and troubled.stderr.ends_with(in_doubt("A1"))
     }
-  })
-}
-
-test "a mistyped date leaves no logs behind" with scenarios {
-  with_tool(() => {
-    write_two_accounts()
-    write_attempts(["A1 started", "B2 phoned"])
-    files = files_on_disk()
-    (command, reason) = each(
-      ("settle 2027-01-16 A1 --as lost", "A1 has no unconfirmed notice for 2027-01-16"),
-      ("untell 2027-01-16 B2", "B2 has no telling to take back for 2027-01-16"),
-    )
-    expect run_command("{command} --log log")
-      == CommandResult { exit_code: 2, stderr: "notices: {reason}\n" }
-    expect files_on_disk() == files
-  })
-}
-
-type LogState = missing | empty | damaged | with_an_entry
-
-test "whatever logs a day has, settle and untell give the right refusal, and start no new day"
-    with scenarios {
-  with_tool(() => {
-    (attempts, sent) = (each(LogState.all), each(LogState.all))
-    for (path, state, entry) in [
-      (attempts_path, attempts, "B2 started the-id"),
-      (sent_path, sent, "B2 accepted the-id"),
-    ] {
-      contents: Text = match state {
-        :missing => continue
-        :empty => ""
-        :damaged => "junk\n"
-        :with_an_entry => log_of([entry])
-      }
-
-      write_file(path, contents)
-    }
-
-    files = files_on_disk()
-    (refused, usual) = if each(true, false) {
-      (run_settle("A1", "lost"), "A1 has no unconfirmed notice for 2027-01-06")
-    } else {
-      (run_untell("A1"), "A1 has no telling to take back for 2027-01-06")
-    }
-
-    reason = match (attempts, sent) {
-      (:damaged, _) => "log/2027-01-06.attempts: line 1 is damaged"
-      (_, :damaged) => "log/2027-01-06.sent: line 1 is damaged"
-      (:missing | :empty, :with_an_entry) =>
-        "log/2027-01-06.attempts: entries are missing, such as B2's"
-      else => usual
-    }
-
-    expect refused == CommandResult { exit_code: 2, stderr: "notices: {reason}\n" }
-
-    // A day that has just one log is given the other, as by any command.
-    if (attempts is :missing) == (sent is :missing) { expect files_on_disk() == files }
-  })
-}
-
-test "a mistyped folder isn't taken for a day with no logs" with scenarios {
-  with_tool(() => {
-    command = each("settle 2027-01-06 A1 --as lost", "untell 2027-01-06 A1")
-    (folder, reason) =
-      each(("lgo", "no such file or folder"), ("positions.csv", "it isn't a folder"))
-    expect run_command("{command} --log {folder}")
-      == CommandResult { exit_code: 2, stderr: "notices: {folder}/2027-01-06.attempts: {reason}\n" }
   })
 }
