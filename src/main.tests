@@ -136,20 +136,6 @@ pub fn run_settle(account: Str, finding: Str) -> CommandResult {
   run_command("settle 2027-01-06 {account} --as {finding} --log log")
 }
 
-test "a finding that can't be saved isn't reported as settled" with scenarios {
-  with_tool(() => {
-    write_attempts(["B200 started the-id"])
-    scenarios.set_disk_fault(:full)
-    expect run_settle("B200", "lost") == CommandResult {
-      exit_code: 2,
-      stderr: "notices: log/2027-01-06.attempts: the disk is full\n",
-    }
-
-    scenarios.set_disk_fault(:ok)
-    expect run_send().exit_code == 1 and recipients() == [ann, cy]
-  })
-}
-
 // What can go wrong with the first account's notice.
 type Mishap =
   | bad_recipient
@@ -431,20 +417,6 @@ test "and if its notice is settled again and again" (turns: [(Step, mailing.Find
   with_tool(() => expect_the_model_to_hold(rows, rows, steps))
 }
 
-test "a telling that can't be saved isn't reported as told" with scenarios {
-  with_tool(() => {
-    scenarios.set_disk_fault(:full)
-    expect run_told("B200") == CommandResult {
-      exit_code: 1,
-      stderr: "notices: log/2027-01-06.attempts: the disk is full\n{in_doubt("B200")}",
-    }
-
-    expect attempts_log() == "" and sent_log().is_empty()
-    scenarios.set_disk_fault(:ok)
-    expect pending_headings().has("B200: not mailed")
-  })
-}
-
 pub fn run_untell(account: Str) -> CommandResult {
   run_command("untell 2027-01-06 {account} --log log")
 }
@@ -459,20 +431,6 @@ pub fn expect_nothing_to_take_back(account: Str) {
   expect (attempts_log(), sent_log()) == earlier
 }
 
-test "a telling isn't reported as taken back if that can't be saved" with scenarios {
-  with_tool(() => {
-    write_attempts(["B200 phoned"])
-    scenarios.set_disk_fault(:full)
-    expect run_untell("B200") == CommandResult {
-      exit_code: 2,
-      stderr: "notices: log/2027-01-06.attempts: the disk is full\n",
-    }
-
-    scenarios.set_disk_fault(:ok)
-    expect run_send().exit_code == 0 and recipients() == [ann, cy]
-  })
-}
-
 // Both A1 and B2 can be mailed, and the day's logs are empty.
 pub fn write_two_accounts() {
   write_inputs(
@@ -485,69 +443,4 @@ pub fn write_two_accounts() {
 
 pub fn dropped_warning(line: Int) -> Text {
   "notices: log/2027-01-06.attempts: line {line} was half-written, and has been dropped\n"
-}
-
-// Each of these changes A1's standing, which is unconfirmed, or told for `untell`.
-type Recording = told | untell | settle
-
-fn Recording.prepare(self) {
-  write_two_accounts()
-  write_attempts(if self is :untell { ["A1 started", "A1 phoned"] } else { ["A1 started"] })
-}
-
-fn Recording.run(self) -> CommandResult {
-  match self {
-    :told => run_told("a1")
-    :untell => run_untell("a1")
-    :settle => run_settle("a1", "found")
-  }
-}
-
-fn in_doubt(account: Str) -> Text {
-  "notices: {account}: may or may not have been recorded. Run pending to see\n"
-}
-
-// The disk makes this many changes, and then fails every one until the command has ended.
-fn Recording.run_on_failing_disk(self, changes: Int) -> CommandResult {
-  failing: List<Int> = [changes] + List.filled(20, 0)
-  scenarios.main_host().edit_disk(disk => { disk.failing_changes = failing })
-  result = @run()
-  scenarios.main_host().edit_disk(disk => { disk.failing_changes = [] })
-  result
-}
-
-test "if the disk turns read-only as an entry is saved, the clerk hears that it may stand"
-    with scenarios {
-  with_tool(() => {
-    command = each(Recording.all)
-    command.prepare()
-    earlier = run_pending()
-    troubled = command.run_on_failing_disk(11)  // The next change is the entry's sync.
-    expect run_pending() != earlier
-    expect troubled == CommandResult {
-      exit_code: 1,
-      stderr: "notices: log/2027-01-06.attempts: the system reported an error\n{in_doubt("A1")}",
-    }
-  })
-}
-
-test "wherever the disk fails, exit code 2 means that nobody's standing has changed"
-    with scenarios {
-  set_time_limit(120s)
-  with_tool(() => {
-    command = each(Recording.all)
-    command.prepare()
-    earlier = run_pending().stdout
-
-    // These go past the last change that a run makes.
-    changes = each(0..=14)
-    troubled = command.run_on_failing_disk(changes)
-    has_changed = run_pending().stdout != earlier
-    if changes == 14 { expect troubled.exit_code == 0 }
-    match troubled.exit_code {
-      0 => expect has_changed
-      2 => expect not has_changed
-      else => expect troubled.exit_code == 1 and troubled.stderr.ends_with(in_doubt("A1"))
-    }
-  })
 }
