@@ -1,9 +1,9 @@
 // Logs that are damaged, half-written or have lost entries.
 import server/scenarios { CommandResult, read_file, run_command, write_file }
 import ../main {
-  ann, attempts_log, attempts_path, bo, cy, dropped_warning, files_on_disk, log_of, recipients,
-  run_pending, run_send, run_settle, run_told, run_untell, send_command, sent_path, with_tool,
-  write_attempts, write_sent, write_two_accounts,
+  one_call, write_inputs, ann, attempts_log, attempts_path, bo, cy, dropped_warning, files_on_disk,
+  log_of, recipients, run_pending, run_send, run_settle, run_told, run_untell, send_command,
+  sent_path, with_tool, write_attempts, write_sent, write_two_accounts,
 }
 
 with scenarios
@@ -47,6 +47,20 @@ test "zeros that run from one id to another don't hide the lines between" {
       exit_code: 2,
       stderr: "notices: log/2027-01-06.attempts: line 1 is damaged\n",
     }
+  })
+}
+
+test "a telling that's typed back in without its id keeps the account from being mailed" {
+  with_tool(() => {
+    write_inputs(one_call.replace("A1", "B200"), "B200,bo@example.com,XYZ,100\n")
+    write_file(attempts_path, "B200\tphoned\tunknown\t2027-01-07T08:15:00Z\n")
+    expect run_send() == CommandResult {
+      exit_code: 1,
+      stdout: "2027-01-06: 0 sent, 0 sent earlier, 1 to look into\n",
+      stderr: "notices: B200: told earlier, from files that said something else. It won't be mailed\n",
+    }
+
+    expect recipients().is_empty()
   })
 }
 

@@ -47,6 +47,16 @@ fn expect_refusal(reason: Str, options: Str = "") {
   expect recipients().is_empty() and files_on_disk() == files
 }
 
+test "an assignments file with two trading days is refused" {
+  with_tool(() => {
+    write_inputs(
+      one_call + "2027-01-05,B2,XYZ,2027-01-15,call,50,1,100\n",
+      "A1,ann@example.com,XYZ,150\nB2,bo@example.com,XYZ,150\n",
+    )
+    expect_refusal("assignments.csv: line 3: trade_date isn't 2027-01-06, as on the earlier lines")
+  })
+}
+
 test "a huge number is refused as too large, with its file, column and line" {
   with_tool(() => {
     write_inputs(one_call, "A1,ann@example.com,XYZ,150\nB2,bob@example.com,XYZ,99999999999999\n")

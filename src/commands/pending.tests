@@ -105,6 +105,53 @@ test "an account that isn't in the positions file has no figures" {
   })
 }
 
+test "a fault of the address leaves an account its text, and a fault of its positions doesn't" {
+  with_tool(() => {
+    write_inputs(
+      ["A1", "B2", "C3", "D4"].map(account => one_call.replace("A1", account)).join(""),
+      """
+        A1,ann@example.com,XYZ,100
+        A1,anne@example.com,,
+        B2,bo example.com,XYZ,-1
+        D4,di@example.com,XYZ,60
+        D4,di@example.com,XYZ,60
+
+        """,
+    )
+    expect run_pending() == CommandResult {
+      exit_code: 1,
+      stdout: """
+        A1: not mailed: it has more than one email address
+        Account A1 was assigned these options on trading day 2027-01-06.
+
+        XYZ
+          Assigned: XYZ 2027-01-15 50 call, 1 contract of 100 shares
+          Prior position: 100
+          Shares delivered: 100
+          Resulting position: 0
+
+        B2: not mailed: its email address isn't valid
+        Account B2 was assigned these options on trading day 2027-01-06.
+
+        XYZ
+          Assigned: XYZ 2027-01-15 50 call, 1 contract of 100 shares
+          Prior position: -1 (short)
+          Shares delivered: 100
+          Resulting position: -101 (short)
+
+        C3: not mailed
+        No figures: it isn't in the positions file
+
+        D4: not mailed
+        No figures: it has more than one position in an assigned stock
+
+        2027-01-06: 0 mailed, 0 told, 4 pending
+
+        """,
+    }
+  })
+}
+
 test "accounts that have left the file are listed last, in ASCII order, if they may have heard" {
   with_tool(() => {
     entries = ["Z started", "A9 found", "A2 lost", "A10 posted", "_ started", "9 phoned"]

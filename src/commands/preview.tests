@@ -29,6 +29,59 @@ test "a preview goes on past an account that can't have a notice" {
   })
 }
 
+test "a notice is in order of stock and series, and exact to a millionth of a share" {
+  with_tool(() => {
+    write_file(
+      "assignments.csv",
+      """
+        type,contracts,contract_size,strike,expiry,symbol,account,trade_date,desk
+        put,1,100,45,2027-01-15,xyz,a1,2027-01-06,7
+        call,1,100,50.000,2027-01-15,XYZ,A1,2027-01-06,7
+        call,12,100,1250,2027-02-19,DEF,A1,2027-01-06,7
+        call,1,150,0.125,2027-01-15,ABC,A1,2027-01-06,7
+
+        """,
+    )
+    write_file(
+      "positions.csv",
+      "account,email,symbol,shares\nA1,Ann@example.com,DEF,-50\nA1,ann@example.com,ABC,149.999999\n",
+    )
+    expect run_preview() == CommandResult {
+      stdout: """
+        To: Ann@example.com
+        Subject: Uncovered short stock: Assignment notice for account A1, 2027-01-06
+
+        NEWLY UNCOVERED SHORT STOCK
+          ABC: now -0.000001 (short)
+
+        Account A1 was assigned these options on trading day 2027-01-06.
+
+        ABC
+          Assigned: ABC 2027-01-15 0.125 call, 1 contract of 150 shares
+          Prior position: 149.999999
+          Shares delivered: 150
+          Resulting position: -0.000001 (short)
+
+        DEF
+          Assigned: DEF 2027-02-19 1250 call, 12 contracts of 100 shares
+          Prior position: -50 (short)
+          Shares delivered: 1,200
+          Resulting position: -1,250 (short)
+
+        XYZ
+          Assigned: XYZ 2027-01-15 50 call, 1 contract of 100 shares
+          Assigned: XYZ 2027-01-15 45 put, 1 contract of 100 shares
+          Prior position: 0
+          Shares delivered: 100
+          Shares received: 100
+          Resulting position: 0
+
+
+        """,
+    }
+  })
+}
+
 // The model's values are few, so that accounts share stocks and positions often land on zero.
 type Name = p | q
 type Lots = Int where 1 <= it <= 2

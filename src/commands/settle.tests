@@ -1,14 +1,21 @@
 // Unconfirmed notices, and settling or correcting what became of them.
 import tasks
-import server/scenarios { CommandResult, read_file, read_file_bytes, set_peer, write_file }
+import server/scenarios {
+  CommandResult, read_file, read_file_bytes, run_command, set_peer, write_file,
+}
 import ../history
 import ../main {
-  ann, attempts_log, attempts_path, bo, cy, dropped_warning, files_on_disk, pending_headings,
-  recipients, run_pending, run_send, run_settle, run_told, sample_positions, sent_log, sent_path,
-  with_tool, write_attempts, write_sent, write_two_accounts,
+  one_call, write_inputs, ann, attempts_log, attempts_path, bo, cy, dropped_warning, files_on_disk,
+  pending_headings, recipients, run_pending, run_send, run_settle, run_told, sample_positions,
+  sent_log, sent_path, with_tool, write_attempts, write_sent, write_two_accounts,
 }
 
 with scenarios
+
+fn unconfirmed_warning(account: Str, id: Str) -> Text {
+  "notices: {account}: may have been sent by an earlier run. "
+    + "Look for message {id} at the relay, then use settle\n"
+}
 
 test "an unconfirmed notice is held until the clerk settles it" {
   with_tool(() => {
@@ -16,8 +23,7 @@ test "an unconfirmed notice is held until the clerk settles it" {
     expect run_send() == CommandResult {
       exit_code: 1,
       stdout: "A100: sent\nC300: sent\n2027-01-06: 2 sent, 0 sent earlier, 1 to look into\n",
-      stderr: "notices: B200: may have been sent by an earlier run. "
-        + "Look for message the-id at the relay, then use settle\n",
+      stderr: unconfirmed_warning("B200", "the-id"),
     }
 
     (finding, copies) = each(("lost", 1), ("found", 0))
@@ -35,8 +41,88 @@ test "an unconfirmed notice is still named if its account's rows have since gone
     expect run_send() == CommandResult {
       exit_code: 1,
       stdout: "A100: sent\nC300: sent\n2027-01-06: 2 sent, 0 sent earlier, 1 to look into\n",
-      stderr: "notices: B200: may have been sent by an earlier run. "
-        + "Look for message the-id at the relay, then use settle\n",
+      stderr: unconfirmed_warning("B200", "the-id"),
+    }
+  })
+}
+
+test "settling one notice leaves the day's other troubles as they were" {
+  with_tool(() => {
+    write_inputs(
+      ["A1", "B2", "C3", "D4"].map(account => one_call.replace("A1", account)).join(""),
+      """
+        A1,a1@example.com,XYZ,150
+        B2,bo@example.com,XYZ,150
+        C3,,XYZ,150
+        D4,d4@example.com,XYZ,150
+        G9,g9@example.com,XYZ,150
+        G10,g10@example.com,XYZ,150
+        H5,h5@example.com,XYZ,150
+
+        """,
+    )
+    write_attempts([
+      "A1 started 2027-01-06-42cb72c3d53f7076c6a163c6",
+      "B2 started 2027-01-06-9cfe54c3072b8b3968982736",
+      "G9 started 2027-01-06-3bf6bd6d8c7cbdc3c65e047f",
+      "H5 started 2027-01-06-56314fd7e5a61a3bee840544",
+      "H5 refused 2027-01-06-56314fd7e5a61a3bee840544",
+      "G10 started 2027-01-06-1decfba502803beef1208c67",
+      "C3 started 2027-01-06-8888f9eab1f307690901a969",
+      "D4 started 2027-01-06-d7e9a89121aa11fa7f4a0ddf",
+    ])
+    write_sent([
+      "A1 accepted 2027-01-06-42cb72c3d53f7076c6a163c6",
+      "B2 accepted 2027-01-06-9cfe54c3072b8b3968982736",
+      "G9 accepted 2027-01-06-3bf6bd6d8c7cbdc3c65e047f",
+    ])
+    changed = "sent earlier, from files that said something else. It won't be resent\n"
+    expect run_send() == CommandResult {
+      exit_code: 1,
+      stdout: "2027-01-06: 0 sent, 1 sent earlier, 5 to look into\n",
+      stderr: "notices: B2: {changed}"
+        + unconfirmed_warning("C3", "2027-01-06-8888f9eab1f307690901a969")
+        + unconfirmed_warning("D4", "2027-01-06-d7e9a89121aa11fa7f4a0ddf")
+        + "notices: G9: {changed}"
+        + unconfirmed_warning("G10", "2027-01-06-1decfba502803beef1208c67"),
+    }
+
+    expect run_settle("d4", "found") == CommandResult { stdout: "D4: settled as found\n" }
+    expect run_pending() == CommandResult {
+      exit_code: 1,
+      stdout: """
+        B2: heard something else
+        Account B2 was assigned these options on trading day 2027-01-06.
+
+        XYZ
+          Assigned: XYZ 2027-01-15 50 call, 1 contract of 100 shares
+          Prior position: 150
+          Shares delivered: 100
+          Resulting position: 50
+
+        C3: may have been mailed
+        Account C3 was assigned these options on trading day 2027-01-06.
+
+        XYZ
+          Assigned: XYZ 2027-01-15 50 call, 1 contract of 100 shares
+          Prior position: 150
+          Shares delivered: 100
+          Resulting position: 50
+
+        G10: may have been mailed
+        Account G10 has no assignments on trading day 2027-01-06.
+
+        G9: heard something else
+        Account G9 has no assignments on trading day 2027-01-06.
+
+        2027-01-06: 2 mailed, 0 told, 4 pending
+
+        """,
+    }
+
+    expect run_command("settle 2027-01-06 C3 --as lost --log lgo") == CommandResult {
+      exit_code: 2,
+      stderr: "notices: lgo/2027-01-06.attempts: no such file or folder\n",
     }
   })
 }
