@@ -10,8 +10,9 @@ import ./follow_up
 import ./inputs { Day, RowCount }
 import ./logs { Logs }
 import ./mailing
+import ./mailing_loop
 import ./relay { Relay, Route, SmtpRelay }
-import ./report { Report }
+import ./report
 import ./stock { Code }
 import ./wording
 
@@ -145,107 +146,6 @@ fn preview(batch: Batch) -> u8 {
   exit_code
 }
 
-// The logs have the account as up to date, either from before or from this run's mail.
-spec fn is_not_pending(batch: Batch, account: Code) -> Bool {
-  (any Logs.status(asked) returned status {
-    asked == account and batch.is_up_to_date(account, status)
-  })
-    or any Logs.record(mailed, event, id) returned :saved {
-      mailed == account and event is :accepted and batch.is_up_to_date(account, :sent(id))
-    }
-}
-
-fn send_one(
-  batch: Batch,
-  account: Code,
-  sender: smtp.Address,
-  has_stopped: Bool,
-) -> mailing.Outcome {
-  claim if result is :sent | :sent_earlier | :told { is_not_pending(batch, account) }
-  claim result.stops_the_mailing() == mailing.has_relay_or_log_failed()
-
-  mailing.deliver(batch.notice_for(account), sender, has_stopped) catch problem {
-    batch.explain_missing_notice(account, problem)
-  }
-}
-
-fn send_all(batch: Batch, sender: smtp.Address) -> Report {
-  // The report only counts everyone if the logs have each account's notice as sent, or its text as
-  // told.
-  claim result.accounts == batch.day.by_account.size
-  claim result.sent + result.sent_earlier + result.told <= result.accounts
-  claim if result.sent + result.sent_earlier + result.told == result.accounts {
-    every account, _ in batch.day.by_account {
-      (any mailing.deliver(given, _, _) returned outcome {
-        given.account == account and outcome is :sent | :sent_earlier | :told
-      }) or Batch.explain_missing_notice(account: account) returned :told
-    }
-  }
-
-  claim if result.sent + result.sent_earlier + result.told == result.accounts {
-    every account, _ in batch.day.by_account { is_not_pending(batch, account) }
-  }
-
-  // Whatever fails, each account is reported on, from its own notice and what the logs say of it.
-  claim every account, _ in batch.day.by_account { Report.add(account: account) called }
-  claim before Report.add(_, account, outcome) {
-    (any mailing.deliver(given, _, _) returned fared {
-      given.account == account and fared == outcome
-    })
-      or (Batch.notice_for(account: account) failed _
-        and Batch.explain_missing_notice(account: account) returned outcome)
-  }
-
-  // The mailing stops when the relay or a log fails, so it leaves at most one notice to settle. No
-  // other trouble holds up the next account.
-  claim before Relay.offer(_, _, _) { not mailing.has_relay_or_log_failed() }
-  claim before mailing.deliver(_, _, stopped) { stopped == mailing.has_relay_or_log_failed() }
-
-  var progress = Report.new(batch.day.by_account.size), has_stopped = false
-  for account, _ in batch.day.by_account {
-    invariant has_stopped == mailing.has_relay_or_log_failed()
-    invariant progress.sent + progress.sent_earlier + progress.told
-      <= batch.day.by_account.size - _rest.size()
-    invariant if progress.sent + progress.sent_earlier + progress.told
-        == batch.day.by_account.size - _rest.size() {
-      every earlier, _ in batch.day.by_account {
-        _rest.has(earlier) or is_not_pending(batch, earlier)
-      }
-    }
-
-    outcome = send_one(batch, account, sender, has_stopped)
-    progress.add(account, outcome)
-    if outcome.stops_the_mailing() { has_stopped = true }
-  }
-
-  progress
-}
-
-// A corrected file may leave out an account that an earlier run mailed, or may have, or that the
-// clerk has told.
-fn report_unassigned(batch: Batch, edit progress: Report) {
-  claim progress.sent == old progress.sent and progress.sent_earlier == old progress.sent_earlier
-  claim progress.accounts - progress.told >= old progress.accounts - old progress.told
-
-  // Each one that's pending keeps the report from being complete.
-  claim if progress.accounts - progress.told == old progress.accounts - old progress.told {
-    any Logs.accounts returned logged {
-      every account in logged { batch.is_assigned(account) or is_not_pending(batch, account) }
-    }
-  }
-
-  logged = Logs.accounts()
-  for at, account in logged {
-    invariant progress.accounts - progress.told >= old progress.accounts - old progress.told
-    invariant if progress.accounts - progress.told == old progress.accounts - old progress.told {
-      every earlier in logged[..at] { batch.is_assigned(earlier) or is_not_pending(batch, earlier) }
-    }
-
-    if batch.is_assigned(account) { continue }
-    progress.add_unassigned(account, Logs.status(account), batch.text_id(account))
-  }
-}
-
 fn open_logs(folder: Path, date: time.Date) -> logs.LogFiles {
   logs.open(folder, date) catch e { fail Refused { message: e.message } }
 }
@@ -259,7 +159,7 @@ fn open_existing_logs(folder: Path, date: time.Date, refusal: Str) -> logs.LogFi
 
 // `send_all`'s claims say what this means for each account.
 spec fn has_reached_everyone(day: Day) -> Bool {
-  any send_all(batch, _) returned progress {
+  any mailing_loop.send_all(batch, _) returned progress {
     identical(batch.day, day)
       and progress.sent + progress.sent_earlier + progress.told == progress.accounts
   }
@@ -267,19 +167,19 @@ spec fn has_reached_everyone(day: Day) -> Bool {
 
 fn send(batch: Batch, log_folder: Path, route: Route) -> u8 {
   claim before logs.open(folder, date) { folder == log_folder and date == batch.day.date }
-  claim if fails { mailing.deliver never called } else { send_all called }
+  claim if fails { mailing.deliver never called } else { mailing_loop.send_all called }
   claim if fails { logs.LogFiles.record never called }
   claim if succeeds {
     result == 1 or (result == 0 and has_reached_everyone(batch.day))
   }
 
   // The report goes on to those that have left the file, and 0 needs it to be complete after that.
-  claim before report_unassigned(given, progress) {
-    identical(given, batch) and send_all returned progress
+  claim before mailing_loop.report_unassigned(given, progress) {
+    identical(given, batch) and mailing_loop.send_all returned progress
   }
 
   claim if succeeds and result == 0 {
-    any report_unassigned(_, progress) returned _ {
+    any mailing_loop.report_unassigned(_, progress) returned _ {
       progress.sent + progress.sent_earlier + progress.told == progress.accounts
     }
   }
@@ -287,8 +187,8 @@ fn send(batch: Batch, log_folder: Path, route: Route) -> u8 {
   files = open_logs(log_folder, batch.day.date)
   var smtp_relay = SmtpRelay.new(route)
   progress = with Logs = take files, Relay = edit smtp_relay {
-    var so_far = send_all(batch, route.sender)
-    report_unassigned(batch, edit so_far)
+    var so_far = mailing_loop.send_all(batch, route.sender)
+    mailing_loop.report_unassigned(batch, edit so_far)
     so_far
   }
 

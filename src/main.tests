@@ -3,8 +3,6 @@ import server/scenarios {
   CommandResult, Checkpoint, mail_relay_address, read_file, read_file_bytes, run_command,
   write_file,
 }
-import system { FakeLog }
-import ./fakes { FakeLogs, FakeRelay }
 
 // ## The machine
 
@@ -212,7 +210,7 @@ pub fn id_from_files(account: Str, event: Str) -> Text {
   id else panic("the files have something to say to it")
 }
 
-fn batch_of(assignments: [u8], positions: [u8]) -> Batch {
+pub fn batch_of(assignments: [u8], positions: [u8]) -> Batch {
   day = inputs.read_assignments(assignments.utf8_lossy()) else panic("it has rows")
   Batch { day, positions: inputs.read_positions(positions.utf8_lossy()) }
 }
@@ -226,52 +224,4 @@ pub fn sent_log() -> List<Text> {
 
 pub fn dropped_warning(line: Int) -> Text {
   "notices: log/2027-01-06.attempts: line {line} was half-written, and has been dropped\n"
-}
-
-// What can go wrong with the first account's notice.
-type Mishap =
-  | bad_recipient
-  | late_refusal
-  | relay_down
-  | no_answer
-  | attempt_not_saved
-  | refusal_not_saved
-  | acceptance_not_saved
-
-fn Mishap.arrange(self) {
-  if self is :bad_recipient { Relay.offer.answer_next(:refused("550")) }
-  if self is :relay_down { Relay.offer.answer_next(:unavailable("down")) }
-  if self is :late_refusal | :refusal_not_saved { Relay.commit.answer_next(:refused("451")) }
-  if self is :no_answer { Relay.commit.answer_next(:unknown("hung up")) }
-  if self is :refusal_not_saved | :acceptance_not_saved { Logs.record.answer_next(:saved) }
-  if self is :attempt_not_saved | :refusal_not_saved | :acceptance_not_saved {
-    Logs.record.answer_next(:failed("full"))
-  }
-}
-
-test "a refusal holds up one account, any other failure stops the run, and the clerk is told which"
-    with Relay = FakeRelay {}, Logs = FakeLogs {}, Log = FakeLog.new() {
-  batch = batch_of(sample_assignments, sample_positions)
-  id = mailing.notice_id(batch.notice_for("A100"))
-  how_to_settle = "Look for message {id} at the relay, then use settle"
-  (mishap, goes_on, warning): (Mishap, Bool, Text) = each(
-    (:bad_recipient, true, "not sent: 550"),
-    (:late_refusal, true, "not sent: 451"),
-    (:relay_down, false, "not sent, because the relay can't be used: down"),
-    (:no_answer, false, "may have been sent (hung up). {how_to_settle}"),
-    (:attempt_not_saved, false, "not sent, and the log can't be written: full"),
-    (:refusal_not_saved, false, "not sent, and the log can't be written: full"),
-    (:acceptance_not_saved, false, "sent, but the log can't be written: full"),
-  )
-  mishap.arrange()
-  progress = send_all(batch, smtp.Address.parse("ops@broker.test") else panic("it's valid"))
-  expect not progress.is_complete()
-  expect Log.lines == ["notices: A100: {warning}"]
-  expect Relay.offer.calls.size == if goes_on { 3 } else { 1 }
-  expect progress.summary()
-    == if goes_on {
-      "2 sent, 0 sent earlier, 1 to look into"
-    } else {
-      "0 sent, 0 sent earlier, 1 to look into, 2 not reached"
-    }
 }

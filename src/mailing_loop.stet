@@ -1,0 +1,109 @@
+// Goes through a day's accounts, mails each one that's owed its notice, and reports on them all.
+import smtp
+import ./batch { Batch }
+import ./logs { Logs }
+import ./mailing
+import ./relay { Relay }
+import ./report { Report }
+import ./stock { Code }
+
+// The logs have the account as up to date, either from before or from this run's mail.
+spec fn is_not_pending(batch: Batch, account: Code) -> Bool {
+  (any Logs.status(asked) returned status {
+    asked == account and batch.is_up_to_date(account, status)
+  })
+    or any Logs.record(mailed, event, id) returned :saved {
+      mailed == account and event is :accepted and batch.is_up_to_date(account, :sent(id))
+    }
+}
+
+fn send_one(
+  batch: Batch,
+  account: Code,
+  sender: smtp.Address,
+  has_stopped: Bool,
+) -> mailing.Outcome {
+  claim if result is :sent | :sent_earlier | :told { is_not_pending(batch, account) }
+  claim result.stops_the_mailing() == mailing.has_relay_or_log_failed()
+
+  mailing.deliver(batch.notice_for(account), sender, has_stopped) catch problem {
+    batch.explain_missing_notice(account, problem)
+  }
+}
+
+pub fn send_all(batch: Batch, sender: smtp.Address) -> Report {
+  // The report only counts everyone if the logs have each account's notice as sent, or its text as
+  // told.
+  claim result.accounts == batch.day.by_account.size
+  claim result.sent + result.sent_earlier + result.told <= result.accounts
+  claim if result.sent + result.sent_earlier + result.told == result.accounts {
+    every account, _ in batch.day.by_account {
+      (any mailing.deliver(given, _, _) returned outcome {
+        given.account == account and outcome is :sent | :sent_earlier | :told
+      }) or Batch.explain_missing_notice(account: account) returned :told
+    }
+  }
+
+  claim if result.sent + result.sent_earlier + result.told == result.accounts {
+    every account, _ in batch.day.by_account { is_not_pending(batch, account) }
+  }
+
+  // Whatever fails, each account is reported on, from its own notice and what the logs say of it.
+  claim every account, _ in batch.day.by_account { Report.add(account: account) called }
+  claim before Report.add(_, account, outcome) {
+    (any mailing.deliver(given, _, _) returned fared {
+      given.account == account and fared == outcome
+    })
+      or (Batch.notice_for(account: account) failed _
+        and Batch.explain_missing_notice(account: account) returned outcome)
+  }
+
+  // The mailing stops when the relay or a log fails, so it leaves at most one notice to settle. No
+  // other trouble holds up the next account.
+  claim before Relay.offer(_, _, _) { not mailing.has_relay_or_log_failed() }
+  claim before mailing.deliver(_, _, stopped) { stopped == mailing.has_relay_or_log_failed() }
+
+  var progress = Report.new(batch.day.by_account.size), has_stopped = false
+  for account, _ in batch.day.by_account {
+    invariant has_stopped == mailing.has_relay_or_log_failed()
+    invariant progress.sent + progress.sent_earlier + progress.told
+      <= batch.day.by_account.size - _rest.size()
+    invariant if progress.sent + progress.sent_earlier + progress.told
+        == batch.day.by_account.size - _rest.size() {
+      every earlier, _ in batch.day.by_account {
+        _rest.has(earlier) or is_not_pending(batch, earlier)
+      }
+    }
+
+    outcome = send_one(batch, account, sender, has_stopped)
+    progress.add(account, outcome)
+    if outcome.stops_the_mailing() { has_stopped = true }
+  }
+
+  progress
+}
+
+// A corrected file may leave out an account that an earlier run mailed, or may have, or that the
+// clerk has told.
+pub fn report_unassigned(batch: Batch, edit progress: Report) {
+  claim progress.sent == old progress.sent and progress.sent_earlier == old progress.sent_earlier
+  claim progress.accounts - progress.told >= old progress.accounts - old progress.told
+
+  // Each one that's pending keeps the report from being complete.
+  claim if progress.accounts - progress.told == old progress.accounts - old progress.told {
+    any Logs.accounts returned logged {
+      every account in logged { batch.is_assigned(account) or is_not_pending(batch, account) }
+    }
+  }
+
+  logged = Logs.accounts()
+  for at, account in logged {
+    invariant progress.accounts - progress.told >= old progress.accounts - old progress.told
+    invariant if progress.accounts - progress.told == old progress.accounts - old progress.told {
+      every earlier in logged[..at] { batch.is_assigned(earlier) or is_not_pending(batch, earlier) }
+    }
+
+    if batch.is_assigned(account) { continue }
+    progress.add_unassigned(account, Logs.status(account), batch.text_id(account))
+  }
+}
