@@ -32,11 +32,11 @@ fn send_one(
 }
 
 pub fn send_all(batch: Batch, sender: smtp.Address) -> Report {
-  // The report only counts everyone if the logs have each account's notice as sent, or its text as
-  // told.
+  // The report only has nobody pending if the logs have each account's notice as sent, or its text
+  // as told.
   claim result.accounts == batch.day.by_account.size
-  claim result.sent + result.sent_earlier + result.told <= result.accounts
-  claim if result.sent + result.sent_earlier + result.told == result.accounts {
+  claim result.pending() >= 0
+  claim if result.pending() == 0 {
     every account, _ in batch.day.by_account {
       (any mailing.deliver(given, _, _) returned outcome {
         given.account == account and outcome is :sent | :sent_earlier | :told
@@ -44,7 +44,7 @@ pub fn send_all(batch: Batch, sender: smtp.Address) -> Report {
     }
   }
 
-  claim if result.sent + result.sent_earlier + result.told == result.accounts {
+  claim if result.pending() == 0 {
     every account, _ in batch.day.by_account { is_not_pending(batch, account) }
   }
 
@@ -66,10 +66,8 @@ pub fn send_all(batch: Batch, sender: smtp.Address) -> Report {
   var progress = Report.new(batch.day.by_account.size), has_stopped = false
   for account, _ in batch.day.by_account {
     invariant has_stopped == mailing.has_relay_or_log_failed()
-    invariant progress.sent + progress.sent_earlier + progress.told
-      <= batch.day.by_account.size - _rest.size()
-    invariant if progress.sent + progress.sent_earlier + progress.told
-        == batch.day.by_account.size - _rest.size() {
+    invariant progress.pending() >= _rest.size()
+    invariant if progress.pending() == _rest.size() {
       every earlier, _ in batch.day.by_account {
         _rest.has(earlier) or is_not_pending(batch, earlier)
       }
@@ -87,10 +85,10 @@ pub fn send_all(batch: Batch, sender: smtp.Address) -> Report {
 // clerk has told.
 pub fn report_unassigned(batch: Batch, edit progress: Report) {
   claim progress.sent == old progress.sent and progress.sent_earlier == old progress.sent_earlier
-  claim progress.accounts - progress.told >= old progress.accounts - old progress.told
+  claim progress.pending() >= (old progress).pending()
 
-  // Each one that's pending keeps the report from being complete.
-  claim if progress.accounts - progress.told == old progress.accounts - old progress.told {
+  // Each one that's pending is counted as that.
+  claim if progress.pending() == (old progress).pending() {
     any Logs.accounts returned logged {
       every account in logged { batch.is_assigned(account) or is_not_pending(batch, account) }
     }
@@ -98,8 +96,8 @@ pub fn report_unassigned(batch: Batch, edit progress: Report) {
 
   logged = Logs.accounts()
   for at, account in logged {
-    invariant progress.accounts - progress.told >= old progress.accounts - old progress.told
-    invariant if progress.accounts - progress.told == old progress.accounts - old progress.told {
+    invariant progress.pending() >= (old progress).pending()
+    invariant if progress.pending() == (old progress).pending() {
       every earlier in logged[..at] { batch.is_assigned(earlier) or is_not_pending(batch, earlier) }
     }
 

@@ -160,8 +160,7 @@ fn open_existing_logs(folder: Path, date: time.Date, refusal: Str) -> logs.LogFi
 // `send_all`'s claims say what this means for each account.
 spec fn has_reached_everyone(day: Day) -> Bool {
   any mailing_loop.send_all(batch, _) returned progress {
-    identical(batch.day, day)
-      and progress.sent + progress.sent_earlier + progress.told == progress.accounts
+    identical(batch.day, day) and progress.pending() == 0
   }
 }
 
@@ -179,9 +178,7 @@ fn send(batch: Batch, log_folder: Path, route: Route) -> u8 {
   }
 
   claim if succeeds and result == 0 {
-    any mailing_loop.report_unassigned(_, progress) returned _ {
-      progress.sent + progress.sent_earlier + progress.told == progress.accounts
-    }
+    any mailing_loop.report_unassigned(_, progress) returned _ { progress.pending() == 0 }
   }
 
   files = open_logs(log_folder, batch.day.date)

@@ -84,13 +84,22 @@ pub fn Report.add_unassigned(edit self, account: Code, status: Status, current: 
 
 fn how_to_settle(id: Str) -> Text { "Look for message {id} at the relay, then use settle" }
 
-pub fn Report.is_complete(self) -> Bool { @sent + @sent_earlier + @told == @accounts }
+// How many of the accounts aren't known to have heard what the files say.
+pub spec fn Report.pending(self) -> Int { @accounts - @sent - @sent_earlier - @told }
+
+fn Report.up_to_date(self) -> Int { @sent + @sent_earlier + @told }
+
+pub fn Report.is_complete(self) -> Bool {
+  claim result == (@pending() == 0)
+
+  @up_to_date() == @accounts
+}
 
 pub fn Report.summary(self) -> Text {
   var text = "{@sent} sent, {@sent_earlier} sent earlier"
   if @told > 0 { text.add(", {@told} told") }
   if @troubled > 0 { text.add(", {@troubled} to look into") }
-  not_reached = @accounts - @sent - @sent_earlier - @told - @troubled
+  not_reached = @accounts - @up_to_date() - @troubled
   if not_reached > 0 { text.add(", {not_reached} not reached") }
   text
 }
