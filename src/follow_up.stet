@@ -1,4 +1,5 @@
-// The accounts that mail didn't reach, or reached with something that's no longer right.
+// The clerk's follow-up: who still has to be reached, and recording what the clerk did or learned.
+import time
 import ./batch { Batch }
 import ./history { Event, Status }
 import ./logs { Logs }
@@ -98,12 +99,22 @@ pub fn overview(batch: Batch) -> Overview {
 
 pub fn Overview.summary(self) -> Text { "{@mailed} mailed, {@told} told, {@pending.size} pending" }
 
+// Why `tell`, `untell` or `settle` didn't try to add an entry.
+pub type Refusal = not_pending | no_figures(Problem) | no_telling | nothing_to_settle
+
+pub fn Refusal.message(self, account: Code, date: time.Date) -> Text {
+  match self {
+    :not_pending => "{account} isn't pending for {date}"
+    :no_figures(problem) => "{account} has no figures: {problem.message()}"
+    :no_telling => "{account} has no telling to take back for {date}"
+    :nothing_to_settle => "{account} has no unconfirmed notice for {date}"
+  }
+}
+
 pub table Channel | event: Event {
   phone           | :phoned
   post            | :posted
 }
-
-pub type NotTold = not_pending | no_figures(Problem) | log_failed(reason: Text)
 
 // Records that the clerk gave a pending account the text that these files have for it.
 pub fn tell(batch: Batch, account: Code, channel: Channel) {
@@ -122,15 +133,10 @@ pub fn tell(batch: Batch, account: Code, channel: Channel) {
       and event == if channel is :phone { Event.phoned } else { :posted }
   }
 
-  if standing(batch, account, Logs.status(account)) is not :pending(_) { fail NotTold.not_pending }
-  text = batch.text_for(account) catch problem { fail NotTold.no_figures(problem) }
-  id = mailing.text_id(batch.day.date, text)
-  if mailing.record(account, channel.event, id) is some(failure) {
-    fail NotTold.log_failed(failure)
-  }
+  if standing(batch, account, Logs.status(account)) is not :pending(_) { fail Refusal.not_pending }
+  text = batch.text_for(account) catch problem { fail Refusal.no_figures(problem) }
+  logs.add_entry(account, channel.event, mailing.text_id(batch.day.date, text))
 }
-
-pub type NotTakenBack = no_telling | log_failed(reason: Text)
 
 // Records that the account's latest telling was a mistake.
 pub fn untell(account: Code) {
@@ -145,6 +151,46 @@ pub fn untell(account: Code) {
     untold == account and event is :untold and Logs.revocable_telling(account) returned some(id)
   }
 
-  id = Logs.revocable_telling(account) else fail NotTakenBack.no_telling
-  if mailing.record(account, :untold, id) is some(failure) { fail NotTakenBack.log_failed(failure) }
+  id = Logs.revocable_telling(account) else fail Refusal.no_telling
+  logs.add_entry(account, :untold, id)
+}
+
+pub type Finding = found | lost
+
+// Records what the clerk learned at the relay, which may replace the clerk's own earlier finding.
+// Even a found notice stays out of the sent log, which holds only what this program saw the relay
+// accept.
+pub fn settle(account: Code, finding: Finding) {
+  claim succeeds == (Logs.record returned :saved)
+
+  // It's tried unless a telling stands, the relay has had the last word, or nothing would change.
+  claim Logs.status(account) returned :told(_)
+    or Logs.mail(account) returned :untried | :accepted(_) | :refused
+    or (finding is :found and Logs.mail(account) returned :found(_))
+    or (finding is :lost and Logs.mail(account) returned :lost(_))
+    or Logs.record called
+
+  claim before Logs.record(settled, event, settled_id) {
+    settled == account
+      and Logs.status(account) returned :owed | :unconfirmed(_) | :sent(_)
+      and (Logs.mail(account) returned :unconfirmed(settled_id)
+        or (finding is :found and Logs.mail(account) returned :lost(settled_id))
+        or (finding is :lost and Logs.mail(account) returned :found(settled_id)))
+      and event == if finding is :found { Event.found } else { :lost }
+  }
+
+  if Logs.status(account) is :told(_) { fail Refusal.nothing_to_settle }
+  id = match Logs.mail(account) {
+    :unconfirmed(id) => id
+    :found(id) if finding is :lost => id
+    :lost(id) if finding is :found => id
+    else => fail Refusal.nothing_to_settle
+  }
+
+  event: Event = match finding {
+    :found => :found
+    :lost => :lost
+  }
+
+  logs.add_entry(account, event, id)
 }

@@ -23,6 +23,17 @@ pub port Logs {
   record(account: Code, event: Event, notice_id: Str) keeps within forever -> saved | failed(Text)
 }
 
+// The entry may be in the log all the same, where the next run will find it.
+pub data NotSaved { reason: Text }
+
+pub fn add_entry(account: Code, event: Event, id: Str) {
+  match Logs.record(account, event, id) {
+    :saved => {}
+    :failed(reason) => fail NotSaved { reason }
+    :timed_out | :canceled | :malformed => fail NotSaved { reason: "the write was interrupted" }
+  }
+}
+
 pub data CannotOpen { message: Text }
 
 // It holds both files' locks, so only one run at a time works on a day.

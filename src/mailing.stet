@@ -7,7 +7,6 @@ import ./history
 import ./logs { Logs }
 import ./notice { Notice }
 import ./relay { Relay }
-import ./stock
 import ./wording
 
 pub type Outcome =
@@ -84,15 +83,6 @@ fn message(notice: Notice, id: Str, sender: smtp.Address) -> Text {
   var text = ""
   mail.write(Clock.now(), id, edit text) catch _ { panic("a notice's headers are plain ASCII") }
   text
-}
-
-// Returns why the entry wasn't saved, or none if it was.
-pub fn record(account: stock.Code, event: history.Event, id: Str) -> Text? {
-  match Logs.record(account, event, id) {
-    :saved => none
-    :failed(reason) => reason
-    :timed_out | :canceled | :malformed => "the write was interrupted"
-  }
 }
 
 pub spec fn has_relay_or_log_failed() -> Bool {
@@ -179,60 +169,20 @@ pub fn deliver(notice: Notice, sender: smtp.Address, has_stopped: Bool) -> Outco
     :timed_out | :canceled | :malformed => return :relay_unavailable("the call was interrupted")
   }
 
-  if record(notice.account, :started, id) is some(failure) { return :log_failed(failure) }
+  logs.add_entry(notice.account, :started, id) catch e { return :log_failed(e.reason) }
   match Relay.commit(notice.account) {
-    :accepted => if record(notice.account, :accepted, id) is some(failure) {
-      :sent_but_not_logged(failure)
-    } else {
+    :accepted => {
+      logs.add_entry(notice.account, :accepted, id) catch e {
+        return :sent_but_not_logged(e.reason)
+      }
+
       :sent
     }
-    :refused(reason) => if record(notice.account, :refused, id) is some(failure) {
-      :log_failed(failure)
-    } else {
+    :refused(reason) => {
+      logs.add_entry(notice.account, :refused, id) catch e { return :log_failed(e.reason) }
       :refused(reason)
     }
     :unknown(reason) => :unconfirmed(id, reason)
     :timed_out | :canceled | :malformed => :unconfirmed(id, "the call was interrupted")
   }
-}
-
-pub type Finding = found | lost
-pub type NotSettled = not_unconfirmed | log_failed(reason: Text)
-
-// Records what the clerk learned at the relay, which may replace the clerk's own earlier finding.
-// Even a found notice stays out of the sent log, which holds only what this program saw the relay
-// accept.
-pub fn settle(account: stock.Code, finding: Finding) {
-  claim succeeds == (Logs.record returned :saved)
-
-  // It's tried unless a telling stands, the relay has had the last word, or nothing would change.
-  claim Logs.status(account) returned :told(_)
-    or Logs.mail(account) returned :untried | :accepted(_) | :refused
-    or (finding is :found and Logs.mail(account) returned :found(_))
-    or (finding is :lost and Logs.mail(account) returned :lost(_))
-    or Logs.record called
-
-  claim before Logs.record(settled, event, settled_id) {
-    settled == account
-      and Logs.status(account) returned :owed | :unconfirmed(_) | :sent(_)
-      and (Logs.mail(account) returned :unconfirmed(settled_id)
-        or (finding is :found and Logs.mail(account) returned :lost(settled_id))
-        or (finding is :lost and Logs.mail(account) returned :found(settled_id)))
-      and event == if finding is :found { history.Event.found } else { :lost }
-  }
-
-  if Logs.status(account) is :told(_) { fail NotSettled.not_unconfirmed }
-  id = match Logs.mail(account) {
-    :unconfirmed(id) => id
-    :found(id) if finding is :lost => id
-    :lost(id) if finding is :found => id
-    else => fail NotSettled.not_unconfirmed
-  }
-
-  event: history.Event = match finding {
-    :found => :found
-    :lost => :lost
-  }
-
-  if record(account, event, id) is some(failure) { fail NotSettled.log_failed(failure) }
 }

@@ -58,8 +58,9 @@ data Untell {
 }
 
 data Settle {
-  log: cli.File,             // the folder of logs
-  finding: mailing.Finding,  // found: the relay took it. lost: it didn't, so the next run sends it
+  log: cli.File,  // the folder of logs
+  // found: the relay took it. lost: it didn't, so the next run sends it
+  finding: follow_up.Finding,
 }
 
 Command is cli.Cli
@@ -82,9 +83,9 @@ claim never uses Relay except [mailing.deliver]
 
 claim never uses Logs.record except [
   mailing.deliver,
-  mailing.settle,
   follow_up.tell,
   follow_up.untell,
+  follow_up.settle,
 ]
 
 claim never uses files except [files.read, logs.open, Logs.record]
@@ -126,10 +127,6 @@ fn no_assignments() -> u8 {
   all_done
 }
 
-fn read_account(name: Str) -> Code {
-  stock.read_code(name) else fail Refused { message: "that isn't an account" }
-}
-
 fn preview(batch: Batch) -> u8 {
   var exit_code = all_done
   for account, _ in batch.day.by_account {
@@ -150,11 +147,8 @@ fn open_logs(folder: Path, date: time.Date) -> logs.LogFiles {
   logs.open(folder, date) catch e { fail Refused { message: e.message } }
 }
 
-// A date that the clerk typed may be a slip, so it mustn't leave empty logs behind.
-fn open_existing_logs(folder: Path, date: time.Date, refusal: Str) -> logs.LogFiles {
-  has_none = logs.has_none(folder, date) catch e { fail Refused { message: "{e.unquoted()}" } }
-  if has_none { fail Refused { message: refusal } }
-  open_logs(folder, date)
+fn has_no_logs(folder: Path, date: time.Date) -> Bool {
+  logs.has_none(folder, date) catch e { fail Refused { message: "{e.unquoted()}" } }
 }
 
 // `send_all`'s claims say what this means for each account.
@@ -211,76 +205,80 @@ fn pending(batch: Batch, log_folder: Path) -> u8 {
   if overview.pending.is_empty() { all_done } else { needs_attention }
 }
 
-// An entry that couldn't be saved may be in the log all the same, where the next run will find it.
-fn may_be_recorded(account: Code, reason: Str) -> u8 {
-  report.warn(reason)
-  report.warn("{account}: may or may not have been recorded. Run pending to see")
-  needs_attention
+// What the clerk asks to have recorded about one account.
+type Request =
+  | tell(Batch, follow_up.Channel)
+  | untell(time.Date)
+  | settle(time.Date, follow_up.Finding)
+
+fn Request.date(self) -> time.Date {
+  match self {
+    :tell(batch, _) => batch.day.date
+    :untell(date) | :settle(date, _) => date
+  }
 }
 
-fn told(batch: Batch, log_folder: Path, name: Str, channel: follow_up.Channel) -> u8 {
-  claim before logs.open(folder, date) { folder == log_folder and date == batch.day.date }
-  claim if fails { logs.LogFiles.record never called }
-  claim if succeeds {
-    result == if follow_up.tell returned _ { 0 } else { 1 }
+// A date that the clerk typed may be a slip, so it mustn't leave empty logs behind.
+fn Request.refusal_without_logs(self) -> follow_up.Refusal? {
+  match self {
+    :tell(_, _) => none
+    :untell(_) => :no_telling
+    :settle(_, _) => :nothing_to_settle
   }
+}
 
-  account = read_account(name)
-  with Logs = open_logs(log_folder, batch.day.date) {
-    follow_up.tell(batch, account, channel) catch failure {
-      message = match failure {
-        :not_pending => "{account} isn't pending for {batch.day.date}"
-        :no_figures(problem) => "{account} has no figures: {problem.message()}"
-        :log_failed(reason) => return may_be_recorded(account, reason)
-      }
-
-      fail Refused { message }
+// Returns what the clerk is told once the entry is saved.
+fn Request.carry_out(self, account: Code) -> Text {
+  match self {
+    :tell(batch, channel) => {
+      follow_up.tell(batch, account, channel)
+      "told by {channel.name}"
+    }
+    :untell(_) => {
+      follow_up.untell(account)
+      "telling taken back"
+    }
+    :settle(_, finding) => {
+      follow_up.settle(account, finding)
+      "settled as {finding.name}"
     }
   }
-
-  Console.print("{account}: told by {channel.name}")
-  all_done
 }
 
-fn untell(log_folder: Path, date: time.Date, name: Str) -> u8 {
+// Runs `told`, `untell` or `settle`.
+fn record(request: Request, name: Str, log_folder: Path) -> u8 {
+  claim before logs.open(folder, date) { folder == log_folder and date == request.date() }
   claim if fails { logs.LogFiles.record never called }
   claim if succeeds {
-    result == if follow_up.untell returned _ { 0 } else { 1 }
+    is_saved = match request {
+      :tell(_, _) => follow_up.tell returned _
+      :untell(_) => follow_up.untell returned _
+      :settle(_, _) => follow_up.settle returned _
+    }
+
+    result == if is_saved { 0 } else { 1 }
   }
 
-  account = read_account(name)
-  refusal = "{account} has no telling to take back for {date}"
-  with Logs = open_existing_logs(log_folder, date, refusal) {
-    follow_up.untell(account) catch failure {
+  account = stock.read_code(name) else fail Refused { message: "that isn't an account" }
+  date = request.date()
+  if request.refusal_without_logs() is some(refusal) and has_no_logs(log_folder, date) {
+    fail Refused { message: refusal.message(account, date) }
+  }
+
+  done = with Logs = open_logs(log_folder, date) {
+    request.carry_out(account) catch failure {
       match failure {
-        :no_telling => fail Refused { message: refusal }
-        :log_failed(reason) => return may_be_recorded(account, reason)
+        follow_up.Refusal(refusal) => fail Refused { message: refusal.message(account, date) }
+        logs.NotSaved(e) => {
+          report.warn(e.reason)
+          report.warn("{account}: may or may not have been recorded. Run pending to see")
+          return needs_attention
+        }
       }
     }
   }
 
-  Console.print("{account}: telling taken back")
-  all_done
-}
-
-fn settle(log_folder: Path, date: time.Date, name: Str, finding: mailing.Finding) -> u8 {
-  claim if fails { logs.LogFiles.record never called }
-  claim if succeeds {
-    result == if mailing.settle returned _ { 0 } else { 1 }
-  }
-
-  account = read_account(name)
-  refusal = "{account} has no unconfirmed notice for {date}"
-  with Logs = open_existing_logs(log_folder, date, refusal) {
-    mailing.settle(account, finding) catch failure {
-      match failure {
-        :not_unconfirmed => fail Refused { message: refusal }
-        :log_failed(reason) => return may_be_recorded(account, reason)
-      }
-    }
-  }
-
-  Console.print("{account}: settled as {finding.name}")
+  Console.print("{account}: {done}")
   all_done
 }
 
@@ -317,10 +315,11 @@ fn run(command: Command) -> u8 {
     :told(assignments, positions, account, counts, options) => {
       batch = read_batch(assignments, positions, counts)
         else fail Refused { message: "there are no assignments" }
-      told(batch, options.log.path(), account, options.channel)
+      record(:tell(batch, options.channel), account, options.log.path())
     }
-    :untell(day, account, options) => untell(options.log.path(), day, account)
-    :settle(day, account, options) => settle(options.log.path(), day, account, options.finding)
+    :untell(day, account, options) => record(:untell(day), account, options.log.path())
+    :settle(day, account, options) =>
+      record(:settle(day, options.finding), account, options.log.path())
   }
 }
 
@@ -395,7 +394,7 @@ fn main() -> u8 {
   claim if result == 2 { logs.LogFiles.record never called }
 
   // Only the clerk settles a notice, and the logs are those in the folder that the clerk named.
-  claim before mailing.settle(account, finding) {
+  claim before follow_up.settle(account, finding) {
     any cli.read<Command> returned :settle(_, name, options) {
       stock.read_code(name) == account and finding == options.finding
     }

@@ -1,6 +1,6 @@
 // Random mornings of edits, sends, tellings and settlements, compared with a plain model.
 import server/scenarios { read_file, write_file }
-import ../mailing
+import ../follow_up { Finding }
 import ../main {
   expect_nothing_to_take_back, one_call, pending_headings, recipients, run_send, run_settle,
   run_told, run_untell, sent_log, sent_path, with_tool, write_inputs,
@@ -22,7 +22,7 @@ data Customer {
   mails: Int = 0,
   before_tellings: List<Heard> = [],  // What it had heard before each telling that stands.
   is_told_since_untell: Bool = false,
-  settled: (mailing.Finding, Rows)? = none,  // The clerk's latest finding on its latest mail.
+  settled: (Finding, Rows)? = none,  // The clerk's latest finding on its latest mail.
 }
 
 type Step =
@@ -31,7 +31,7 @@ type Step =
   | send(loses_acceptances: Bool)
   | tell(Name)
   | untell(Name)
-  | settle(Name, mailing.Finding)
+  | settle(Name, Finding)
 
 // Returns none unless it's pending.
 fn Customer.heading(self) -> Text? {
@@ -178,9 +178,7 @@ test "the model holds if one account is told again and again" (rows: Rows, turns
   with_tool(() => expect_the_model_to_hold(rows, rows, steps))
 }
 
-test "the model holds if one notice is settled again and again" (
-  turns: [(Step, mailing.Finding); 5],
-) {
+test "the model holds if one notice is settled again and again" (turns: [(Step, Finding); 5]) {
   set_time_limit(120s)
   var steps: List<Step> = [:send(true)]
   for (first, finding) in turns { steps.extend([first, :settle(:p, finding)]) }
