@@ -2,8 +2,9 @@
 import ./history { Status }
 import ./inputs { Day, Position }
 import ./logs { Logs }
-import ./mailing { Outcome }
+import ./mailing
 import ./notice { Notice, Problem }
+import ./outcome { Outcome }
 import ./stock { Code }
 import ./wording
 
@@ -78,12 +79,7 @@ pub fn Batch.explain_missing_notice(self, account: Code, problem: Problem) -> Ou
     else => false
   }
 
-  match Logs.status(account) {
-    :owed => :unwritable(problem)
-    :unconfirmed(id) => :unconfirmed_earlier(id)
-    :sent(_) => :changed_since_sent
-    :told(given) => mailing.since_told(given, @text_id(account))
-  }
+  Outcome.from_logs(Logs.status(account), none, () => @text_id(account)) else :unwritable(problem)
 }
 
 // The last thing that the account heard is what these files say, or they've nothing to say to it.

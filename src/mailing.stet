@@ -6,33 +6,9 @@ import time
 import ./history
 import ./logs { Logs }
 import ./notice { Notice }
+import ./outcome { Outcome }
 import ./relay { Relay }
 import ./wording
-
-pub type Outcome =
-  | sent
-  | sent_earlier
-  | changed_since_sent             // An earlier run sent it, from files that said something else.
-  | unconfirmed_earlier(id: Text)  // An earlier run may have sent it.
-  | told                           // The clerk gave the account the text that it has now.
-  | changed_since_told
-  | unwritable(notice.Problem)
-  | not_reached  // It's owed, but the mailing had stopped.
-  | refused(reason: Text)
-  | unconfirmed(id: Text, reason: Text)
-  | relay_unavailable(reason: Text)
-  | log_failed(reason: Text)  // It wasn't sent.
-  | sent_but_not_logged(reason: Text)
-
-// After these, the next account would probably fare no better, and might be left unconfirmed too.
-pub fn Outcome.stops_the_mailing(self) -> Bool {
-  self is :unconfirmed(_, _) | :relay_unavailable(_) | :log_failed(_) | :sent_but_not_logged(_)
-}
-
-// Takes the ids of the text that the clerk gave an account, and of any that it has now.
-pub fn since_told(given: Str, current: Text?) -> Outcome {
-  if current is some(id) and id == given { :told } else { :changed_since_told }
-}
 
 // The left side of the Message-ID. It depends only on what the notice says and where it goes, so a
 // rerun can tell whether either has changed.
@@ -150,17 +126,15 @@ pub fn deliver(notice: Notice, sender: smtp.Address, has_stopped: Bool) -> Outco
   claim result.stops_the_mailing() == has_relay_or_log_failed()
 
   // A notice that an earlier run left unconfirmed is always brought up again.
-  claim every Logs.status returned status {
-    if status is :unconfirmed(earlier) { result == :unconfirmed_earlier(earlier) }
+  claim every Logs.status returned logged {
+    if logged is :unconfirmed(held) { result == :unconfirmed_earlier(held) }
   }
 
   id = notice_id(notice)
-  match Logs.status(notice.account) {
-    :owed => if has_stopped { return :not_reached }
-    :sent(earlier) => return if earlier == id { :sent_earlier } else { :changed_since_sent }
-    :unconfirmed(earlier) => return :unconfirmed_earlier(earlier)
-    :told(given) => return since_told(given, text_id(notice.date, wording.body(notice)))
-  }
+  status = Logs.status(notice.account)
+  earlier = Outcome.from_logs(status, id, () => text_id(notice.date, wording.body(notice)))
+  if earlier is some(known) { return known }
+  if has_stopped { return :not_reached }
 
   match Relay.offer(notice.account, notice.address, message(notice, id, sender)) {
     :ready => {}

@@ -3,6 +3,7 @@ import smtp
 import ./batch { Batch }
 import ./logs { Logs }
 import ./mailing
+import ./outcome { Outcome }
 import ./relay { Relay }
 import ./report { Report }
 import ./stock { Code }
@@ -17,12 +18,7 @@ spec fn is_not_pending(batch: Batch, account: Code) -> Bool {
     }
 }
 
-fn send_one(
-  batch: Batch,
-  account: Code,
-  sender: smtp.Address,
-  has_stopped: Bool,
-) -> mailing.Outcome {
+fn send_one(batch: Batch, account: Code, sender: smtp.Address, has_stopped: Bool) -> Outcome {
   claim if result is :sent | :sent_earlier | :told { is_not_pending(batch, account) }
   claim result.stops_the_mailing() == mailing.has_relay_or_log_failed()
 

@@ -1,7 +1,7 @@
 // Tells the clerk how each account fared, as the run goes.
 import system
 import ./history { Status }
-import ./mailing { Outcome }
+import ./outcome { Outcome }
 import ./stock { Code }
 
 pub type Report {
@@ -71,13 +71,7 @@ pub fn Report.add_unassigned(edit self, account: Code, status: Status, current: 
   claim @accounts == old @accounts + Int(status is not :owed)
   claim (warn called) == (status is not :owed and not has_been_told)
 
-  outcome: Outcome = match status {
-    :owed => return
-    :unconfirmed(id) => :unconfirmed_earlier(id)
-    :sent(_) => :changed_since_sent
-    :told(given) => mailing.since_told(given, current)
-  }
-
+  outcome = Outcome.from_logs(status, none, () => current) else return
   @accounts += 1
   @add(account, outcome)
 }
