@@ -25,7 +25,7 @@ pub FakeLogs is Logs {
   fn accounts(self) -> List<Code> { @known.accounts() }
 
   fn record(edit self, account: Code, event: Event, id: Str) -> Logs.record {
-    @known.apply(Entry { account, event, notice_id: id, at: Moment.epoch() })
+    @known.apply(Entry { account, event, id, at: Moment.epoch() })
     :saved
   }
 }

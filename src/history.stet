@@ -1,5 +1,4 @@
-// What has happened to each account's notice on one trading day, and how a log spells that.
-import time
+// What has happened to each account's notice on one trading day.
 import ./stock { Code }
 
 pub type Event =
@@ -15,14 +14,8 @@ pub type Event =
 // The Text is the id of the notice that went, or may have, or of the text that the clerk last gave.
 pub type Status = owed | unconfirmed(Text) | sent(Text) | told(Text)
 
-pub data Entry { account: Code, event: Event, notice_id: Text, at: Moment }
-
-// A log's entries, and how many of its bytes hold them. Any more are from an unfinished write.
-pub data Contents { entries: List<Entry>, size: Size }
-pub data DamagedLine { line: Int }
-
-// No line that this program writes is shorter: its id takes 35 bytes, and its time at least 24.
-pub const shortest_line = 68
+// The id is of a text if the event is a telling or takes one back, and otherwise of a notice.
+pub data Entry { account: Code, event: Event, id: Text, at: Moment }
 
 // What became of the latest attempt, and on whose word. The clerk's can be corrected, and the
 // relay's can't. The Text is the notice's id.
@@ -82,16 +75,16 @@ pub fn History.unsent_accounts(self) -> List<Code> {
   })
 }
 
-pub spec fn Past.after(self, event: Event, notice_id: Text) -> Past {
+pub spec fn Past.after(self, event: Event, id: Text) -> Past {
   if @mail is :accepted(_) and event is not :phoned | :posted | :untold { return self }
   if @mail is :found(_) and event is :started | :refused { return self }
   match event {
-    :started => Past { ..self, mail: :unconfirmed(notice_id) }
-    :accepted => Past { ..self, mail: :accepted(notice_id) }
+    :started => Past { ..self, mail: :unconfirmed(id) }
+    :accepted => Past { ..self, mail: :accepted(id) }
     :refused => Past { ..self, mail: :refused }
-    :found => Past { ..self, mail: :found(notice_id) }
-    :lost => Past { ..self, mail: :lost(notice_id) }
-    :phoned | :posted => Past { ..self, revocable: notice_id, lasting: @revocable else @lasting }
+    :found => Past { ..self, mail: :found(id) }
+    :lost => Past { ..self, mail: :lost(id) }
+    :phoned | :posted => Past { ..self, revocable: id, lasting: @revocable else @lasting }
     :untold => Past { ..self, revocable: none }
   }
 }
@@ -99,7 +92,7 @@ pub spec fn Past.after(self, event: Event, notice_id: Text) -> Past {
 pub spec fn Past.after_all(self, account: Code, entries: [Entry]) -> Past {
   entry = entries.last() else return self
   earlier = @after_all(account, entries[..entries.size - 1])
-  if entry.account == account { earlier.after(entry.event, entry.notice_id) } else { earlier }
+  if entry.account == account { earlier.after(entry.event, entry.id) } else { earlier }
 }
 
 spec fn count_of(account: Code, events: [Event], entries: [Entry]) -> Int {
@@ -126,7 +119,7 @@ pub proof fn a_telling_taken_back_counts_for_nothing(start: Past, telling: Entry
   require telling.event is :phoned | :posted
   require count_of(telling.account, [:untold], later) == 0
 
-  spec taken_back = start.after(telling.event, telling.notice_id).after(:untold, telling.notice_id)
+  spec taken_back = start.after(telling.event, telling.id).after(:untold, telling.id)
   spec mended = taken_back.after_all(telling.account, later)
   spec without_either = start.after_all(telling.account, later)
 
@@ -148,8 +141,8 @@ pub proof fn the_latest_finding_decides(start: Past, earlier: [Entry], latest: E
   require start.mail is :unconfirmed(_) and latest.event is :found | :lost
   require count_of(latest.account, [:started, :accepted, :refused], earlier) == 0
 
-  claim start.after_all(latest.account, earlier).after(latest.event, latest.notice_id).mail
-    == start.after(latest.event, latest.notice_id).mail
+  claim start.after_all(latest.account, earlier).after(latest.event, latest.id).mail
+    == start.after(latest.event, latest.id).mail
 
   if earlier.size > 0 {
     the_latest_finding_decides(start, earlier[..earlier.size - 1], latest)
@@ -159,7 +152,7 @@ pub proof fn the_latest_finding_decides(start: Past, earlier: [Entry], latest: E
 pub fn History.apply(edit self, entry: Entry) {
   spec was = (old self).past(entry.account)
 
-  claim @past(entry.account) == was.after(entry.event, entry.notice_id)
+  claim @past(entry.account) == was.after(entry.event, entry.id)
 
   // Nothing makes an accepted notice owed again. Only the clerk's correction does that to a found
   // one, and only a sure "no" to one that may have gone. A telling hides none of them for good.
@@ -179,7 +172,7 @@ pub fn History.apply(edit self, entry: Entry) {
   // An account that has been told stays so until that's taken back, and it's known by the last text
   // that it was given.
   claim if was.status() is :told(_) { @status(entry.account) is :told(_) or entry.event is :untold }
-  claim if entry.event is :phoned | :posted { @status(entry.account) == :told(entry.notice_id) }
+  claim if entry.event is :phoned | :posted { @status(entry.account) == :told(entry.id) }
   claim every other: Code {
     other == entry.account or @past(other) == (old self).past(other)
   }
@@ -188,184 +181,15 @@ pub fn History.apply(edit self, entry: Entry) {
   match entry.event {
     :phoned | :posted => {
       if past.revocable is not none { past.lasting = past.revocable }
-      past.revocable = entry.notice_id
+      past.revocable = entry.id
     }
     :untold => past.revocable = none
     _ if past.mail is :accepted(_) => {}
     :started | :refused if past.mail is :found(_) => {}
-    :started => past.mail = :unconfirmed(entry.notice_id)
-    :accepted => past.mail = :accepted(entry.notice_id)
+    :started => past.mail = :unconfirmed(entry.id)
+    :accepted => past.mail = :accepted(entry.id)
     :refused => past.mail = :refused
-    :found => past.mail = :found(entry.notice_id)
-    :lost => past.mail = :lost(entry.notice_id)
+    :found => past.mail = :found(entry.id)
+    :lost => past.mail = :lost(entry.id)
   }
-}
-
-// The time comes last, so that a line that's cut short never reads as a whole one.
-pub fn Entry.line(self) -> Text {
-  "{@account}\t{@event.name}\t{@notice_id}\t{time.format(@at)}\n"
-}
-
-fn read_entry(line: [u8]) -> Entry? {
-  text = try line.utf8()
-  [account, event, notice_id, at] = text.trim().split('\t').list() else return none
-
-  // Damage that runs from one line's id to a later one's leaves four fields too.
-  if notice_id.size >= shortest_line { return none }
-  Entry {
-    account: try stock.read_code(account),
-    event: try Event.from_name(event),
-    notice_id,
-    at: try time.parse(at),
-  }
-}
-
-// What `Entry.line` writes is one line, and the next run reads the same event from it.
-pub proof fn an_entry_reads_back(entry: Entry) {
-  require not entry.notice_id.has('\t') and not entry.notice_id.has('\n')
-  require entry.notice_id.size < shortest_line
-  require 0 <= entry.at.ms() <= 253_402_300_799_999  // That's up to the end of the year 9999.
-  require entry.line() returns _
-
-  claim entry.line().parts('\n') is [line, rest]
-    and rest.size == 0
-    and read_entry(line) is some(found)
-    and (found.account, found.event, found.notice_id)
-      == (entry.account, entry.event, entry.notice_id)
-
-  (account, event, id, at) = (
-    entry.account.bytes,
-    entry.event.name.bytes,
-    entry.notice_id.bytes,
-    time.format(entry.at).bytes,
-  )
-  text = account + ['\t'] + event + ['\t'] + id + ['\t'] + at
-  prove not account.has('\t') and not account.has('\n')
-  prove not event.has('\t') and not event.has('\n')
-  prove not at.has('\t') and not at.has('\n')
-
-  // No field has a tab, so splitting the line gives the same four back.
-  prove text.parts('\t') == [account, event, id, at] by {
-    parts_join(account, '\t', event)
-    parts_join(account + ['\t'] + event, '\t', id)
-    parts_join(account + ['\t'] + event + ['\t'] + id, '\t', at)
-  }
-
-  prove text[0] == account[0] and text[text.size - 1] == at[at.size - 1]
-  prove text.trim() == text
-  prove account.trim() == account
-  prove entry.account.upper_ascii() == entry.account
-  prove stock.read_code(entry.account) == entry.account
-  prove time.parse(at) is not none
-}
-
-// Whether the program writes a line that begins with these bytes, and goes on past them.
-fn starts_a_line(start: [u8]) -> Bool {
-  // The account may have been cut after a space, which no whole one ends in.
-  (account, some(rest)) = start.cut('\t') else return is_account(concat([start, "A"]))
-  is_account(account) and Event.all.any(event => match rest.split('\t').list() {
-    [name] => event.name.starts_with(name)
-    [name, id] => name == event.name.bytes and starts_an_id(event, id)
-    [name, id, at] => name == event.name.bytes and is_id(event, id) and starts_a_time(at)
-    else => false
-  })
-}
-
-fn is_account(field: [u8]) -> Bool { field.utf8() is some(text) and Code.of(text) is not none }
-
-// `settle` and `untell` copy an earlier entry's id, which the clerk may have typed. Any other is
-// made by `mailing.notice_id` or `mailing.text_id`.
-fn Event.copies_an_id(self) -> Bool { self is :found | :lost | :untold }
-
-fn is_id(event: Event, field: [u8]) -> Bool {
-  if event.copies_an_id() {
-    return field.size < shortest_line and field.utf8() is not none
-  }
-
-  (date, some(hash)) = field.cut_last('-') else return false
-  time.Date.parse(date) is not none
-    and hash.size == 24
-    and hash.all(digit => digit is '0'..='9' | 'a'..='f')
-}
-
-fn starts_an_id(event: Event, start: [u8]) -> Bool {
-  if event.copies_an_id() { return is_id(event, start.trim_partial_char()) }
-  completions(start, "-000000000000000000000000").any(id => is_id(event, id))
-}
-
-fn starts_a_time(start: [u8]) -> Bool {
-  completions(start, "T00:00:00.000001Z")
-    .any(whole => time.parse(whole) is some(at) and time.format(at).bytes == whole)
-}
-
-// Fills out the start of a field that's a date and then something like `ending`. It takes two
-// dates, since a day that's cut after a 0 can't end in 0, and one after a 3 may not end in 1.
-fn completions(start: [u8], ending: Str) -> List<List<u8>> {
-  ["2000-01-01", "2000-01-10"].filter_map(date => {
-    model = concat([date, ending])
-    concat([start, try model.slice(start.size, model.size)])
-  })
-}
-
-// A crash can leave the last line cut short, or with zeros in it. Nothing was done on the strength
-// of that line, so it's left out. Any other damage could hide a notice that went, so it fails.
-pub fn read_log(log: [u8]) -> Contents {
-  spec lines = log.parts('\n')
-
-  // Each line gives its entry, in order.
-  claim if succeeds {
-    result.entries.size <= lines.size
-      and every at, entry in result.entries { read_entry(lines[at]) == entry }
-  }
-
-  // Only an unreadable last line is left out, and only if it's cut short or has a zero.
-  claim if succeeds {
-    match lines[result.entries.size..] {
-      [] => result.size == log.size
-      [torn] => read_entry(torn) is none
-        and (torn.size == 0 or torn.has(0) or starts_a_line(torn))
-        and result.size == log.size - torn.size
-      [torn, empty] => read_entry(torn) is none
-        and torn.has(0)
-        and empty.size == 0
-        and result.size == log.size - torn.size - 1
-      else => false
-    }
-  }
-
-  // Neither what's left out nor an entry's id is long enough to hide another line.
-  claim if succeeds { log.size - result.size < 2 * shortest_line }
-  claim if succeeds {
-    every entry in result.entries { entry.notice_id.size < shortest_line }
-  }
-
-  var entries = List<Entry>(), rest = log
-  while not rest.is_empty() {
-    invariant entries.size <= lines.size
-    invariant if entries.size == lines.size {
-      rest.size == 0
-    } else {
-      rest.parts('\n') == lines[entries.size..]
-    }
-
-    invariant every at, entry in entries { read_entry(lines[at]) == entry }
-
-    (line, after) = rest.cut('\n')
-    entry = read_entry(line) else {
-      is_torn = rest.size < 2 * shortest_line
-        and if after is some(more) {
-          more.is_empty() and line.has(0)
-        } else {
-          line.has(0) or starts_a_line(line)
-        }
-
-      if is_torn { break }
-      fail DamagedLine { line: entries.size + 1 }
-    }
-
-    entries.push(entry)
-    rest = after else rest[rest.size..]
-  }
-
-  Contents { entries, size: log.size - rest.size }
 }

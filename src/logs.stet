@@ -4,6 +4,7 @@
 import io
 import time
 import ./history { Event, History, Mail, Past, Status }
+import ./log_format
 import ./report
 import ./stock { Code }
 
@@ -20,7 +21,7 @@ pub port Logs {
   accounts() readonly -> List<Code>
 
   // `:saved` means that the entry will survive a power cut.
-  record(account: Code, event: Event, notice_id: Str) keeps within forever -> saved | failed(Text)
+  record(account: Code, event: Event, id: Str) keeps within forever -> saved | failed(Text)
 }
 
 // The entry may be in the log all the same, where the next run will find it.
@@ -58,9 +59,9 @@ pub fn open(folder: Path, date: time.Date) -> LogFiles {
 
   // A run starts from every entry that's read from the two logs.
   claim if succeeds {
-    history.read_log.calls.size == 2
-      and history.read_log.calls[0].result is some(first)
-      and history.read_log.calls[1].result is some(second)
+    log_format.read_log.calls.size == 2
+      and log_format.read_log.calls[0].result is some(first)
+      and log_format.read_log.calls[1].result is some(second)
       and every account: Code {
         result.history.past(account)
           == Past.new().after_all(account, first.entries).after_all(account, second.entries)
@@ -69,7 +70,7 @@ pub fn open(folder: Path, date: time.Date) -> LogFiles {
 
   // No run starts from a log of attempts that couldn't have led to every acceptance.
   claim if succeeds {
-    history.read_log.calls[0].result is some(first) and every account: Code {
+    log_format.read_log.calls[0].result is some(first) and every account: Code {
       result.history.past(account).mail is not :accepted(_)
         or Past.new().after_all(account, first.entries).mail is :unconfirmed(_)
           | :found(_)
@@ -100,7 +101,7 @@ fn open_log(path: Path, edit known: History) -> io.Appender {
     message = match failure {
       io.Error(e) if e.reason is :busy => "another run is working on this trading day"
       io.Error(e) => "{e.unquoted()}"
-      history.DamagedLine(damaged) => "{path.display()}: line {damaged.line} is damaged"
+      log_format.DamagedLine(damaged) => "{path.display()}: line {damaged.line} is damaged"
     }
 
     fail CannotOpen { message }
@@ -119,7 +120,7 @@ fn open_fresh_copy(path: Path) -> io.Appender {
 // Applies a log's entries, and leaves it ready for the next one.
 fn replay(take log: io.Appender, edit known: History) -> io.Appender {
   claim if succeeds {
-    any history.read_log(bytes) returned contents {
+    any log_format.read_log(bytes) returned contents {
       io.File.read_all returned bytes and every account: Code {
         known.past(account) == (old known).past(account).after_all(account, contents.entries)
       }
@@ -130,13 +131,13 @@ fn replay(take log: io.Appender, edit known: History) -> io.Appender {
 
   // Nothing is erased without a word, and nothing that was read as an entry.
   claim before io.Appender.cut_to(_, size) {
-    any history.read_log(bytes) returned contents {
+    any log_format.read_log(bytes) returned contents {
       size == contents.size and (size == bytes.size or report.warn called)
     }
   }
 
   bytes = log.file.read_all()
-  contents = history.read_log(bytes)
+  contents = log_format.read_log(bytes)
   for at, entry in contents.entries {
     invariant every account: Code {
       known.past(account) == (old known).past(account).after_all(account, contents.entries[..at])
@@ -186,12 +187,12 @@ pub LogFiles is Logs {
     @history.accounts()
   }
 
-  fn record(edit self, account: Code, event: Event, notice_id: Str) -> Logs.record {
+  fn record(edit self, account: Code, event: Event, id: Str) -> Logs.record {
     // Once it's saved, `status` answers accordingly. No other answer changes.
     claim every asked: Code {
       was = (old @history).past(asked)
       @history.past(asked)
-        == if asked == account and result is :saved { was.after(event, notice_id) } else { was }
+        == if asked == account and result is :saved { was.after(event, id) } else { was }
     }
 
     // A notice that went, or may have, isn't owed. Nor is one whose account has been told.
@@ -212,8 +213,8 @@ pub LogFiles is Logs {
     }
 
     claim if result is :saved {
-      any history.Entry.line(entry) returned line {
-        (entry.account, entry.event, entry.notice_id) == (account, event, notice_id)
+      any log_format.line_of(entry) returned line {
+        (entry.account, entry.event, entry.id) == (account, event, id)
           and if event is :accepted {
             has_saved(@sent, old @sent.added + line)
           } else {
@@ -225,9 +226,9 @@ pub LogFiles is Logs {
     claim if result is :saved { last io.Appender.sync returned _ }
     claim result is :saved or io.Appender.add failed _ or io.Appender.sync failed _
 
-    entry = history.Entry { account, event, notice_id, at: Clock.now() }
+    entry = history.Entry { account, event, id, at: Clock.now() }
     edit log = if event is :accepted { @sent } else { @attempts }
-    log.add(entry.line()) catch e { return :failed("{e.unquoted()}") }
+    log.add(log_format.line_of(entry)) catch e { return :failed("{e.unquoted()}") }
     log.sync() catch e { return :failed("{e.unquoted()}") }
     @history.apply(entry)
     :saved

@@ -3,7 +3,7 @@ import codec
 import sha256
 import smtp
 import time
-import ./history
+import ./log_format
 import ./logs { Logs }
 import ./notice { Notice }
 import ./outcome { Outcome }
@@ -18,7 +18,7 @@ pub fn notice_id(notice: Notice) -> Text {
   )
 
   // It can be a field of a log's line.
-  claim not result.has('\t') and not result.has('\n') and result.size < history.shortest_line
+  claim not result.has('\t') and not result.has('\n') and result.size < log_format.shortest_line
 
   digest = sha256.sha256("{notice.address.as_str()}\n{wording.body(notice)}")
   "{notice.date}-{codec.hex(digest[..12])}"
@@ -29,7 +29,7 @@ pub fn text_id(date: time.Date, text: Str) -> Text {
   claim result.ends_with(codec.hex(sha256.sha256(text)[..12]))
 
   // It can be a field of a log's line.
-  claim not result.has('\t') and not result.has('\n') and result.size < history.shortest_line
+  claim not result.has('\t') and not result.has('\n') and result.size < log_format.shortest_line
 
   "{date}-{codec.hex(sha256.sha256(text)[..12])}"
 }

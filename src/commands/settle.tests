@@ -3,7 +3,7 @@ import tasks
 import server/scenarios {
   CommandResult, read_file, read_file_bytes, run_command, set_peer, write_file,
 }
-import ../history
+import ../log_format
 import ../main {
   one_call, write_inputs, ann, attempts_log, attempts_path, bo, cy, dropped_warning, files_on_disk,
   pending_headings, recipients, run_pending, run_send, run_settle, run_told, sample_positions,
@@ -238,7 +238,7 @@ test "whatever fails while a notice is settled, it isn't sent twice" {
     write_file(sent_path, lines[..2].join(""))
     settled = simulate(() => run_settle("C300", "found"))
     log = read_file_bytes(attempts_path) else panic("the run wrote it")
-    warning = if history.read_log(log).size < log.size { dropped_warning(4) } else { "" }
+    warning = if log_format.read_log(log).size < log.size { dropped_warning(4) } else { "" }
     rerun = run_send()
     expect recipients() == [ann, bo, cy] and sent_log() == ["A100", "B200"]
     if settled.exit_code == 0 { expect rerun.exit_code == 0 }

@@ -1,7 +1,7 @@
 // Recording that the clerk gave an account its text.
 import tasks
 import server/scenarios { CommandResult, write_file }
-import ../history
+import ../log_format
 import ../main {
   ann, attempts_log, bo, cy, expect_not_told, one_call, pending_headings, recipients, run_pending,
   run_send, run_told, sample_positions, sent_log, with_tool, write_attempts, write_inputs,
@@ -75,7 +75,7 @@ test "told logs how and when an account was told, however its name was typed" {
     asked_at = Clock.now()
     expect run_told("' b200 '", "--by {channel}")
       == CommandResult { stdout: "B200: told by {channel}\n" }
-    [entry] = history.read_log(attempts_log()).entries else panic("there's one")
+    [entry] = log_format.read_log(attempts_log()).entries else panic("there's one")
     expect entry.account == "B200"
       and entry.event.name == event
       and asked_at <= entry.at <= Clock.now()

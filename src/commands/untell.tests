@@ -1,7 +1,7 @@
 // Taking back a telling that was recorded by mistake.
 import tasks
 import server/scenarios { CommandResult, run_command, write_file }
-import ../history
+import ../log_format
 import ../main {
   ann, attempts_log, attempts_path, bo, cy, expect_nothing_to_take_back, files_on_disk,
   id_from_files, one_call, pending_headings, positions_header, recipients, run_pending, run_send,
@@ -140,10 +140,9 @@ test "untell adds one entry, with its time and the telling's id, and changes not
     expect run_untell("B200").exit_code == 0
 
     added = attempts_log().strip_prefix(earlier) else panic("the old entries are kept")
-    [entry] = history.read_log(added).entries else panic("there's one")
+    [entry] = log_format.read_log(added).entries else panic("there's one")
     expect (entry.account, entry.event.name) == ("B200", "untold")
-    expect entry.notice_id == id_from_files("B200", "phoned")
-      and asked_at <= entry.at <= Clock.now()
+    expect entry.id == id_from_files("B200", "phoned") and asked_at <= entry.at <= Clock.now()
     files[attempts_path] = attempts_log().into_bytes()
     expect files_on_disk() == files and recipients() == [ann]
     expect pending_headings() == ["B200: not mailed", "2027-01-06: 1 mailed, 1 told, 1 pending"]
