@@ -1,8 +1,8 @@
 // What a day's two files say to each account.
 import ./history { Status }
+import ./ids
 import ./inputs { Day, Position }
 import ./logs { Logs }
-import ./mailing
 import ./notice { Notice, Problem }
 import ./outcome { Outcome }
 import ./stock { Code }
@@ -21,7 +21,7 @@ pub fn Batch.notice_for(self, account: Code) -> Notice {
 // Returns none if the account has no notice.
 pub fn Batch.notice_id(self, account: Code) -> Text? {
   if not @is_assigned(account) { return none }
-  mailing.notice_id(@notice_for(account) catch _ { return none })
+  ids.of_notice(@notice_for(account) catch _ { return none })
 }
 
 // Returns none for an account that isn't in the positions file, which is a fault of its figures.
@@ -62,7 +62,7 @@ pub fn Batch.text_for(self, account: Code) -> Text {
 pub fn Batch.text_id(self, account: Code) -> Text? {
   claim every id: Text { (result == id) == @is_up_to_date(account, :told(id)) }
 
-  mailing.text_id(@day.date, @text_for(account) catch _ { return none })
+  ids.of_text(@day.date, @text_for(account) catch _ { return none })
 }
 
 // An earlier run, with other files, may have sent the notice that can't be written now. Or the
@@ -89,7 +89,7 @@ pub spec fn Batch.is_up_to_date(self, account: Code, status: Status) -> Bool {
     :unconfirmed(_) => false
     :sent(id) => @day.by_account.has(account)
       and @notice_for(account) returns ready
-      and mailing.notice_id(ready) == id
-    :told(id) => @text_for(account) returns text and mailing.text_id(@day.date, text) == id
+      and ids.of_notice(ready) == id
+    :told(id) => @text_for(account) returns text and ids.of_text(@day.date, text) == id
   }
 }

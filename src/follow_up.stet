@@ -2,8 +2,8 @@
 import time
 import ./batch { Batch }
 import ./history { Event, Status }
+import ./ids
 import ./logs { Logs }
-import ./mailing
 import ./notice { Problem }
 import ./stock { Code }
 import ./wording
@@ -135,7 +135,7 @@ pub fn tell(batch: Batch, account: Code, channel: Channel) {
 
   if standing(batch, account, Logs.status(account)) is not :pending(_) { fail Refusal.not_pending }
   text = batch.text_for(account) catch problem { fail Refusal.no_figures(problem) }
-  logs.add_entry(account, channel.event, mailing.text_id(batch.day.date, text))
+  logs.add_entry(account, channel.event, ids.of_text(batch.day.date, text))
 }
 
 // Records that the account's latest telling was a mistake.

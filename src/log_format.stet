@@ -1,6 +1,7 @@
 // How a log spells its entries, and how it's read after a crash.
 import time
 import ./history { Entry, Event }
+import ./ids
 import ./stock { Code }
 
 // A log's entries, and how many of its bytes hold them. Any more are from an unfinished write.
@@ -8,7 +9,19 @@ pub data Contents { entries: List<Entry>, size: Size }
 pub data DamagedLine { line: Int }
 
 // No line that this program writes is shorter: its id takes 35 bytes, and its time at least 24.
-pub const shortest_line = 68
+const shortest_line = 68
+
+// Damage that runs from one line's id to a later one's leaves four fields too, so an id has to be
+// too short to hide a line.
+const longest_id = shortest_line - 1
+
+// Damage that's any longer could be two lines, and a crash only tears one.
+const longest_torn_line = 2 * shortest_line - 1
+
+// This id can be a field of a line.
+pub spec fn can_hold(id: Str) -> Bool {
+  not id.has('\t') and not id.has('\n') and id.size <= longest_id
+}
 
 // The time comes last, so that a line that's cut short never reads as a whole one.
 pub fn line_of(entry: Entry) -> Text {
@@ -18,9 +31,7 @@ pub fn line_of(entry: Entry) -> Text {
 fn read_entry(line: [u8]) -> Entry? {
   text = try line.utf8()
   [account, event, id, at] = text.trim().split('\t').list() else return none
-
-  // Damage that runs from one line's id to a later one's leaves four fields too.
-  if id.size >= shortest_line { return none }
+  if id.size > longest_id { return none }
   Entry {
     account: try stock.read_code(account),
     event: try Event.from_name(event),
@@ -31,8 +42,7 @@ fn read_entry(line: [u8]) -> Entry? {
 
 // What `line_of` writes is one line, and the next run reads the same event from it.
 pub proof fn an_entry_reads_back(entry: Entry) {
-  require not entry.id.has('\t') and not entry.id.has('\n')
-  require entry.id.size < shortest_line
+  require can_hold(entry.id)
   require 0 <= entry.at.ms() <= 253_402_300_799_999  // That's up to the end of the year 9999.
   require line_of(entry) returns _
 
@@ -78,23 +88,17 @@ fn starts_a_line(start: [u8]) -> Bool {
 fn is_account(field: [u8]) -> Bool { field.utf8() is some(text) and Code.of(text) is not none }
 
 // `settle` and `untell` copy an earlier entry's id, which the clerk may have typed. Any other is
-// made by `mailing.notice_id` or `mailing.text_id`.
+// made by the program.
 fn copies_an_id(event: Event) -> Bool { event is :found | :lost | :untold }
 
 fn is_id(event: Event, field: [u8]) -> Bool {
-  if copies_an_id(event) {
-    return field.size < shortest_line and field.utf8() is not none
-  }
-
-  (date, some(hash)) = field.cut_last('-') else return false
-  time.Date.parse(date) is not none
-    and hash.size == 24
-    and hash.all(digit => digit is '0'..='9' | 'a'..='f')
+  if not copies_an_id(event) { return ids.is_well_formed(field) }
+  field.size <= longest_id and field.utf8() is not none
 }
 
 fn starts_an_id(event: Event, start: [u8]) -> Bool {
   if copies_an_id(event) { return is_id(event, start.trim_partial_char()) }
-  completions(start, "-000000000000000000000000").any(id => is_id(event, id))
+  completions(start, ids.sample_ending).any(id => ids.is_well_formed(id))
 }
 
 fn starts_a_time(start: [u8]) -> Bool {
@@ -156,7 +160,7 @@ pub fn read_log(log: [u8]) -> Contents {
 
     (line, after) = rest.cut('\n')
     entry = read_entry(line) else {
-      is_torn = rest.size < 2 * shortest_line
+      is_torn = rest.size <= longest_torn_line
         and if after is some(more) {
           more.is_empty() and line.has(0)
         } else {

@@ -1,5 +1,4 @@
 import ./history { entry }
-import ./mailing
 
 test "a log reads back as it was written" (events: List<Event>) {
   account: Code = each("A", "1 2,\"3")
@@ -17,7 +16,7 @@ data Written { event: Event, day: Day, time: Micros, text: Text }
 
 fn Written.line(self, account: Code) -> Text {
   at = Moment.epoch() + 24h * @day + 1us * @time
-  line_of(Entry { account, event: @event, id: mailing.text_id(time.date(at), @text), at })
+  line_of(Entry { account, event: @event, id: ids.of_text(time.date(at), @text), at })
 }
 
 fn expect_every_start_to_be_left_out(line: Str) {
@@ -40,7 +39,7 @@ test "a last line that's cut short is left out on any day of the year" {
 
 // `settle` and `untell` copy the id of an earlier entry, which the clerk may have typed.
 test "a last line that's cut short is left out whatever id was copied into it" {
-  id: Text = each("unknown", "", "Zoë's call", "x".repeat(shortest_line - 1))
+  id: Text = each("unknown", "", "Zoë's call", "x".repeat(longest_id))
   expect_every_start_to_be_left_out(line_of(Entry {
     ..entry("A", each(:found, :lost, :untold)),
     id,
@@ -99,7 +98,7 @@ test "a last line with a field that the program never writes is damaged" {
       "A1\tstarted\t2027-01-06\t",
       "A1\tstarted\t2027-02-3",
       "A1\tstarted\t{id}0",
-      "A1\tlost\t{"x".repeat(shortest_line)}",
+      "A1\tlost\t{"x".repeat(longest_id + 1)}",
       "A1\tlost\t{id}\t2027-13",
       "A1\tlost\t{id}\t2027-04-31",
       "A1\tlost\t{id}\t2027-01-07T8:15",

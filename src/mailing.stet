@@ -1,38 +1,11 @@
 // Sends one account's notice, at most once.
-import codec
-import sha256
 import smtp
-import time
-import ./log_format
+import ./ids
 import ./logs { Logs }
 import ./notice { Notice }
 import ./outcome { Outcome }
 import ./relay { Relay }
 import ./wording
-
-// The left side of the Message-ID. It depends only on what the notice says and where it goes, so a
-// rerun can tell whether either has changed.
-pub fn notice_id(notice: Notice) -> Text {
-  claim result.ends_with(
-    codec.hex(sha256.sha256(notice.address.as_str() + "\n" + wording.body(notice))[..12])
-  )
-
-  // It can be a field of a log's line.
-  claim not result.has('\t') and not result.has('\n') and result.size < log_format.shortest_line
-
-  digest = sha256.sha256("{notice.address.as_str()}\n{wording.body(notice)}")
-  "{notice.date}-{codec.hex(digest[..12])}"
-}
-
-// What the logs keep of a text that the clerk gave. Unlike a notice's id, it covers no address.
-pub fn text_id(date: time.Date, text: Str) -> Text {
-  claim result.ends_with(codec.hex(sha256.sha256(text)[..12]))
-
-  // It can be a field of a log's line.
-  claim not result.has('\t') and not result.has('\n') and result.size < log_format.shortest_line
-
-  "{date}-{codec.hex(sha256.sha256(text)[..12])}"
-}
 
 fn message(notice: Notice, id: Str, sender: smtp.Address) -> Text {
   // The message is one mail, with this notice's words, for its address and no other.
@@ -74,10 +47,12 @@ pub fn deliver(notice: Notice, sender: smtp.Address, has_stopped: Bool) -> Outco
 
   // What goes is this notice, under the id that the logs get.
   claim before Relay.offer(_, _, text) {
-    last message(notice, notice_id(notice), sender) returned text
+    last message(notice, ids.of_notice(notice), sender) returned text
   }
 
-  claim before Logs.record(account, _, id) { account == notice.account and id == notice_id(notice) }
+  claim before Logs.record(account, _, id) {
+    account == notice.account and id == ids.of_notice(notice)
+  }
 
   // It only goes if it's owed, and only once the logs would stop a rerun from sending it again.
   claim before Relay.commit(account) {
@@ -119,8 +94,9 @@ pub fn deliver(notice: Notice, sender: smtp.Address, has_stopped: Bool) -> Outco
 
   // A rerun only passes over an account in silence if this very notice went, or the clerk gave it.
   claim (result is :told)
-    == (Logs.status(notice.account) returned :told(text_id(notice.date, wording.body(notice))))
-  claim (result is :sent_earlier) == (Logs.status(notice.account) returned :sent(notice_id(notice)))
+    == (Logs.status(notice.account) returned :told(ids.of_text(notice.date, wording.body(notice))))
+  claim (result is :sent_earlier)
+    == (Logs.status(notice.account) returned :sent(ids.of_notice(notice)))
 
   // The mailing stops when the relay or a log fails, and for nothing else.
   claim result.stops_the_mailing() == has_relay_or_log_failed()
@@ -130,9 +106,9 @@ pub fn deliver(notice: Notice, sender: smtp.Address, has_stopped: Bool) -> Outco
     if logged is :unconfirmed(held) { result == :unconfirmed_earlier(held) }
   }
 
-  id = notice_id(notice)
+  id = ids.of_notice(notice)
   status = Logs.status(notice.account)
-  earlier = Outcome.from_logs(status, id, () => text_id(notice.date, wording.body(notice)))
+  earlier = Outcome.from_logs(status, id, () => ids.of_text(notice.date, wording.body(notice)))
   if earlier is some(known) { return known }
   if has_stopped { return :not_reached }
 

@@ -51,7 +51,7 @@ test "a refused notice is sent by the next run" {
   expect deliver_to("A") == :sent
 }
 
-test "so is one that couldn't reach the relay" {
+test "a notice that couldn't reach the relay is sent by the next run" {
   Relay.offer.answer_next(:unavailable("down"))
   expect deliver_to("A") == :relay_unavailable("down")
   expect deliver_to("A") == :sent
@@ -71,7 +71,7 @@ test "a notice's id is its day and a hash of its address and its text" {
 }
 
 // So would it report every account that had been told.
-expect text_id(time.Date { year: 2027, month: 1, day: 6 }, "abc")
+expect ids.of_text(time.Date { year: 2027, month: 1, day: 6 }, "abc")
   == "2027-01-06-ba7816bf8f01cfea414140de"
 
 test "a notice doesn't go if its attempt can't be logged" {

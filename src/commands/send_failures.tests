@@ -4,8 +4,8 @@ import system { FakeLog }
 import tasks
 import server/scenarios { set_peer, write_file }
 import ../fakes { FakeLogs, FakeRelay }
+import ../ids
 import ../logs { Logs }
-import ../mailing
 import ../mailing_loop
 import ../relay { Relay }
 import ../main {
@@ -118,7 +118,7 @@ fn Mishap.arrange(self) {
 test "a refusal holds up one account, any other failure stops the run, and the clerk is told which"
     with Relay = FakeRelay {}, Logs = FakeLogs {}, Log = FakeLog.new() {
   batch = batch_of(sample_assignments, sample_positions)
-  id = mailing.notice_id(batch.notice_for("A100"))
+  id = ids.of_notice(batch.notice_for("A100"))
   how_to_settle = "Look for message {id} at the relay, then use settle"
   (mishap, goes_on, warning): (Mishap, Bool, Text) = each(
     (:bad_recipient, true, "not sent: 550"),
