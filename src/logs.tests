@@ -150,6 +150,31 @@ test "a telling doesn't stand in for the lost attempt of an account that was mai
   }
 }
 
+fn write_log(path: Path, entries: [(Code, Event)]) {
+  lines = entries.map(((account, event)) => log_format.line_of(history.entry(account, event)))
+  io.make_folders("log")
+  io.save(path, lines.join(""))
+}
+
+test "of several accounts whose entries are missing, one with no attempt at all is named first" {
+  write_log(attempts_path("log", date), [("A", :refused), ("B", :lost)])
+  (accepted, named): (List<Code>, Text) = each((["B", "A"], "A"), (["A", "D", "C"], "D"))
+  write_log(sent_path("log", date), accepted.map(account => (account, Event.accepted)))
+  expect open("log", date) fails CannotOpen {
+    message: "log/2027-01-06.attempts: entries are missing, such as {named}'s",
+  }
+}
+
+test "any entry about mail that's typed into the sent log needs an attempt, and a telling doesn't" {
+  event = each(Event.all)
+  write_log(sent_path("log", date), [("A", event)])
+  if event is :phoned | :posted | :untold {
+    _ = open("log", date)
+  } else {
+    expect open("log", date) fails CannotOpen { .. }
+  }
+}
+
 // How an attempt ends, and whether its notice is then owed again.
 table Ending          | events: [Event]              | is_owed: Bool {
   accepted            | [:accepted]                  | false
