@@ -55,24 +55,28 @@ pub fn History.accounts(self) -> List<Code> {
   @pasts.keys()
 }
 
-// The accounts that have any entry about their mail.
-pub fn History.tried_accounts(self) -> List<Code> {
-  claim every account: Code { result.has(account) == (@past(account).mail is not :untried) }
-
-  @pasts.filter_map((account, past) => if past.mail is :untried { none } else { account })
+// Whether an account's mail could have come to this, given what the log of attempts alone says of
+// it. Whatever the sent log adds follows a saved attempt, and an acceptance follows one that
+// stands.
+fn Mail.can_follow(self, attempted: Mail) -> Bool {
+  match attempted {
+    :untried => self is :untried
+    :refused | :lost(_) => self is not :accepted(_)
+    :unconfirmed(_) | :found(_) | :accepted(_) => true
+  }
 }
 
-// The accounts whose latest attempt was refused, or stands settled as lost.
-pub fn History.unsent_accounts(self) -> List<Code> {
-  claim every account: Code {
-    result.has(account) == (@past(account).mail is :refused | :lost(_))
-  }
-
-  @pasts.filter_map((account, past) => if past.mail is :refused | :lost(_) {
-    account
-  } else {
-    none
-  })
+// Finds an account whose attempt is missing from `attempts`, which is this history without the sent
+// log. One that has no attempt at all is preferred.
+pub fn History.missing_attempt(self, attempts: History) -> Code? {
+  missing = @pasts.filter_map(
+    (account, past) => if past.mail.can_follow(attempts.past(account).mail) {
+      none
+    } else {
+      account
+    }
+  )
+  missing.min_by(account => attempts.past(account).mail is not :untried)
 }
 
 pub spec fn Past.after(self, event: Event, id: Text) -> Past {

@@ -80,15 +80,11 @@ pub fn open(folder: Path, date: time.Date) -> LogFiles {
 
   var known = History.new()
   attempts = open_log(attempts_path(folder, date), edit known)
-  attempted = Set.of(known.tried_accounts())
-  unsent = known.unsent_accounts()
+  attempted = known
   sent = open_log(sent_path(folder, date), edit known)
 
-  // Every acceptance follows a saved attempt, which is its account's last. If that's gone, so may
-  // be an unconfirmed notice's.
-  missing = known.tried_accounts().first_where(account => not attempted.has(account))
-    else unsent.first_where(account => known.past(account).mail is :accepted(_))
-  if missing is some(account) {
+  // If an accepted notice's attempt is gone, so may be an unconfirmed notice's.
+  if known.missing_attempt(attempted) is some(account) {
     name = attempts_path(folder, date).display()
     fail CannotOpen { message: "{name}: entries are missing, such as {account}'s" }
   }
