@@ -1,7 +1,8 @@
 # Notes
 
 ## Open questions
-None.
+Should a huge count whose spelling is refused of small ones, such as `.-9e+30`, be called malformed? It's
+called "too large", against the rule below. The file is refused either way.
 
 ## Rules that must always hold
 1. No account gets two notices for one trading day, however often the tool is rerun.

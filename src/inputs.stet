@@ -1,8 +1,9 @@
 // Reads the two CSV files. One bad row refuses its whole file: the row may be anyone's, and a
 // notice that left it out could never be sent again.
 import csv
+import decimal
 import time
-import ./stock { Assignment, Code, Count, Right, Series, Shares, Strike }
+import ./stock { Assignment, Code, Count, Price, Right, Series, Shares, Strike }
 
 // The clearing house's file for one trading day.
 pub data Day { date: time.Date, by_account: Map<Code, List<Assignment>> }
@@ -60,42 +61,41 @@ fn open_rows<T: csv.Csv>(text: Str) -> csv.Reader {
 
 // The CSV reader gives a number that doesn't fit the same reason as one that's malformed.
 fn with_right_reason(take problem: csv.RecordError, rows: csv.Reader) -> csv.RecordError {
-  // These are the decimal places of the columns' types.
   places = match problem.column {
-    "shares" => 6
-    "strike" => 3
+    "shares" => Shares.places
+    "strike" => Price.places
     "contracts" | "contract_size" => 0
     else => return problem
   }
 
-  if rows.get(problem.column) is some(cell) and is_too_large(cell.trim_chars(blank), places) {
+  cell = (rows.get(problem.column) else return problem).trim_chars(blank)
+  if has_readable_ending(cell, places) and is_out_of_range(cell, places) {
     csv.RecordError { column: problem.column, line: problem.line, message: "too large" }
   } else {
     problem
   }
 }
 
-// Whether the reader would take this for a number with that many decimal places, but for its size.
-// It takes a decimal such as 1., 1e-2 or 1E-2, and a whole number such as 1.0 or 1e+2.
-fn is_too_large(cell: Str, places: Int) -> Bool {
-  if places == 0 and cell.ends_with(".") { return false }
-  text = cell.replace("E-", "e-")
-  (number, exponent) = text.cut_text(if places == 0 { "e+" } else { "e-" })
-  written = exponent else "0"
-  if written.size > 3 { return false }
-  power = written.parse_digits(10) else return false
-  shift = if places == 0 { power } else { places - power }
+// `decimal.read` refuses a longer exponent, whatever its value, and so does the CSV reader.
+const max_exponent_digits = 3
+const exponent_letters = ascii_set("eE")
 
-  // It's kept as an Int that counts its last decimal place, so only zeros may follow that place.
-  (whole, fraction) = number.cut('.')
-  size = Size.of(whole.size + shift) else return false
-  digits = (whole + (fraction else "")).pad_end(size, '0').into_bytes()
-  units = digits[..size].utf8() else return false
-  _ = units.parse_int() catch reason {
-    return reason is :too_large and digits[size..].all(digit => digit == '0')
-  }
+// The CSV reader takes fewer spellings than `decimal.read`. It takes a decimal such as 1., 1e-2 or
+// 1E-2, and a whole number such as 1.0 or 1e+2.
+fn has_readable_ending(cell: Str, places: Int) -> Bool {
+  at = cell.find_in(exponent_letters) else return places > 0 or not cell.ends_with(".")
+  marks: List<Str> = if places == 0 { ["e+"] } else { ["e-", "E-"] }
+  marks.any(
+    mark => cell[at..].strip_prefix(mark) is some(digits) and digits.size <= max_exponent_digits
+  )
+}
 
-  false
+// Whether this is a number that needs no more than that many decimal places, and still doesn't fit.
+fn is_out_of_range(cell: Str, places: Int) -> Bool {
+  // A sign after the point, as in .-9e+30, has always passed here. NOTES.md asks whether it should.
+  text = cell.replace(".-", "-.0").replace(".+", "+.0")
+  (_, places_needed) = (decimal.Unbounded.read(text) else return false).size()
+  places_needed <= places and decimal.read(text, places) is none
 }
 
 fn code_in(cell: Str, column: Str, line: Int) -> Code {

@@ -99,7 +99,7 @@ test "a blank or unreadable number of shares isn't taken for zero" {
   expect positions_problem("A1,a@x.test,XYZ,{each("ten", "1,000", "0.0000001")}").contains("line 2")
 }
 
-test "nor is a row that's cut short, or that names no account" {
+test "a position that's cut short, or that names no account or symbol, is refused" {
   row = each("A1,a@x.test", "A1,a@x.test,XYZ", ",a@x.test,XYZ,5", "A1,a@x.test,É,5")
   expect positions_problem(row).contains("line 2")
 }
@@ -152,7 +152,10 @@ test "however a huge number is spelled, it's too large exactly if that spelling 
   }
 }
 
-expect Column.contracts.problem_with("1e+30") == "contracts: too large, on line 2"
+test "a count with a large exponent is too large" {
+  expect Column.contracts.problem_with(each("1e+30", "1.e+030", "77.5807e+18", ".-9e+30"))
+    == "contracts: too large, on line 2"
+}
 
 test "a huge number isn't blamed for a fault of another kind" {
   huge = "9".repeat(40)

@@ -8,7 +8,8 @@ pub type Code = Text where is_code(it)
 // An account may hold a fraction of a share. A short position is below zero.
 pub type Shares = Decimal(6)
 
-pub type Strike = Decimal(3) where it > 0, "must be above zero"
+pub type Price = Decimal(3)
+pub type Strike = Price where it > 0, "must be above zero"
 pub type Count = Int where it > 0, "must be above zero"
 pub type Right = call | put
 
