@@ -386,6 +386,11 @@ fn main() -> u8 {
     not cli.read<Command> returned :untell(_, _, _) or follow_up.untell returned _
   }
 
+  // `settle` only exits with 0 once the finding is saved.
+  claim if result == 0 {
+    not cli.read<Command> returned :settle(_, _, _) or follow_up.settle returned _
+  }
+
   // Nothing is mailed by another command, or by a run that says that it couldn't start.
   claim if result == 2 { mailing.deliver never called }
   claim before mailing.deliver(_, _, _) { cli.read<Command> returned :send(_, _, _, _) }
