@@ -33,9 +33,10 @@ called "too large", against the rule below. The file is refused either way.
 **The files**
 - The trading day is the file's `trade_date`, and never the clock's. A file with two dates is refused.
 - Accounts and symbols are printable ASCII. Their case and the spaces around them don't matter.
-- Every row counts toward its file's row count, even one that has no stock or repeats another. A
-  repeated assignment is listed and added up like any other.
-- Nothing in the files shows that the positions are from before the assignments. The clerk sees to that.
+- Lines end in LF or CRLF, and no two columns may have the same name.
+- A file's row count takes in every row, even one that has no stock or repeats another, but not the
+  header or empty lines. A row with a line break inside quotes is one row.
+- A repeated assignment is listed and added up like any other.
 - One unreadable row in either file stops the run before anything is sent, even on a day with no
   assignments. The assignments file is checked first. A file is checked for its last line break, then
   its encoding, its rows and its count. One of no bytes is refused for its missing header.
@@ -46,7 +47,7 @@ called "too large", against the rule below. The file is refused either way.
 
 **Notices**
 - A stock that has no row in an account's positions starts from zero, unless the account has a
-  look-alike row.
+  look-alike row. A row for the assigned symbol itself always decides.
 - The flag looks at the whole day, so a put can cover a call. A flagged notice's subject begins
   "Uncovered short stock".
 - An address is used as the account's first row spells it, and a change of case counts as a change.
@@ -63,31 +64,40 @@ called "too large", against the rule below. The file is refused either way.
 - The relay "can't be used" if a new connection fails before it has accepted the sender. A refusal,
   hang-up or silence after that, and before the notice's last line, holds up only that account. So a
   relay that stalls on recipients is tried for every account.
-- Each wait for the relay may last five minutes, or ten after a notice's last line. An account takes
-  several waits, and has no limit of its own.
-- No correction is ever mailed. `send` names each pending account that has heard something, or may have,
-  on every run, even if it has left the assignments file.
+- On every run, `send` names each pending account that has heard something, or may have, even if it has
+  left the assignments file.
 
 **Following up**
 - An account's text is its notice without the address or the subject, so a bad address doesn't prevent
   one. Any other fault does, such as being absent from the positions file, which isn't listed as a
-  fault of the address.
+  fault of the address. An account with no text has "No figures", and can't be told. The text of one
+  that has left the assignments file says that it has no assignments.
+- A pending account is headed `not mailed`, with any fault of its address, `may have been mailed` or
+  `heard something else`. Those with newly uncovered short stock come first, then the other assigned
+  ones, each in the file's order. Last, in ASCII order, are those that have left the file after they
+  heard something, or may have.
 - Only the last thing that an account heard counts. A mailed notice is right while its words and address
   are unchanged, and a telling while its text is, whatever the address. So an account that was mailed and
   then told counts as told, and is pending again if the files go back to what it was mailed.
-- A notice that's settled as found counts as mailed.
+- `untell` is refused unless the account has been told since its last `untell`. Any earlier telling that
+  wasn't taken back then stands. With none, the account is as its mail left it: owed, mailed or unconfirmed.
+- `settle` is refused if a telling stands, the relay answered the latest attempt, or the finding is the one
+  that stands. Otherwise it's as if that finding had been given at first. A found notice counts as mailed.
 - `told` checks the files, then that there are assignments, the account's spelling, the logs, that it's
   pending, and that it has a text. `untell` checks the spelling, the logs, and that there's a telling to
   take back. Each refusal goes to standard error.
 
 **The logs**
+- `DATE.sent` has the relay's acceptances, and `DATE.attempts` every other entry. A mistaken telling or
+  finding stays there, and the entry that corrects it has the same id.
+- One run at a time works on a day, and another is refused. `pending` lets go of the logs before it prints,
+  so a pager holds up no other run.
 - Each run replaces a day's logs with fresh copies before it adds to them, so every command but `preview`
   has to be able to write in the log folder. A disk that fails at that stage gives exit code 2.
 - A run creates whichever of a day's logs is missing, except that `settle` and `untell` create nothing for
-  a day that has neither. A folder that's missing is reported as that.
-- `pending` lets go of the logs before it prints, so a pager holds up no other run.
-- A telling doesn't stand in for an attempt, or hide a refused or lost one, when the sent log is checked
-  against the log of attempts.
+  a day that has neither. The folder itself is never created, and a missing one is reported as that.
+- "Entries are missing" if an account is in the sent log, but has no attempt, or its latest was refused or
+  stands settled as lost. A telling doesn't stand in for an attempt, or hide a refused or lost one.
 - An unreadable last line is dropped as half-written if it's too short to be two lines (under 136 bytes),
   and either has a zero byte, or has no line break and is the start of a line as the program writes them.
   Those have an account in capitals, an id of a date and 24 hex digits, and a time in UTC with three or
