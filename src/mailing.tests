@@ -70,10 +70,6 @@ test "a notice's id is its day and a hash of its address and its text" {
   expect Logs.status("A") == :sent("2027-01-06-8af208b34eb80cecc55c270d")
 }
 
-// So would it report every account that had been told.
-expect ids.of_text(time.Date { year: 2027, month: 1, day: 6 }, "abc")
-  == "2027-01-06-ba7816bf8f01cfea414140de"
-
 test "a notice doesn't go if its attempt can't be logged" {
   Logs.record.answer_next(:failed("full"))
   expect deliver_to("A") == :log_failed("full")

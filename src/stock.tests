@@ -38,6 +38,6 @@ test "a code has one spelling" {
   expect read_code(each("", "  ", "A\tB", "A\nB", "É")) is none
 }
 
-test "so it has no spaces around it, which a log would lose" {
+test "a code has no spaces around it, which a log would lose" {
   expect Code.of(each(" A", "A ")) is none
 }
