@@ -10,6 +10,8 @@ class Session(socketserver.StreamRequestHandler):
     def handle(self):
         self.wfile.write(b"220 ready\r\n")
         for line in self.rfile:
+            if line.strip() == b"QUIT":
+                return
             if line.strip() == b"DATA":
                 self.wfile.write(b"354 go on\r\n")
                 self.print_message()
