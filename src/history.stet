@@ -69,6 +69,9 @@ fn Mail.can_follow(self, attempted: Mail) -> Bool {
 // Finds an account whose attempt is missing from `attempts`, which is this history without the sent
 // log. One that has no attempt at all is preferred.
 pub fn History.missing_attempt(self, attempts: History) -> Code? {
+  claim (result is none)
+    == every account: Code { @past(account).mail.can_follow(attempts.past(account).mail) }
+
   missing = @pasts.filter_map(
     (account, past) => if past.mail.can_follow(attempts.past(account).mail) {
       none

@@ -18,8 +18,16 @@ spec fn is_not_pending(batch: Batch, account: Code) -> Bool {
     }
 }
 
+// This run found that the account has had its notice, by mail or from the clerk.
+spec fn has_fared_well(account: Code) -> Bool {
+  (any mailing.deliver(given, _, _) returned outcome {
+    given.account == account and outcome is :sent | :sent_earlier | :told
+  }) or Batch.explain_missing_notice(account: account) returned :told
+}
+
 fn send_one(batch: Batch, account: Code, sender: smtp.Address, has_stopped: Bool) -> Outcome {
   claim if result is :sent | :sent_earlier | :told { is_not_pending(batch, account) }
+  claim if result is :sent | :sent_earlier | :told { has_fared_well(account) }
   claim result.stops_the_mailing() == mailing.has_relay_or_log_failed()
 
   mailing.deliver(batch.notice_for(account), sender, has_stopped) catch problem {
@@ -33,11 +41,7 @@ pub fn send_all(batch: Batch, sender: smtp.Address) -> Report {
   claim result.accounts == batch.day.by_account.size
   claim result.pending() >= 0
   claim if result.pending() == 0 {
-    every account, _ in batch.day.by_account {
-      (any mailing.deliver(given, _, _) returned outcome {
-        given.account == account and outcome is :sent | :sent_earlier | :told
-      }) or Batch.explain_missing_notice(account: account) returned :told
-    }
+    every account, _ in batch.day.by_account { has_fared_well(account) }
   }
 
   claim if result.pending() == 0 {
@@ -67,6 +71,10 @@ pub fn send_all(batch: Batch, sender: smtp.Address) -> Report {
       every earlier, _ in batch.day.by_account {
         _rest.has(earlier) or is_not_pending(batch, earlier)
       }
+    }
+
+    invariant if progress.pending() == _rest.size() {
+      every earlier, _ in batch.day.by_account { _rest.has(earlier) or has_fared_well(earlier) }
     }
 
     outcome = send_one(batch, account, sender, has_stopped)
